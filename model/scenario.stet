@@ -1,0 +1,28 @@
+// What the caller supplies. Time is in whole hours, and hour 0 is midnight UTC at the start of a
+// Monday. A chance is from 0 to 1.
+
+// A run of days away from the usual desk.
+pub data Absence {
+  // The chance, on an ordinary day, that one begins the next day.
+  daily_chance: F64 = 0.0,
+  // How long one lasts on average, counting weekends.
+  mean_days: Int = 1,
+}
+
+// How one kind of person uses a laptop. Outside working hours it's asleep.
+pub data Habit {
+  name: Text,
+  // Monday comes first. A shift that passes midnight belongs to the day on which it began.
+  workdays: [Bool; 7],
+  // The local hour at which work begins, from 0 to 23.
+  start_hour: Int,
+  hours_per_day: Int,
+  // The chance that the lid stays shut for any one working hour.
+  nap_chance: F64 = 0.0,
+  // The chance that an ordinary day is spent at home and not in the office.
+  home_chance: F64 = 0.0,
+  trips: Absence = Absence {},
+  // The chance that a working hour on a trip has no connection.
+  offline_chance: F64 = 0.0,
+  leave: Absence = Absence {},
+}
