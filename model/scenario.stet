@@ -26,3 +26,18 @@ pub data Habit {
   offline_chance: F64 = 0.0,
   leave: Absence = Absence {},
 }
+
+// A number of hours that's drawn evenly from `min` to `max`, including both.
+pub data HourRange { min: Int, max: Int }
+
+// The chance that a laptop of one hardware group has the fault once it installs.
+pub data Risk { hardware: Text, chance: F64 }
+
+pub data Fault {
+  // A group that isn't listed never has the fault.
+  risks: List<Risk> = [],
+  // The waking hours between installing and failing.
+  delay: HourRange = HourRange { min: 1, max: 1 },
+  // The chance that failing also cuts a laptop off, so that it never checks in or shares again.
+  silence_chance: F64 = 0.0,
+}

@@ -1,0 +1,46 @@
+// How the update behaves on one laptop after it's installed, and what the laptop can say about it.
+
+import random
+import ./reports { Status }
+import ./scenario { Fault }
+
+// The hidden truth about a laptop. It's drawn before the rollout begins, so that the same laptops
+// are at risk under every policy.
+pub type Fate = sound | fails_loudly(Int) | fails_silently(Int)
+
+pub fn draw_fate(fault: Fault, hardware: Str, edit rng: random.Rng) -> Fate {
+  risk = fault.risks.first_where(risk => risk.hardware == hardware) else return :sound
+  if not rng.chance(risk.chance) { return :sound }
+  delay = rng.between(fault.delay.min, fault.delay.max)
+  if rng.chance(fault.silence_chance) { :fails_silently(delay) } else { :fails_loudly(delay) }
+}
+
+pub type Health {
+  pub readonly fate: Fate,
+  pub readonly hours_used: Int = 0,
+  pub readonly failed_at: Int? = none,
+}
+
+pub fn Health.new(fate: Fate) -> Health { Health { fate } }
+
+// Runs the installed update for one waking hour.
+pub fn Health.use(edit self, now: Int) {
+  @hours_used += 1
+  match @fate {
+    :sound => {}
+    :fails_loudly(delay) | :fails_silently(delay) => if @hours_used == delay { @failed_at = now }
+  }
+}
+
+pub fn Health.is_cut_off(self) -> Bool { @failed_at is not none and @fate is :fails_silently(_) }
+
+// What a laptop that has installed would report. It can't see a fault that hasn't struck yet.
+pub fn Health.status(self, soak_hours: Int) -> Status {
+  if @failed_at is not none {
+    :faulty
+  } else if @hours_used >= soak_hours {
+    :healthy
+  } else {
+    :installed
+  }
+}
