@@ -25,6 +25,10 @@ pub data Habit {
   // The chance that a working hour on a trip has no connection.
   offline_chance: F64 = 0.0,
   leave: Absence = Absence {},
+  // The chance of putting off a restart, each time that there's a choice.
+  postpone_chance: F64 = 0.0,
+  home_mb_per_hour: Int = 0,
+  trip_mb_per_hour: Int = 0,
 }
 
 // A number of hours that's drawn evenly from `min` to `max`, including both.
@@ -40,4 +44,15 @@ pub data Fault {
   delay: HourRange = HourRange { min: 1, max: 1 },
   // The chance that failing also cuts a laptop off, so that it never checks in or shares again.
   silence_chance: F64 = 0.0,
+}
+
+// The part of a policy that each laptop follows by itself.
+pub data DeviceRules {
+  // The least time between check-ins, at which a laptop hears its orders and sends its report.
+  check_in_hours: Int,
+  // The waking hours that a laptop has to run the update for before it reports healthy.
+  soak_hours: Int,
+  max_postponements: Int,
+  // How long one postponement lasts.
+  postpone_hours: Int,
 }

@@ -1,0 +1,68 @@
+import ./scenario { Absence }
+
+const rules = DeviceRules {
+  check_in_hours: 4,
+  soak_hours: 6,
+  max_postponements: 2,
+  postpone_hours: 3,
+}
+
+// Works from 9 to 17 every day, and needs three hours to download the update.
+fn home_worker() -> Habit {
+  Habit {
+    name: "home",
+    workdays: [true; 7],
+    start_hour: 9,
+    hours_per_day: 8,
+    home_chance: 1.0,
+    home_mb_per_hour: 40,
+  }
+}
+
+data Week { laptop: Laptop, sent: List<(Int, Status)> }
+
+fn week(habit: Habit, fate: Fate = :sound, offer_at: Int = 0, halt_at: Int = 1000) -> Week {
+  routine = Routine.new(habit, 0, random.new(1))
+  var laptop = Laptop.new(Updater.new(100, rules.max_postponements), fate, routine, random.new(2))
+  var sent = List<(Int, Status)>()
+  for now in 0..168 {
+    order: Order = if now >= halt_at { :halt } else if now >= offer_at { :update } else { :wait }
+    if laptop.live(now, order, habit, rules) is some(status) { sent.push((now, status)) }
+  }
+
+  Week { laptop, sent }
+}
+
+test "a laptop reports each change once, at its next check-in" {
+  found = week(home_worker(), :fails_loudly(10))
+  expect found.laptop.updater.installed_at == 12 and found.laptop.health.failed_at == 38
+  expect found.sent == [(13, :installed), (37, :healthy), (57, :faulty)]
+}
+
+test "a download that sleep interrupts is finished the next morning" {
+  found = week(Habit { ..home_worker(), home_mb_per_hour: 20 }, offer_at: 10)
+  expect found.laptop.updater.offer_heard_at == 13 and found.laptop.updater.installed_at == 34
+}
+
+test "a silent fault is never reported" {
+  found = week(home_worker(), :fails_silently(2), halt_at: 20)
+  expect found.sent == [(13, :installed)] and found.laptop.updater.halt_heard_at is none
+}
+
+test "a laptop installs after a halt that it hasn't heard yet" {
+  updater = week(home_worker(), halt_at: 10).laptop.updater
+  expect updater.installed_at == 12 and updater.halt_heard_at == 13
+}
+
+test "postponing leaves time to hear a halt" {
+  habit = Habit { ..home_worker(), postpone_chance: 1.0 }
+  expect week(habit).laptop.updater.installed_at == 33
+  expect week(habit, halt_at: 10).laptop.updater.installed_at is none
+}
+
+test "a traveler downloads at the trip's speed, and hears nothing while offline" {
+  trips = Absence { daily_chance: 1.0, mean_days: 1_000_000 }
+  traveler = Habit { ..home_worker(), trips, trip_mb_per_hour: 1 }
+  expect week(traveler).laptop.updater.downloaded_mb == 56
+  expect week(Habit { ..traveler, offline_chance: 1.0 }).laptop.updater.offer_heard_at is none
+}
