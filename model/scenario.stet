@@ -56,3 +56,13 @@ pub data DeviceRules {
   // How long one postponement lasts.
   postpone_hours: Int,
 }
+
+pub data Office {
+  name: Text,
+  // Hours ahead of UTC. Its people keep these hours at home and on trips too.
+  utc_offset: Int = 0,
+  // What the whole office can fetch from the server.
+  uplink_mb_per_hour: Int,
+  // What each laptop can copy from a neighbor.
+  neighbor_mb_per_hour: Int = 0,
+}
