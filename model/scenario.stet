@@ -66,3 +66,25 @@ pub data Office {
   // What each laptop can copy from a neighbor.
   neighbor_mb_per_hour: Int = 0,
 }
+
+// A set of laptops that's offered the update before the rest, and what it takes to move on from it.
+pub data Ring {
+  laptops: Int,
+  // The least time that it stays the newest ring.
+  min_hours: Int,
+  // The share of all its laptops, heard from or not, that have to report healthy, from 1 to 100.
+  healthy_percent: Int,
+}
+
+// What the team does with the reports that it has.
+pub data TeamRules {
+  // After the last of these comes a ring of all the other laptops.
+  pilots: List<Ring>,
+  // It halts when there are this many fault reports, and they're at least `halt_percent` of the
+  // laptops that have reported either healthy or faulty.
+  halt_faults: Int,
+  halt_percent: Int = 0,
+  // If this is set, each hardware group in a ring has to reach `healthy_percent` too, and one
+  // group's reports are enough for a halt.
+  judges_each_group: Bool = false,
+}

@@ -1,0 +1,198 @@
+// The device team. It has a list of its laptops and the reports that have reached it, and it can't
+// see a laptop, the fault or the post.
+
+import ./reports { Report, Status }
+import ./scenario { TeamRules }
+import ./updater { Order }
+
+// The team's record of one laptop. `group` is the position of its hardware group.
+pub data Member { group: Size, ring: Int, status: Status = :silent }
+
+pub type Team {
+  pub readonly members: List<Member>,
+  pub readonly group_count: Size,
+  // Every report so far, in the order in which they arrived.
+  pub readonly inbox: List<Report> = [],
+  // The newest ring that has been offered the update.
+  pub readonly ring: Size = 0,
+  pub readonly ring_opened_at: Int = 0,
+  pub readonly halted_at: Int? = none,
+}
+  // A laptop is silent on the team's list until a report of its own says otherwise.
+  claim every laptop, member in @members {
+    member.status == :silent
+      or any report in @inbox { report.laptop == laptop and report.status == member.status }
+  }
+  // No report hides a fault that another has told of.
+  claim every report in @inbox {
+    0 <= report.laptop < @members.size
+      and (report.status != :faulty or @members[report.laptop].status == :faulty)
+  }
+  // A halt is final, and only a decision halts or widens.
+  claim every method {
+    if old @halted_at is not none { @halted_at == old @halted_at and @ring == old @ring }
+  }
+  claim every method except [decide] { @halted_at == old @halted_at and @ring == old @ring }
+
+// Each seat is a laptop's hardware group and its ring.
+pub fn Team.new(seats: [(Size, Int)], group_count: Size) -> Team {
+  Team { members: seats.map(((group, ring)) => Member { group, ring }), group_count }
+}
+
+pub fn Team.order_for(self, laptop: Int) -> Order {
+  if @halted_at is not none {
+    :halt
+  } else if @members[laptop].ring <= @ring {
+    :update
+  } else {
+    :wait
+  }
+}
+
+pub fn Team.receive(edit self, report: Report, now: Int) {
+  proved require report.arrives_at <= now
+  claim @inbox == old @inbox + [report]
+
+  // A report that was overtaken is older news than the one that overtook it.
+  edit member = @members[report.laptop]
+  if Int(report.status) > Int(member.status) { member.status = report.status }
+  @inbox.push(report)
+}
+
+// Halts, widens by one ring or waits.
+pub fn Team.decide(edit self, rules: TeamRules, now: Int) {
+  spec halts = calls_for_halt(old self, rules)
+  spec widens = old @halted_at is none and not halts and has_passed(old self, rules, now)
+
+  claim if old @halted_at is none {
+    @halted_at == if halts { some(now) } else { none }
+  }
+
+  claim @ring == old @ring + if widens { 1 } else { 0 }
+  claim @ring_opened_at == if widens { now } else { old @ring_opened_at }
+  claim @members == old @members and @inbox == old @inbox
+
+  // Silence never counts as success: a ring isn't left unless one of its own laptops has spoken up.
+  claim if @ring != old @ring
+      and rules.pilots.all(pilot => pilot.healthy_percent >= 1)
+      and @members.any(member => member.ring == old @ring) {
+    any report in @inbox {
+      report.status == :healthy and @members[report.laptop].ring == old @ring
+    }
+  }
+
+  if @halted_at is not none { return }
+
+  fleet = weigh(@members, @ring)
+  groups = if rules.judges_each_group { weigh_groups(@members, @ring, @group_count) } else { [] }
+  if fleet.is_alarming(rules) or groups.any(group => group.is_alarming(rules)) {
+    @halted_at = now
+    return
+  }
+
+  pilot = rules.pilots.get(@ring) else return
+  if now - @ring_opened_at < pilot.min_hours { return }
+  if fleet.clears(pilot.healthy_percent)
+      and groups.all(group => group.clears(pilot.healthy_percent)) {
+    @ring += 1
+    @ring_opened_at = now
+  }
+}
+
+// Counts of the team's records, for the whole fleet or for one hardware group.
+data Evidence { in_ring: Int = 0, healthy_in_ring: Int = 0, healthy: Int = 0, faulty: Int = 0 }
+
+fn Evidence.add(edit self, member: Member, ring: Int) {
+  if member.ring == ring { @in_ring += 1 }
+  if member.ring == ring and member.status == :healthy { @healthy_in_ring += 1 }
+  if member.status == :healthy { @healthy += 1 }
+  if member.status == :faulty { @faulty += 1 }
+}
+
+// Laptops that have given no verdict are left out, so that they can't dilute the faults.
+fn Evidence.is_alarming(self, rules: TeamRules) -> Bool {
+  @faulty >= rules.halt_faults and @faulty * 100 >= rules.halt_percent * (@healthy + @faulty)
+}
+
+// Only the newest ring counts, or earlier rings' good news could make up for its silence.
+fn Evidence.clears(self, healthy_percent: Int) -> Bool {
+  @healthy_in_ring * 100 >= healthy_percent * @in_ring
+}
+
+fn weigh(members: [Member], ring: Int) -> Evidence {
+  claim counts(result, members, ring, none)
+
+  var evidence = Evidence {}
+  for at, member in members {
+    invariant counts(evidence, members[..at], ring, none)
+
+    evidence.add(member, ring)
+  }
+
+  evidence
+}
+
+fn weigh_groups(members: [Member], ring: Int, group_count: Size) -> List<Evidence> {
+  claim result.size == group_count
+  claim every group in 0..group_count { counts(result[group], members, ring, group) }
+
+  var groups = List.filled(group_count, Evidence {})
+  for at, member in members {
+    invariant groups.size == group_count
+    invariant every group in 0..group_count { counts(groups[group], members[..at], ring, group) }
+
+    groups[member.group].add(member, ring)
+  }
+
+  groups
+}
+
+// The policy, as the claims state it. A `group` of none stands for the whole fleet.
+
+spec fn calls_for_halt(team: Team, rules: TeamRules) -> Bool {
+  has_too_many_faults(team.members, rules, none)
+    or (rules.judges_each_group
+      and any group in 0..team.group_count { has_too_many_faults(team.members, rules, group) })
+}
+
+spec fn has_too_many_faults(members: [Member], rules: TeamRules, group: Int?) -> Bool {
+  faulty = reporting(members, :faulty, group)
+  faulty >= rules.halt_faults
+    and faulty * 100 >= rules.halt_percent * (reporting(members, :healthy, group) + faulty)
+}
+
+spec fn has_passed(team: Team, rules: TeamRules, now: Int) -> Bool {
+  pilot = rules.pilots.get(team.ring) else return false
+  now >= team.ring_opened_at + pilot.min_hours
+    and has_enough_healthy(team.members, team.ring, pilot.healthy_percent, none)
+    and (not rules.judges_each_group or every group in 0..team.group_count {
+      has_enough_healthy(team.members, team.ring, pilot.healthy_percent, group)
+    })
+}
+
+spec fn has_enough_healthy(members: [Member], ring: Int, percent: Int, group: Int?) -> Bool {
+  ring_healthy(members, ring, group) * 100 >= percent * ring_size(members, ring, group)
+}
+
+spec fn counts(evidence: Evidence, members: [Member], ring: Int, group: Int?) -> Bool {
+  evidence.in_ring == ring_size(members, ring, group)
+    and evidence.healthy_in_ring == ring_healthy(members, ring, group)
+    and evidence.healthy == reporting(members, :healthy, group)
+    and evidence.faulty == reporting(members, :faulty, group)
+}
+
+spec fn ring_size(members: [Member], ring: Int, group: Int?) -> Int {
+  members.count(member => is_in(member, group) and member.ring == ring)
+}
+
+spec fn ring_healthy(members: [Member], ring: Int, group: Int?) -> Int {
+  members.count(
+    member => is_in(member, group) and member.ring == ring and member.status == :healthy
+  )
+}
+
+spec fn reporting(members: [Member], status: Status, group: Int?) -> Int {
+  members.count(member => is_in(member, group) and member.status == status)
+}
+
+spec fn is_in(member: Member, group: Int?) -> Bool { group is none or group == member.group }

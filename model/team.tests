@@ -1,0 +1,85 @@
+import ./scenario { Ring }
+
+fn policy(healthy_percent: Int = 75, min_hours: Int = 0) -> TeamRules {
+  pilot = Ring { laptops: 4, min_hours, healthy_percent }
+  TeamRules { pilots: [pilot, pilot], halt_faults: 2 }
+}
+
+// There are three rings of four laptops, and the last laptop of each is in hardware group 1.
+fn new_team() -> Team {
+  Team.new(List.filled_by(12, laptop => (Size(if laptop % 4 == 3 { 1 } else { 0 }), laptop / 4)), 2)
+}
+
+fn Team.hear_from(edit self, laptops: [Int], status: Status) {
+  for laptop in laptops {
+    @receive(Report { laptop, status, sent_at: 0, arrives_at: 0 }, 0)
+  }
+}
+
+test "neither silence nor news of an installation widens, however long it lasts" {
+  var team = new_team()
+  team.decide(policy(1), 1_000_000)
+  team.hear_from([0, 1, 2, 3], :installed)
+  team.decide(policy(1), 2_000_000)
+  expect team.ring == 0 and team.order_for(3) == :update and team.order_for(4) == :wait
+}
+
+test "a ring passes with its share of healthy laptops, and each laptop counts once" {
+  var team = new_team()
+  team.hear_from([0, 1, 1, 1], :healthy)
+  team.decide(policy(), 5)
+  expect team.ring == 0
+  team.hear_from([2], :healthy)
+  team.decide(policy(), 6)
+  expect team.ring == 1 and team.order_for(7) == :update and team.order_for(8) == :wait
+}
+
+test "an earlier ring's good news doesn't make up for the newest ring's silence" {
+  var team = new_team()
+  team.hear_from([0, 1, 2, 3], :healthy)
+  for now in 0..10 { team.decide(policy(25), now) }
+  expect team.ring == 1
+}
+
+test "each ring lasts its least time, and nothing follows the last" {
+  var team = new_team(), rings = List<Int>()
+  team.hear_from(List.filled_by(12, laptop => laptop), :healthy)
+  for now in 0..8 {
+    team.decide(policy(min_hours: 2), now)
+    rings.push(team.ring)
+  }
+
+  expect rings == [0, 0, 1, 1, 2, 2, 2, 2]
+}
+
+test "a halt wins over widening, even if old good news arrives after the faults" {
+  var team = new_team()
+  team.hear_from([0, 1], :faulty)
+  team.hear_from([0, 1, 2, 3], :healthy)
+  team.decide(policy(50), 7)
+  team.decide(policy(50), 8)
+  expect team.halted_at == 7 and team.ring == 0
+  expect team.order_for(0) == :halt and team.order_for(11) == :halt
+}
+
+test "the share of faults is taken among the laptops that gave a verdict" {
+  (halt_percent, halts) = each((50, true), (51, false))
+  var team = new_team()
+  team.hear_from([0], :faulty)
+  team.hear_from([1], :healthy)
+  team.hear_from([2], :installed)
+  team.decide(TeamRules { ..policy(), halt_faults: 1, halt_percent }, 0)
+  expect (team.halted_at is not none) == halts
+}
+
+test "when each group is judged, a rare one's silence holds the ring and its fault halts" {
+  judges_each_group = each(false, true)
+  rules = TeamRules { ..policy(), halt_faults: 1, halt_percent: 50, judges_each_group }
+  var team = new_team()
+  team.hear_from([0, 1, 2], :healthy)
+  team.decide(rules, 0)
+  expect (team.ring == 0) == judges_each_group
+  team.hear_from([3], :faulty)
+  team.decide(rules, 1)
+  expect (team.halted_at == 1) == judges_each_group
+}
