@@ -88,3 +88,36 @@ pub data TeamRules {
   // group's reports are enough for a halt.
   judges_each_group: Bool = false,
 }
+
+// Some laptops of one hardware group whose users have the same habit and office, given by name.
+pub data Cohort { laptops: Int, habit: Text, office: Text }
+
+pub data HardwareGroup { name: Text, cohorts: List<Cohort> }
+
+// Laptops are numbered from 0, in the order of their groups and cohorts.
+pub data Fleet { hardware: List<HardwareGroup>, habits: List<Habit>, offices: List<Office> }
+
+pub data Update { size_mb: Int, fault: Fault = Fault {} }
+
+// How laptops are chosen for the pilot rings. The second way takes one from each hardware group in
+// turn, for as long as a group has any left.
+pub type Picking = at_random | evenly_by_hardware
+
+pub data Policy {
+  picking: Picking = :at_random,
+  team: TeamRules,
+  devices: DeviceRules,
+  // Whether laptops in the same office copy the update from one another.
+  shares_downloads: Bool = false,
+}
+
+pub data Scenario {
+  seed: Int,
+  // How long to simulate.
+  hours: Int,
+  fleet: Fleet,
+  update: Update,
+  policy: Policy,
+  // How long a report takes to reach the team after it has left its laptop.
+  report_delay: HourRange,
+}
