@@ -55,13 +55,23 @@ pub fn Laptop.live(edit self, now: Int, order: Order, habit: Habit, rules: Devic
   } else if @updater.is_prompt_due(now) {
     @updater.prompt(now, @answers.chance(habit.postpone_chance), rules.postpone_hours)
   } else if @presence == :home {
-    _ = @updater.download(habit.home_mb_per_hour)
+    @download(habit.home_mb_per_hour)
   } else if @presence == :traveling {
-    _ = @updater.download(habit.trip_mb_per_hour)
+    @download(habit.trip_mb_per_hour)
   }
 
   news
 }
+
+// Whether it takes part in its office's downloads this hour, to fetch or to share.
+pub fn Laptop.is_office_peer(self) -> Bool {
+  @presence == :office
+    and @is_connected()
+    and @updater.offer_heard_at is not none
+    and @updater.halt_heard_at is none
+}
+
+pub fn Laptop.download(edit self, megabytes: Int) { _ = @updater.download(megabytes) }
 
 fn Laptop.is_connected(self) -> Bool { @presence.is_online and not @health.is_cut_off() }
 

@@ -6,7 +6,9 @@ pub type Status = silent | installed | healthy | faulty
 pub data Report { laptop: Int, status: Status, sent_at: Int, arrives_at: Int }
 
 // The reports that have been sent and haven't arrived. They can overtake one another.
-pub type Post { in_transit: List<Report> = [] }
+pub type Post { in_transit: List<Report> }
+
+pub fn Post.new() -> Post { Post { in_transit: [] } }
 
 pub fn Post.send(edit self, report: Report) {
   claim @in_transit == old @in_transit + [report]

@@ -1,0 +1,128 @@
+// The laptops, their offices, the post and the team, moved forward together an hour at a time.
+
+import random
+import ./enrollment
+import ./health
+import ./laptop { Laptop }
+import ./network { Peer }
+import ./outcome { Outcome, Snapshot }
+import ./reports { Post, Report }
+import ./routine { Routine }
+import ./scenario { Fleet, Scenario }
+import ./team { Team }
+import ./updater { Updater }
+
+// A laptop's hardware group, habit and office, as positions in the fleet's lists.
+data Placement { group: Size, habit: Size, office: Size }
+
+pub type World {
+  pub readonly scenario: Scenario,
+  // These three, and the team's members, are indexed by laptop.
+  placements: List<Placement>,
+  laptops: List<Laptop>,
+  report_delays: List<random.Rng>,
+  team: Team,
+  post: Post = Post.new(),
+  neighbor_mb: Int = 0,
+  // The hour that comes next.
+  now: Int = 0,
+  timeline: List<Snapshot> = [],
+}
+
+// Each laptop has a generator for each purpose, so that no policy can shift another's draws.
+type Purpose = rings | routine | fate | answers | report_delays
+
+fn generator(seed: Int, purpose: Purpose, laptop: Int = 0) -> random.Rng {
+  random.stream(seed, laptop * Purpose.all.size + Int(purpose))
+}
+
+// The scenario has to have been validated.
+pub fn World.new(take scenario: Scenario) -> World {
+  placements = place_laptops(scenario.fleet)
+  laptops = List.filled_by(placements.size, id => new_laptop(scenario, id, placements[id]))
+  report_delays =
+    List.filled_by(placements.size, id => generator(scenario.seed, :report_delays, id))
+  team = new_team(scenario, placements)
+  World { scenario, placements, laptops, report_delays, team }
+}
+
+fn place_laptops(fleet: Fleet) -> List<Placement> {
+  var placements = List<Placement>()
+  for group, hardware in fleet.hardware {
+    for cohort in hardware.cohorts {
+      habit = fleet.habits.find_where(habit => habit.name == cohort.habit)
+        else panic("names are validated")
+      office = fleet.offices.find_where(office => office.name == cohort.office)
+        else panic("names are validated")
+      placements.grow_by(cohort.laptops, Placement { group, habit, office })
+    }
+  }
+
+  placements
+}
+
+fn new_laptop(scenario: Scenario, id: Int, placement: Placement) -> Laptop {
+  fleet = scenario.fleet
+  var fate_rng = generator(scenario.seed, :fate, id)
+  fate =
+    health.draw_fate(scenario.update.fault, fleet.hardware[placement.group].name, edit fate_rng)
+  utc_offset = fleet.offices[placement.office].utc_offset
+  routine =
+    Routine.new(fleet.habits[placement.habit], utc_offset, generator(scenario.seed, :routine, id))
+  updater = Updater.new(scenario.update.size_mb, scenario.policy.devices.max_postponements)
+  Laptop.new(updater, fate, routine, generator(scenario.seed, :answers, id))
+}
+
+fn new_team(scenario: Scenario, placements: [Placement]) -> Team {
+  policy = scenario.policy
+  groups = placements.map(placement => placement.group)
+  var rng = generator(scenario.seed, :rings)
+  rings = enrollment.assign_rings(groups, policy.team.pilots, policy.picking, edit rng)
+  Team.new(List.filled_by(groups.size, id => (groups[id], rings[id])), scenario.fleet.hardware.size)
+}
+
+// The team decides last, so the earliest that a laptop can hear a decision is the next hour.
+pub fn World.advance(edit self) {
+  @run_laptops()
+  @run_offices()
+  for report in @post.deliver(@now) { @team.receive(report, @now) }
+  @team.decide(@scenario.policy.team, @now)
+  @timeline.push(outcome.snapshot(@laptops, @team, @neighbor_mb))
+  @now += 1
+}
+
+fn World.run_laptops(edit self) {
+  for id in 0..@laptops.size {
+    habit = @scenario.fleet.habits[@placements[id].habit]
+    status =
+      @laptops[id].live(@now, @team.order_for(id), habit, @scenario.policy.devices) else continue
+    delay = @report_delays[id].between(@scenario.report_delay.min, @scenario.report_delay.max)
+    @post.send(Report { laptop: id, status, sent_at: @now, arrives_at: @now + delay })
+  }
+}
+
+fn World.run_offices(edit self) {
+  var present = List.filled(@scenario.fleet.offices.size, List<Int>())
+  for id, laptop in @laptops {
+    if laptop.is_office_peer() { present[@placements[id].office].push(id) }
+  }
+
+  for office, ids in present {
+    peers = ids.map(id => as_peer(@laptops[id].updater))
+    transfers =
+      network.plan_hour(@scenario.fleet.offices[office], peers, @scenario.policy.shares_downloads)
+    for at, transfer in transfers {
+      @laptops[ids[at]].download(transfer.server_mb + transfer.neighbor_mb)
+      @neighbor_mb += transfer.neighbor_mb
+    }
+  }
+}
+
+fn as_peer(updater: Updater) -> Peer {
+  Peer { held_mb: updater.downloaded_mb, wanted_mb: updater.wanted_mb() }
+}
+
+pub fn World.outcome(self) -> Outcome {
+  laptops = List.filled_by(@laptops.size, id => outcome.history(@laptops[id], @team.members[id]))
+  Outcome { timeline: @timeline, halted_at: @team.halted_at, laptops, reports: @team.inbox }
+}

@@ -1,0 +1,54 @@
+import ./model/outcome { Known, Truth }
+import ./model/samples
+
+fn install_hours(outcome: Outcome) -> List<Int> {
+  outcome.laptops.filter_map(laptop => laptop.installed_at).sorted()
+}
+
+test "a sound update widens in the hour that the pilot's reports arrive" {
+  // The pilot installs at 1, soaks until 5 and reports at 6, and that takes 5 hours to arrive.
+  outcome = run(samples.ten_desks())
+  expect outcome.timeline.size == 48 and outcome.halted_at is none
+  expect outcome.timeline.find_where(hour => hour.ring == 1) == 11
+  expect install_hours(outcome) == [1, 1, 13, 13, 13, 13, 13, 13, 13, 13]
+  expect outcome.timeline[12].truth == Truth { awake: 10, awaiting_restart: 8, installed: 2 }
+  expect outcome.timeline[13].known == Known { offered: 10, silent: 8, installed: 2, healthy: 2 }
+  expect outcome.timeline[47].known == Known { offered: 10, installed: 10, healthy: 10 }
+}
+
+test "a fault that strikes during the soak stays in the pilot" {
+  outcome = run(samples.ten_failing_desks(3))
+  expect outcome.halted_at == 10 and install_hours(outcome) == [1, 1]
+  expect outcome.timeline[9].truth == Truth { awake: 10, installed: 2, exposed: 2, failed: 2 }
+  expect outcome.timeline[9].known == Known { offered: 2, installed: 2 }
+  expect outcome.laptops.all(laptop => laptop.halt_heard_at == 11)
+}
+
+test "a fault that strikes after the soak has spread by the time that the team hears" {
+  outcome = run(samples.ten_failing_desks(8))
+  expect outcome.halted_at == 15
+  expect outcome.timeline[15].truth == Truth { awake: 10, installed: 10, exposed: 10, failed: 2 }
+  expect outcome.timeline[15].known == Known { offered: 10, silent: 8, installed: 2, faulty: 2 }
+}
+
+test "a fault that silences the pilot holds the rollout, with no halt" {
+  outcome = run(samples.ten_failing_desks(3, silence_chance: 1.0))
+  expect outcome.halted_at is none and outcome.timeline[47].ring == 0
+  expect outcome.timeline[47].truth.failed == 2
+  expect outcome.timeline[47].known == Known { offered: 2, installed: 2 }
+}
+
+test "with sharing, an office fetches the update once" {
+  (shares_downloads, server_mb, last_install) = each((true, 100, 15), (false, 1000, 36))
+  var scenario = samples.ten_desks()
+  scenario.fleet.offices[0].uplink_mb_per_hour = 40
+  scenario.policy.shares_downloads = shares_downloads
+  outcome = run(scenario)
+  expect outcome.timeline[47].server_mb == server_mb
+  expect outcome.timeline[47].neighbor_mb == 1000 - server_mb
+  expect install_hours(outcome).last() == last_install
+}
+
+test "a bad scenario isn't run" {
+  expect run(Scenario { ..samples.ten_desks(), hours: -1 }) fails Problem { field: "hours", .. }
+}
