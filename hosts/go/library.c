@@ -1,0 +1,2 @@
+#include "lib/rollout_rt.c"
+#include "lib/rollout_try.c"
