@@ -21,7 +21,7 @@ import (
 //go:embed lib/librollout.a
 var _ string
 
-// DefaultMemoryLimit is the most bytes that the library takes for one call.
+// DefaultMemoryLimit is the most bytes that the library takes for one call. RunWithin can change it.
 const DefaultMemoryLimit = 2 << 30
 
 // ErrOutOfMemory is the error of a call that needed more memory than its limit, or than there was.
@@ -47,6 +47,26 @@ func Validate(s Scenario) error {
 		}
 		return nil
 	})
+}
+
+// Run simulates a rollout, or refuses the scenario as Validate would. The same scenario always gives
+// the same outcome.
+func Run(s Scenario) (*Outcome, error) { return RunWithin(s, DefaultMemoryLimit) }
+
+// RunWithin is Run with another limit on the library's memory, in bytes. With 0 there's no limit.
+func RunWithin(s Scenario, memoryLimit uint64) (outcome *Outcome, err error) {
+	err = withHeap(s, memoryLimit, func(heap *C.rollout_Heap, input *C.rollout_Scenario) error {
+		var result C.rollout_OutcomeOrProblem
+		if status := C.rollout_try_run(heap, input, &result); status != C.rollout_RETURNED {
+			return whyStopped(status, heap)
+		}
+		if result.kind == C.rollout_OutcomeOrProblem_failed {
+			return decodeProblem((*C.rollout_Problem)(unsafe.Pointer(&result.anon0)))
+		}
+		outcome = decodeOutcome((*C.rollout_Outcome)(unsafe.Pointer(&result.anon0)))
+		return nil
+	})
+	return outcome, err
 }
 
 // withHeap gives call a heap of its own, and then frees all that the library put there.

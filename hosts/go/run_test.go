@@ -1,0 +1,126 @@
+package rollout
+
+import (
+	"errors"
+	"reflect"
+	"sync"
+	"testing"
+)
+
+func mustRun(t *testing.T, s Scenario) *Outcome {
+	t.Helper()
+	outcome, err := Run(s)
+	if err != nil {
+		t.Fatal(err)
+	}
+	return outcome
+}
+
+func expect[T comparable](t *testing.T, got, want T) {
+	t.Helper()
+	if got != want {
+		t.Errorf("got %+v, want %+v", got, want)
+	}
+}
+
+func TestTheTruthComesBackBesideWhatWasKnown(t *testing.T) {
+	s := tenDesks()
+	s.Fleet.Habits[0].PostponeChance = 1
+	s.Policy.SharesDownloads = true
+	outcome := mustRun(t, s)
+
+	// The pilot postpones until 7, reports healthy at 12 and fails at 15. Its good news arrives at 17,
+	// and its bad news at 21, when the others are still postponing.
+	expect(t, outcome.HaltedAt, 21)
+	expect(t, len(outcome.Timeline), 48)
+	expect(t, outcome.Timeline[20], Snapshot{
+		Ring:       1,
+		Truth:      Truth{Awake: 10, AwaitingRestart: 8, Installed: 2, Exposed: 2, Failed: 2},
+		Known:      Known{Offered: 10, Silent: 8, Installed: 2, Healthy: 2},
+		ServerMB:   100,
+		NeighborMB: 900,
+	})
+	expect(t, outcome.Timeline[22].IsHalted, true)
+	expect(t, outcome.Timeline[22].Truth, Truth{Awake: 10, Installed: 2, Exposed: 2, Failed: 2, HeardHalt: 10})
+	expect(t, outcome.Timeline[22].Known, Known{Offered: 10, Silent: 8, Installed: 2, Faulty: 2})
+
+	byRing := []History{
+		{Ring: 0, IsAtRisk: true, OfferHeardAt: 0, HaltHeardAt: 22, DownloadedMB: 100, Postponements: 2,
+			InstalledAt: 7, FailedAt: 15, Known: Faulty},
+		{Ring: 1, IsAtRisk: true, OfferHeardAt: 18, HaltHeardAt: 22, DownloadedMB: 100, Postponements: 1,
+			InstalledAt: Never, FailedAt: Never, Known: Silent},
+	}
+	expect(t, len(outcome.Laptops), 10)
+	for _, laptop := range outcome.Laptops {
+		expect(t, laptop, byRing[laptop.Ring])
+	}
+
+	expect(t, len(outcome.Reports), 6)
+	pilot := outcome.Reports[2].Laptop
+	expect(t, outcome.Laptops[pilot].Ring, 0)
+	expect(t, outcome.Reports[2], Report{Laptop: pilot, Status: Healthy, SentAt: 12, ArrivesAt: 17})
+}
+
+func TestARareGroupIsPickedAndJudged(t *testing.T) {
+	s := tenDesks()
+	s.Fleet.Hardware = append([]HardwareGroup{{"common", []Cohort{{990, "desk", "Tromsø"}}}}, s.Fleet.Hardware...)
+	s.Update.Fault.Delay = HourRange{3, 3}
+	s.Policy.Picking = EvenlyByHardware
+	s.Policy.Team.HaltPercent = 100
+	expect(t, mustRun(t, s).HaltedAt, 10)
+
+	// The common laptop's good news now arrives with the fault report, and dilutes it.
+	s.Policy.Devices.SoakHours = 3
+	expect(t, mustRun(t, s).HaltedAt, Never)
+	s.Policy.Team.JudgesEachGroup = true
+	outcome := mustRun(t, s)
+	expect(t, outcome.HaltedAt, 10)
+	expect(t, outcome.Laptops[999].Group, 1)
+}
+
+func TestWorkdaysBeginWithMonday(t *testing.T) {
+	s := tenDesks()
+	s.Fleet.Habits[0].Workdays = [7]bool{1: true}
+	timeline := mustRun(t, s).Timeline
+	expect(t, [2]int{timeline[23].Truth.Awake, timeline[24].Truth.Awake}, [2]int{0, 10})
+}
+
+func TestARefusalOrALackOfMemoryEndsOnlyThatCall(t *testing.T) {
+	var problem *Problem
+	if outcome, err := Run(Scenario{}); outcome != nil || !errors.As(err, &problem) {
+		t.Errorf("got %v, %v", outcome, err)
+	}
+
+	huge := tenDesks()
+	huge.Fleet.Hardware[0].Cohorts[0].Laptops = 1_000_000_000
+	if outcome, err := Run(huge); outcome != nil || !errors.Is(err, ErrOutOfMemory) {
+		t.Errorf("got %v, %v", outcome, err)
+	}
+
+	huge.Fleet.Hardware[0].Cohorts[0].Laptops = 10_000
+	if _, err := RunWithin(huge, 1<<20); !errors.Is(err, ErrOutOfMemory) {
+		t.Errorf("got %v", err)
+	}
+	mustRun(t, huge)
+}
+
+func TestGoroutinesGetTheSameOutcomesAsOneCaller(t *testing.T) {
+	s := tenDesks()
+	s.Fleet.Hardware[0].Cohorts[0].Laptops = 500
+	s.Fleet.Habits[0].NapChance = 0.3
+	var running sync.WaitGroup
+	for seed := range int64(8) {
+		s.Seed = seed
+		want := mustRun(t, s)
+		running.Add(1)
+		go func(s Scenario) {
+			defer running.Done()
+			for range 20 {
+				if got, err := Run(s); err != nil || !reflect.DeepEqual(got, want) {
+					t.Errorf("seed %d gave another outcome, or the error %v", s.Seed, err)
+				}
+			}
+		}(s)
+	}
+	running.Wait()
+}
