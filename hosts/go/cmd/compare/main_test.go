@@ -1,0 +1,60 @@
+package main
+
+import (
+	"io"
+	"strings"
+	"testing"
+
+	"rollout"
+)
+
+func TestEachPolicyGetsARowAndEachDayALine(t *testing.T) {
+	var out strings.Builder
+	if err := compare(&out, options{seed: 1, laptops: 1000, days: 14, chart: "all at once"}); err != nil {
+		t.Fatal(err)
+	}
+	table, days, _ := strings.Cut(strings.TrimSpace(out.String()), "\n\n")
+	if strings.Count(table, "\n") != 4 || strings.Count(days, "\n") != 1+14 || !strings.Contains(days, "halt") {
+		t.Error(out.String())
+	}
+}
+
+func TestTheChartSeparatesReportedFromHiddenFaults(t *testing.T) {
+	outcome := rollout.Outcome{Timeline: make([]rollout.Snapshot, 24)}
+	outcome.Timeline[23] = rollout.Snapshot{
+		Ring:  1,
+		Truth: rollout.Truth{Installed: 9, Exposed: 6, Failed: 3},
+		Known: rollout.Known{Installed: 7, Faulty: 1},
+	}
+	want := "day  ring  installed  known  exposed\n  1     1          9      7        6  #xx...\n"
+	if got := chart(&outcome); got != want {
+		t.Error(got)
+	}
+}
+
+func TestBadOptionsAreRefused(t *testing.T) {
+	for _, o := range []options{
+		{laptops: 150, days: 1, chart: "long soak"},
+		{laptops: 100, days: 0, chart: "long soak"},
+		{laptops: 100, days: 1, chart: "hope"},
+	} {
+		if compare(io.Discard, o) == nil {
+			t.Errorf("%+v was accepted", o)
+		}
+	}
+}
+
+func TestALargeFleetFitsInModestMemory(t *testing.T) {
+	scenario := company(1000)
+	scenario.Hours, scenario.Policy = 28*24, policies(1000)[1].Policy
+	outcome, err := rollout.RunWithin(scenario, 128<<20)
+	if err != nil {
+		t.Fatal(err)
+	}
+	if len(outcome.Laptops) != 100_000 || outcome.HaltedAt == rollout.Never {
+		t.Fatalf("%d laptops, halted at %d", len(outcome.Laptops), outcome.HaltedAt)
+	}
+	if halt := outcome.Timeline[outcome.HaltedAt]; halt.Truth.Exposed <= halt.Known.Faulty {
+		t.Errorf("the team knew of every exposed laptop: %+v", halt)
+	}
+}
