@@ -11,8 +11,43 @@ export fn validate(scenario: Scenario) fails Problem { validation.validate(scena
 
 // Simulates a rollout. The same scenario always gives the same outcome.
 export fn run(scenario: Scenario) -> Outcome fails Problem uses nothing {
+  claim if succeeds { result.timeline.size == scenario.hours }
+
+  // No laptop installs an incomplete download, or gets more postponements than allowed.
+  claim if succeeds {
+    every laptop in result.laptops {
+      (laptop.installed_at is none or laptop.downloaded_mb == scenario.update.size_mb)
+        and laptop.postponements <= scenario.policy.devices.max_postponements
+    }
+  }
+
+  // A laptop hears a halt only after the team has called one, and then it doesn't install.
+  claim if succeeds {
+    every laptop in result.laptops {
+      if laptop.halt_heard_at is some(heard) {
+        result.halted_at is some(halted)
+          and halted < heard
+          and (laptop.installed_at is not some(at) or at < heard)
+      }
+    }
+  }
+
+  // All that the team knows of a laptop came in a report of its own, which has arrived.
+  claim if succeeds {
+    every id, laptop in result.laptops {
+      laptop.known == :silent or any report in result.reports {
+        report.laptop == id and report.status == laptop.known and report.arrives_at < scenario.hours
+      }
+    }
+  }
+
   validate(scenario)
   var world = World.new(scenario)
-  for _ in 0..scenario.hours { world.advance() }
+  for hour in 0..scenario.hours {
+    invariant world.keeps_rules() and world.now == hour and identical(world.scenario, scenario)
+
+    world.advance()
+  }
+
   world.outcome()
 }

@@ -19,15 +19,16 @@ pub type World {
   pub readonly scenario: Scenario,
   // These three, and the team's members, are indexed by laptop.
   placements: List<Placement>,
-  laptops: List<Laptop>,
+  pub readonly laptops: List<Laptop>,
   report_delays: List<random.Rng>,
-  team: Team,
+  pub readonly team: Team,
   post: Post = Post.new(),
   neighbor_mb: Int = 0,
   // The hour that comes next.
-  now: Int = 0,
-  timeline: List<Snapshot> = [],
+  pub readonly now: Int = 0,
+  pub readonly timeline: List<Snapshot> = [],
 }
+  claim every method { identical(@scenario, old @scenario) }
 
 // Each laptop has a generator for each purpose, so that no policy can shift another's draws.
 type Purpose = rings | routine | fate | answers | report_delays
@@ -38,6 +39,8 @@ fn generator(seed: Int, purpose: Purpose, laptop: Int = 0) -> random.Rng {
 
 // The scenario has to have been validated.
 pub fn World.new(take scenario: Scenario) -> World {
+  claim result.keeps_rules() and result.now == 0 and identical(result.scenario, scenario)
+
   placements = place_laptops(scenario.fleet)
   laptops = List.filled_by(placements.size, id => new_laptop(scenario, id, placements[id]))
   report_delays =
@@ -83,16 +86,30 @@ fn new_team(scenario: Scenario, placements: [Placement]) -> Team {
 
 // The team decides last, so the earliest that a laptop can hear a decision is the next hour.
 pub fn World.advance(edit self) {
+  proved require @keeps_rules()
+  claim @keeps_rules() and @now == old @now + 1
+
   @run_laptops()
   @run_offices()
-  for report in @post.deliver(@now) { @team.receive(report, @now) }
-  @team.decide(@scenario.policy.team, @now)
+  @run_team()
   @timeline.push(outcome.snapshot(@laptops, @team, @neighbor_mb))
   @now += 1
 }
 
 fn World.run_laptops(edit self) {
+  proved require @keeps_rules()
+  claim @laptops_keep_rules(@now + 1)
+
   for id in 0..@laptops.size {
+    invariant every other, laptop in @laptops {
+      updater_keeps_rules(
+        laptop.updater,
+        @scenario,
+        @team.halted_at,
+        if other < id { @now + 1 } else { @now },
+      )
+    }
+
     habit = @scenario.fleet.habits[@placements[id].habit]
     status =
       @laptops[id].live(@now, @team.order_for(id), habit, @scenario.policy.devices) else continue
@@ -102,6 +119,9 @@ fn World.run_laptops(edit self) {
 }
 
 fn World.run_offices(edit self) {
+  proved require @laptops_keep_rules(@now + 1)
+  claim @laptops_keep_rules(@now + 1)
+
   var present = List.filled(@scenario.fleet.offices.size, List<Int>())
   for id, laptop in @laptops {
     if laptop.is_office_peer() { present[@placements[id].office].push(id) }
@@ -118,6 +138,11 @@ fn World.run_offices(edit self) {
   }
 }
 
+fn World.run_team(edit self) {
+  for report in @post.deliver(@now) { @team.receive(report, @now) }
+  @team.decide(@scenario.policy.team, @now)
+}
+
 fn as_peer(updater: Updater) -> Peer {
   Peer { held_mb: updater.downloaded_mb, wanted_mb: updater.wanted_mb() }
 }
@@ -125,4 +150,34 @@ fn as_peer(updater: Updater) -> Peer {
 pub fn World.outcome(self) -> Outcome {
   laptops = List.filled_by(@laptops.size, id => outcome.history(@laptops[id], @team.members[id]))
   Outcome { timeline: @timeline, halted_at: @team.halted_at, laptops, reports: @team.inbox }
+}
+
+// What holds between one hour and the next.
+pub spec fn World.keeps_rules(self) -> Bool {
+  @timeline.size == @now
+    and @laptops_keep_rules(@now)
+    and (@team.halted_at is not some(halted) or halted < @now)
+    and every report in @team.inbox { report.arrives_at < @now }
+}
+
+spec fn World.laptops_keep_rules(self, end: Int) -> Bool {
+  every laptop in @laptops {
+    updater_keeps_rules(laptop.updater, @scenario, @team.halted_at, end)
+  }
+}
+
+// `end` is the first hour that the laptop hasn't lived through.
+spec fn updater_keeps_rules(
+  updater: Updater,
+  scenario: Scenario,
+  halted_at: Int?,
+  end: Int,
+) -> Bool {
+  installed = updater.installed_at
+  updater.update_mb == scenario.update.size_mb
+    and updater.max_postponements == scenario.policy.devices.max_postponements
+    and (installed is not some(at) or at < end)
+    and if updater.halt_heard_at is some(heard) {
+      halted_at is some(halted) and halted < heard and (installed is not some(at) or at < heard)
+    }
 }
