@@ -1,0 +1,176 @@
+// Checks whole runs from the outside, with nothing but the scenario and the outcome.
+
+import random
+import ./invented
+import /model/outcome { History, Known, Outcome }
+import /model/reports { Status }
+import /model/scenario { Fault, HourRange, Scenario }
+import /rollout
+
+// What a person would conclude of one laptop from the reports on their desk.
+data Entry { group: Int, ring: Int, has_spoken: Bool, is_healthy: Bool, is_faulty: Bool }
+
+fn entries_at(outcome: Outcome, hour: Int) -> List<Entry> {
+  var said = List.filled(outcome.laptops.size, List<Status>())
+  for report in outcome.reports {
+    if report.arrives_at <= hour { said[report.laptop].push(report.status) }
+  }
+
+  List.filled_by(said.size, id => Entry {
+    group: outcome.laptops[id].group,
+    ring: outcome.laptops[id].ring,
+    has_spoken: not said[id].is_empty(),
+    is_healthy: said[id].has(:healthy) and not said[id].has(:faulty),
+    is_faulty: said[id].has(:faulty),
+  })
+}
+
+test "every decision can be made again from the reports that had arrived" (seed: Int) {
+  scenario = invented.scenario_for(seed)
+  outcome = rollout.run(scenario)
+  rules = scenario.policy.team
+
+  var ring = 0, opened_at = 0, halted_at: Int? = none
+  for hour, snapshot in outcome.timeline {
+    entries = entries_at(outcome, hour)
+    var panels: List<List<Entry>> = [entries]
+    if rules.judges_each_group {
+      panels.append(entries.group_by(entry => entry.group).values())
+    }
+
+    if halted_at is none
+        and panels.any(panel => is_bad(panel, rules.halt_faults, rules.halt_percent)) {
+      halted_at = hour
+    }
+
+    if halted_at is none
+        and rules.pilots.get(ring) is some(pilot)
+        and hour >= opened_at + pilot.min_hours {
+      if panels.all(
+        panel => is_good(panel.filter(entry => entry.ring == ring), pilot.healthy_percent)
+      ) {
+        ring += 1
+        opened_at = hour
+      }
+    }
+
+    expect snapshot.ring == ring and snapshot.is_halted == (halted_at is not none)
+    expect snapshot.known == Known {
+      offered: entries.count(entry => entry.ring <= ring),
+      silent: entries.count(entry => entry.ring <= ring and not entry.has_spoken),
+      installed: entries.count(entry => entry.has_spoken),
+      healthy: entries.count(entry => entry.is_healthy),
+      faulty: entries.count(entry => entry.is_faulty),
+    }
+  }
+
+  expect outcome.halted_at == halted_at
+}
+
+fn is_bad(entries: [Entry], least: Int, percent: Int) -> Bool {
+  faults = entries.count(entry => entry.is_faulty)
+  faults >= least
+    and faults * 100 / entries.count(entry => entry.is_faulty or entry.is_healthy) >= percent
+}
+
+fn is_good(entries: [Entry], percent: Int) -> Bool {
+  entries.is_empty() or entries.count(entry => entry.is_healthy) * 100 / entries.size >= percent
+}
+
+fn is_by(event: Int?, hour: Int) -> Bool { event is some(at) and at <= hour }
+
+test "the timeline's truth is the sum of the laptops' histories" (seed: Int) {
+  outcome = rollout.run(invented.scenario_for(seed))
+  laptops = outcome.laptops
+  for hour, snapshot in outcome.timeline {
+    truth = snapshot.truth
+    expect truth.installed == laptops.count(laptop => is_by(laptop.installed_at, hour))
+    expect truth.exposed
+      == laptops.count(laptop => is_by(laptop.installed_at, hour) and laptop.is_at_risk)
+    expect truth.failed == laptops.count(laptop => is_by(laptop.failed_at, hour))
+    expect truth.heard_halt == laptops.count(laptop => is_by(laptop.halt_heard_at, hour))
+    expect truth.downloading + truth.awaiting_restart
+      == laptops.count(laptop => is_under_way(laptop, hour))
+    expect snapshot.known.faulty <= truth.failed <= truth.exposed
+    expect snapshot.known.installed <= truth.installed <= snapshot.known.offered
+  }
+
+  end = outcome.timeline[outcome.timeline.size - 1]
+  expect end.server_mb + end.neighbor_mb == laptops.sum(laptop => laptop.downloaded_mb)
+}
+
+fn is_under_way(laptop: History, hour: Int) -> Bool {
+  is_by(laptop.offer_heard_at, hour)
+    and not is_by(laptop.installed_at, hour)
+    and not is_by(laptop.halt_heard_at, hour)
+}
+
+test "an offer was open when it was heard, and a report was true when it was sent" (seed: Int) {
+  scenario = invented.scenario_for(seed)
+  outcome = rollout.run(scenario)
+  for laptop in outcome.laptops {
+    heard = laptop.offer_heard_at else {
+      expect laptop.downloaded_mb == 0
+      continue
+    }
+
+    expect if heard == 0 {
+      laptop.ring == 0
+    } else {
+      outcome.timeline[heard - 1].ring >= laptop.ring
+    }
+
+    expect not is_by(outcome.halted_at, heard - 1)
+  }
+
+  for report in outcome.reports {
+    laptop = outcome.laptops[report.laptop]
+    expect scenario.report_delay.min
+      <= report.arrives_at - report.sent_at
+      <= scenario.report_delay.max
+    expect (report.status == :faulty) == is_by(laptop.failed_at, report.sent_at - 1)
+    soak_hours = if report.status == :healthy { scenario.policy.devices.soak_hours } else { 0 }
+    expect is_by(laptop.installed_at, report.sent_at - 1 - soak_hours)
+  }
+}
+
+test "a fault that hasn't struck changes nothing that the team sees" (seed: Int) {
+  var scenario = invented.scenario_for(seed)
+  scenario.update.fault.delay = HourRange { min: 1000, max: 1000 }
+  hidden = rollout.run(scenario)
+  scenario.update.fault = Fault {}
+  sound = rollout.run(scenario)
+  expect hidden.reports == sound.reports and hidden.halted_at is none
+  expect hidden.timeline.map(hour => hour.ring) == sound.timeline.map(hour => hour.ring)
+}
+
+test "every policy meets the same laptops" (seed: Int, other: Int) {
+  scenario = invented.scenario_for(seed)
+  var rng = random.new(other)
+  first = rollout.run(scenario)
+  second = rollout.run(Scenario { ..scenario, policy: invented.policy(edit rng) })
+  expect first.laptops.map(laptop => laptop.is_at_risk)
+    == second.laptops.map(laptop => laptop.is_at_risk)
+  expect first.timeline.map(hour => hour.truth.awake)
+    == second.timeline.map(hour => hour.truth.awake)
+}
+
+test "the invented scenarios reach the cases that matter" {
+  outcomes = List.filled_by(100, seed => rollout.run(invented.scenario_for(seed)))
+  expect outcomes.count(outcome => outcome.halted_at is not none) >= 15
+  expect outcomes.count(outcome => outcome.timeline[239].ring >= 2) >= 15
+  expect outcomes.count(outcome => outcome.timeline[239].neighbor_mb > 0) >= 15
+  expect outcomes.count(outcome => installs_after_halt(outcome)) >= 5
+  expect outcomes.count(outcome => has_overtaken_report(outcome)) >= 15
+}
+
+fn installs_after_halt(outcome: Outcome) -> Bool {
+  halted = outcome.halted_at else return false
+  outcome.laptops.any(laptop => laptop.installed_at is some(at) and at > halted)
+}
+
+fn has_overtaken_report(outcome: Outcome) -> Bool {
+  outcome.reports
+    .group_by(report => report.laptop)
+    .any((_, reports) => not reports.map(report => report.sent_at).is_sorted())
+}
