@@ -1,5 +1,6 @@
 import ./model/outcome { Known, Truth }
 import ./model/samples
+import ./model/scenario { Absence, Cohort, HourRange, Office }
 
 fn install_hours(outcome: Outcome) -> List<Int> {
   outcome.laptops.filter_map(laptop => laptop.installed_at).sorted()
@@ -51,4 +52,65 @@ test "with sharing, an office fetches the update once" {
 
 test "a bad scenario isn't run" {
   expect run(Scenario { ..samples.ten_desks(), hours: -1 }) fails Problem { field: "hours", .. }
+}
+
+// Offers the update to everyone at once, with sharing, and adds a laptop that first wakes on
+// Tuesday.
+fn with_latecomer(take scenario: Scenario, office: Str) -> Scenario {
+  scenario.fleet.offices.push(Office {
+    name: "Rome",
+    uplink_mb_per_hour: 0,
+    neighbor_mb_per_hour: 1000,
+  })
+
+  scenario.fleet.habits.push(scenario.fleet.habits[0])
+  scenario.fleet.habits[1].name = "late"
+  scenario.fleet.habits[1].workdays[0] = false
+  scenario.fleet.hardware[0].cohorts.push(Cohort { laptops: 1, habit: "late", office })
+  scenario.policy.team.pilots = []
+  scenario.policy.shares_downloads = true
+  scenario
+}
+
+test "a latecomer copies only from its own office, and not from laptops that are cut off" {
+  (fails_silently, office, expected) =
+    each((false, "Oslo", (100, 1000)), (false, "Rome", (100, 900)), (true, "Oslo", (200, 900)))
+  scenario = if fails_silently {
+    samples.ten_failing_desks(3, silence_chance: 1.0)
+  } else {
+    samples.ten_desks()
+  }
+
+  end = run(with_latecomer(scenario, office)).timeline[47]
+  expect (end.server_mb, end.neighbor_mb) == expected
+}
+
+test "a laptop that slept through the rollout hears only the halt" {
+  outcome = run(with_latecomer(samples.ten_failing_desks(3), "Oslo"))
+  latecomer = outcome.laptops[10]
+  expect outcome.halted_at == 10 and latecomer.halt_heard_at == 24
+  expect latecomer.offer_heard_at is none and latecomer.downloaded_mb == 0
+}
+
+test "a run can have no hours, or no laptops" {
+  var scenario = samples.ten_desks()
+  expect run(Scenario { ..scenario, hours: 0 }).timeline.is_empty()
+  scenario.fleet.hardware = []
+  scenario.policy.team.pilots = []
+  expect run(scenario).timeline[47].known == Known {}
+}
+
+test "the largest numbers that are accepted don't overflow" {
+  most = 1_000_000_000
+  var scenario = samples.ten_failing_desks(most)
+  scenario.seed = each(Int.min_value(), Int.max_value())
+  scenario.update.size_mb = most
+  scenario.report_delay = HourRange { min: 0, max: most }
+  scenario.fleet.offices[0].uplink_mb_per_hour = most
+  scenario.fleet.habits[0].leave = Absence { daily_chance: 1e-300, mean_days: most }
+  scenario.fleet.habits[0].postpone_chance = each(0.0, 1.0)
+  scenario.policy.devices.max_postponements = most
+  scenario.policy.devices.postpone_hours = most
+  end = run(scenario).timeline[47]
+  expect end.server_mb == 2 * most and end.ring == 0
 }
