@@ -123,11 +123,7 @@ fn weigh(members: [Member], ring: Int) -> Evidence {
   claim counts(result, members, ring, none)
 
   var evidence = Evidence {}
-  for at, member in members {
-    invariant counts(evidence, members[..at], ring, none)
-
-    evidence.add(member, ring)
-  }
+  for member in members { evidence.add(member, ring) }
 
   evidence
 }
@@ -138,7 +134,6 @@ fn weigh_groups(members: [Member], ring: Int, group_count: Size) -> List<Evidenc
 
   var groups = List.filled(group_count, Evidence {})
   for at, member in members {
-    invariant groups.size == group_count
     invariant every group in 0..group_count { counts(groups[group], members[..at], ring, group) }
 
     groups[member.group].add(member, ring)

@@ -101,15 +101,6 @@ fn World.run_laptops(edit self) {
   claim @laptops_keep_rules(@now + 1)
 
   for id in 0..@laptops.size {
-    invariant every other, laptop in @laptops {
-      updater_keeps_rules(
-        laptop.updater,
-        @scenario,
-        @team.halted_at,
-        if other < id { @now + 1 } else { @now },
-      )
-    }
-
     habit = @scenario.fleet.habits[@placements[id].habit]
     status =
       @laptops[id].live(@now, @team.order_for(id), habit, @scenario.policy.devices) else continue
