@@ -66,3 +66,9 @@ test "a traveler downloads at the trip's speed, and hears nothing while offline"
   expect week(traveler).laptop.updater.downloaded_mb == 56
   expect week(Habit { ..traveler, offline_chance: 1.0 }).laptop.updater.offer_heard_at is none
 }
+
+test "a laptop stops sharing once it has heard a halt" {
+  habit = Habit { ..home_worker(), start_hour: 0, hours_per_day: 24, home_chance: 0.0 }
+  expect week(habit).laptop.is_office_peer()
+  expect not week(habit, halt_at: 100).laptop.is_office_peer()
+}
