@@ -33,7 +33,7 @@ In your module, point the import path `rollout` at hosts/go:
 scenario. Both name a wrong field in a `*Problem`, and any number of goroutines may call them.
 Start from [the example](hosts/go/example_test.go). Every field is described in
 [scenario.go](hosts/go/scenario.go) and [outcome.go](hosts/go/outcome.go), and [NOTES.md](NOTES.md)
-has the finer rules. Four weeks of 100,000 laptops take about 3 seconds and 100 MB.
+has the finer rules. Four weeks of 100,000 laptops take about 2.5 seconds and 60 MB.
 
 ## What's proved
 - No laptop installs an incomplete download, or gets more postponements than the policy allows.
@@ -44,7 +44,7 @@ has the finer rules. Four weeks of 100,000 laptops take about 3 seconds and 100 
   hides a reported fault.
 - Each decision to halt, widen or wait is exactly what the policy says of the team's records. A ring
   is never passed without a healthy report from one of its own laptops, given that it has a laptop
-  and asks for at least 1%. That other rings are refused is only tested.
+  and asks for at least 1%. That an empty ring or a share of 0% is refused is only tested.
 
 ## What's only tested
 - Sleep, trips and leave, the fault's timing, when a laptop is cut off, and what it reports.
