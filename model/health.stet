@@ -20,6 +20,13 @@ pub type Health {
   pub readonly hours_used: Int = 0,
   pub readonly failed_at: Int? = none,
 }
+  // A fault strikes once the update has been used for its delay, and a sound laptop never fails.
+  claim @hours_used >= 0
+  claim (@failed_at is not none) == match @fate {
+    :sound => false
+    :fails_loudly(delay) | :fails_silently(delay) => 1 <= delay <= @hours_used
+  }
+  claim every method { @fate == old @fate }
 
 pub fn Health.new(fate: Fate) -> Health { Health { fate } }
 
@@ -36,6 +43,11 @@ pub fn Health.is_cut_off(self) -> Bool { @failed_at is not none and @fate is :fa
 
 // What a laptop that has installed would report. It can't see a fault that hasn't struck yet.
 pub fn Health.status(self, soak_hours: Int) -> Status {
+  // A fault that has struck is never hidden, and there's no good news before the soak is over.
+  claim (result == :faulty) == (@failed_at is not none)
+  claim (result == :healthy) == (@failed_at is none and @hours_used >= soak_hours)
+  claim result != :silent
+
   if @failed_at is not none {
     :faulty
   } else if @hours_used >= soak_hours {

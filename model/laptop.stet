@@ -18,6 +18,10 @@ pub type Laptop {
   next_check_in_at: Int = 0,
   last_sent: Status = :silent,
 }
+  // Once it has heard a halt, it never downloads or installs.
+  claim every method {
+    if old @updater.halt_heard_at is not none { @updater == old @updater }
+  }
 
 pub fn Laptop.new(
   take updater: Updater,
@@ -31,15 +35,69 @@ pub fn Laptop.new(
 // Lives through one hour, apart from any download in an office. `order` is what it would be told
 // if it checked in. Returns the status that it reports, if it checks in with something new.
 pub fn Laptop.live(edit self, now: Int, order: Order, habit: Habit, rules: DeviceRules) -> Status? {
+  spec was = old @updater
+  spec is_due = now >= old @next_check_in_at and not (old @health).is_cut_off()
+
   // It hears a halt, or sends a report, only when it's connected and due to check in.
   claim if @updater.halt_heard_at != old @updater.halt_heard_at or result is not none {
-    @presence.is_online and now >= old @next_check_in_at and not (old @health).is_cut_off()
+    is_due and @presence.is_online
   }
 
   // If it's connected and due, it doesn't miss a halt.
-  claim if @presence.is_online and now >= old @next_check_in_at and not (old @health).is_cut_off() {
-    order != :halt or @updater.halt_heard_at is not none
+  claim if is_due and @presence.is_online { order != :halt or @updater.halt_heard_at is not none }
+
+  // It hears an offer at its first check-in after there is one, and in no other way.
+  claim @updater.offer_heard_at
+    == if is_due and @presence.is_online and order == :update and was.halt_heard_at is none {
+      some(was.offer_heard_at else now)
+    } else {
+      was.offer_heard_at
+    }
+
+  claim @next_check_in_at
+    == if is_due and @presence.is_online {
+      now + rules.check_in_hours
+    } else {
+      old @next_check_in_at
+    }
+
+  // Once it has installed, each check-in reports any change, whether or not there's been a halt.
+  spec status = (old @health).status(rules.soak_hours)
+  claim result
+    == if is_due
+        and @presence.is_online
+        and was.installed_at is not none
+        and status != old @last_sent {
+          some(status)
+        } else {
+          none
+        }
+
+  claim @last_sent == (result else old @last_sent)
+
+  // Until it hears a halt, it downloads all that its connection allows, and no more.
+  claim @updater.downloaded_mb
+    == if carries_on(@updater) and was.downloaded_mb < was.update_mb {
+      min(was.update_mb, was.downloaded_mb + own_speed(@presence, habit))
+    } else {
+      was.downloaded_mb
+    }
+
+  // It asks for a restart in any waking hour in which one is due, even offline.
+  claim if @presence.is_awake
+      and carries_on(@updater)
+      and was.downloaded_mb == was.update_mb
+      and was.installed_at is none
+      and now >= was.next_prompt_at {
+    @updater.installed_at == now or @updater.postponements == was.postponements + 1
+  } else {
+    @updater.installed_at == was.installed_at and @updater.postponements == was.postponements
   }
+
+  // Each waking hour after it has installed counts toward the soak and the fault, even offline.
+  claim @health.hours_used
+    == old @health.hours_used
+      + if @presence.is_awake and was.installed_at is not none { 1 } else { 0 }
 
   @presence = @routine.advance(habit, now)
   if not @presence.is_awake { return none }
@@ -63,8 +121,23 @@ pub fn Laptop.live(edit self, now: Int, order: Order, habit: Habit, rules: Devic
   news
 }
 
+spec fn carries_on(updater: Updater) -> Bool {
+  updater.offer_heard_at is not none and updater.halt_heard_at is none
+}
+
+// What it can download in an hour, without an office's help.
+spec fn own_speed(presence: Presence, habit: Habit) -> Int {
+  match presence {
+    :home => habit.home_mb_per_hour
+    :traveling => habit.trip_mb_per_hour
+    :asleep | :offline | :office => 0
+  }
+}
+
 // Whether it takes part in its office's downloads this hour, to fetch or to share.
 pub fn Laptop.is_office_peer(self) -> Bool {
+  claim result == (@presence == :office and carries_on(@updater) and not @health.is_cut_off())
+
   @presence == :office
     and @is_connected()
     and @updater.offer_heard_at is not none

@@ -72,3 +72,44 @@ test "a laptop stops sharing once it has heard a halt" {
   expect week(habit).laptop.is_office_peer()
   expect not week(habit, halt_at: 100).laptop.is_office_peer()
 }
+
+test "a laptop that has heard a halt still reports its soak and its fault" {
+  found = week(home_worker(), :fails_loudly(10), halt_at: 13)
+  expect found.laptop.updater.halt_heard_at == 13
+  expect found.sent == [(13, :installed), (37, :healthy), (57, :faulty)]
+}
+
+// Never sleeps, and is on one long trip, with a connection only in the hours that are listed.
+fn trip(online_hours: [Int], trip_mb_per_hour: Int, fate: Fate = :sound) -> Week {
+  trips = Absence { daily_chance: 1.0, mean_days: 1_000_000 }
+  var habit = Habit { ..home_worker(), hours_per_day: 24, trips, trip_mb_per_hour }
+  routine = Routine.new(habit, 0, random.new(1))
+  var laptop = Laptop.new(Updater.new(100, rules.max_postponements), fate, routine, random.new(2))
+  var sent = List<(Int, Status)>()
+  for now in 0..168 {
+    habit.offline_chance = if online_hours.has(now) { 0.0 } else { 1.0 }
+    if laptop.live(now, :update, habit, rules) is some(status) { sent.push((now, status)) }
+  }
+
+  Week { laptop, sent }
+}
+
+test "a laptop that has been offered the update downloads nothing while offline" {
+  expect trip([0, 50], 30).laptop.updater.downloaded_mb == 60
+}
+
+test "a laptop restarts, soaks and fails while offline, and reports when it's back" {
+  found = trip([0, 8, 100], 100, :fails_loudly(10))
+  expect found.laptop.updater.installed_at == 1 and found.laptop.health.failed_at == 11
+  expect found.sent == [(8, :healthy), (100, :faulty)]
+}
+
+test "a laptop doesn't share from a trip, from home or in its sleep" {
+  always_on = Habit { ..home_worker(), hours_per_day: 24 }
+  office_worker = Habit { ..home_worker(), home_chance: 0.0 }
+  weeks = [trip([0, 167], 100), trip([0], 100), week(always_on), week(office_worker)]
+  expect weeks.map(found => found.laptop.presence) == [:traveling, :offline, :home, :asleep]
+  for found in weeks {
+    expect found.laptop.updater.offer_heard_at is not none and not found.laptop.is_office_peer()
+  }
+}
