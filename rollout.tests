@@ -92,6 +92,24 @@ test "a laptop that slept through the rollout hears only the halt" {
   expect latecomer.offer_heard_at is none and latecomer.downloaded_mb == 0
 }
 
+test "a report arrives however long it takes" {
+  delay = each(0, 25, 1000)
+  report_delay = HourRange { min: delay, max: delay }
+  outcome = run(Scenario { ..samples.ten_failing_desks(3), hours: 1100, report_delay })
+  expect outcome.halted_at == 5 + delay
+  expect outcome.reports.map(report => report.arrives_at - delay) == [2, 2, 5, 5]
+}
+
+test "each laptop keeps its own office's hours and its own user's habit" {
+  var scenario = with_latecomer(samples.ten_desks(), "Rome")
+  scenario.fleet.offices[1].utc_offset = 5
+  scenario.fleet.offices[1].uplink_mb_per_hour = 100
+  scenario.fleet.habits[1].postpone_chance = 1.0
+  laptops = run(scenario).laptops
+  expect laptops[..10].all(laptop => laptop.offer_heard_at == 0 and laptop.postponements == 0)
+  expect laptops[10].offer_heard_at == 19 and laptops[10].postponements == 2
+}
+
 test "a run can have no hours, or no laptops" {
   var scenario = samples.ten_desks()
   expect run(Scenario { ..scenario, hours: 0 }).timeline.is_empty()
