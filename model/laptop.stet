@@ -17,11 +17,14 @@ pub type Laptop {
   answers: random.Rng,
   next_check_in_at: Int = 0,
   last_sent: Status = :silent,
+  // Each status that it has reported, with the hour at which it did.
+  pub readonly sent: ProofOnly<List<(Status, Int)>> = proof_only([]),
 }
   // Once it has heard a halt, it never downloads or installs.
   claim every method {
     if old @updater.halt_heard_at is not none { @updater == old @updater }
   }
+  claim every method { (old @sent).is_prefix_of(@sent) }
 
 pub fn Laptop.new(
   take updater: Updater,
@@ -74,6 +77,7 @@ pub fn Laptop.live(edit self, now: Int, order: Order, habit: Habit, rules: Devic
         }
 
   claim @last_sent == (result else old @last_sent)
+  claim @sent == if result is some(news) { old @sent + [(news, now)] } else { old @sent }
 
   // Until it hears a halt, it downloads all that its connection allows, and no more.
   claim @updater.downloaded_mb
@@ -156,5 +160,6 @@ fn Laptop.check_in(edit self, now: Int, order: Order, rules: DeviceRules) -> Sta
   status = @health.status(rules.soak_hours)
   if status == @last_sent { return none }
   @last_sent = status
+  @sent = proof_only(@sent + [(status, now)])
   status
 }

@@ -6,7 +6,7 @@ pub type Status = silent | installed | healthy | faulty
 pub data Report { laptop: Int, status: Status, sent_at: Int, arrives_at: Int }
 
 // The reports that have been sent and haven't arrived. They can overtake one another.
-pub type Post { in_transit: List<Report> }
+pub type Post { pub readonly in_transit: List<Report> }
 
 pub fn Post.new() -> Post { Post { in_transit: [] } }
 

@@ -11,6 +11,8 @@ pub data Problem { field: Text, message: Text }
 
 // Fails with the first problem that it finds.
 pub fn validate(scenario: Scenario) fails Problem {
+  claim if succeeds { scenario.report_delay.min >= 0 }
+
   check_number("hours", scenario.hours, 0)
   check_hours("report_delay", scenario.report_delay, 0)
   laptops = check_fleet(scenario.fleet)

@@ -6,9 +6,9 @@ import ./health
 import ./laptop { Laptop }
 import ./network { Peer }
 import ./outcome { Outcome, Snapshot }
-import ./reports { Post, Report }
+import ./reports { Post, Report, Status }
 import ./routine { Routine }
-import ./scenario { Fleet, Scenario }
+import ./scenario { Fleet, HourRange, Scenario }
 import ./team { Team }
 import ./updater { Updater }
 
@@ -39,6 +39,7 @@ fn generator(seed: Int, purpose: Purpose, laptop: Int = 0) -> random.Rng {
 
 // The scenario has to have been validated.
 pub fn World.new(take scenario: Scenario) -> World {
+  proved require scenario.report_delay.min >= 0
   claim result.keeps_rules() and result.now == 0 and identical(result.scenario, scenario)
 
   placements = place_laptops(scenario.fleet)
@@ -98,9 +99,11 @@ pub fn World.advance(edit self) {
 
 fn World.run_laptops(edit self) {
   proved require @keeps_rules()
-  claim @laptops_keep_rules(@now + 1)
+  claim @laptops_keep_rules(@now + 1) and @accounts_for_reports(@now)
 
   for id in 0..@laptops.size {
+    invariant @accounts_for_reports(@now)
+
     habit = @scenario.fleet.habits[@placements[id].habit]
     status =
       @laptops[id].live(@now, @team.order_for(id), habit, @scenario.policy.devices) else continue
@@ -110,8 +113,8 @@ fn World.run_laptops(edit self) {
 }
 
 fn World.run_offices(edit self) {
-  proved require @laptops_keep_rules(@now + 1)
-  claim @laptops_keep_rules(@now + 1)
+  proved require @laptops_keep_rules(@now + 1) and @accounts_for_reports(@now)
+  claim @laptops_keep_rules(@now + 1) and @accounts_for_reports(@now)
 
   var present = List.filled(@scenario.fleet.offices.size, List<Int>())
   for id, laptop in @laptops {
@@ -130,6 +133,13 @@ fn World.run_offices(edit self) {
 }
 
 fn World.run_team(edit self) {
+  proved require @accounts_for_reports(@now)
+  claim @accounts_for_reports(@now + 1)
+  claim @team.inbox
+    == old @team.inbox + (old @post.in_transit).filter(report => report.arrives_at <= @now)
+  claim @team.halted_at == old @team.halted_at
+    or (old @team.halted_at is none and @team.halted_at == @now)
+
   for report in @post.deliver(@now) { @team.receive(report, @now) }
   @team.decide(@scenario.policy.team, @now)
 }
@@ -139,6 +149,18 @@ fn as_peer(updater: Updater) -> Peer {
 }
 
 pub fn World.outcome(self) -> Outcome {
+  proved require @keeps_rules()
+
+  // Each report that a laptop sent comes back, unless it could still be on its way.
+  claim every id, laptop in @laptops {
+    every sent in laptop.sent {
+      sent.1 + @scenario.report_delay.max >= @now or has_report(result.reports, id, sent)
+    }
+  }
+
+  // No other report comes back.
+  claim every report in result.reports { was_sent(report, @laptops, @scenario.report_delay) }
+
   laptops = List.filled_by(@laptops.size, id => outcome.history(@laptops[id], @team.members[id]))
   Outcome { timeline: @timeline, halted_at: @team.halted_at, laptops, reports: @team.inbox }
 }
@@ -148,7 +170,37 @@ pub spec fn World.keeps_rules(self) -> Bool {
   @timeline.size == @now
     and @laptops_keep_rules(@now)
     and (@team.halted_at is not some(halted) or halted < @now)
-    and every report in @team.inbox { report.arrives_at < @now }
+    and @scenario.report_delay.min >= 0
+    and @accounts_for_reports(@now)
+}
+
+// The team has the reports that arrived before `end`, and the post has all the others that were
+// sent.
+spec fn World.accounts_for_reports(self, end: Int) -> Bool {
+  delay = @scenario.report_delay
+  (every report in @team.inbox {
+    report.arrives_at < end and was_sent(report, @laptops, delay)
+  })
+    and (every report in @post.in_transit {
+      report.arrives_at >= end and was_sent(report, @laptops, delay)
+    })
+    and every id, laptop in @laptops {
+      every sent in laptop.sent {
+        has_report(@team.inbox, id, sent) or has_report(@post.in_transit, id, sent)
+      }
+    }
+}
+
+spec fn has_report(reports: [Report], laptop: Int, sent: (Status, Int)) -> Bool {
+  any report in reports {
+    report.laptop == laptop and (report.status, report.sent_at) == sent
+  }
+}
+
+spec fn was_sent(report: Report, laptops: [Laptop], delay: HourRange) -> Bool {
+  0 <= report.laptop < laptops.size
+    and laptops[report.laptop].sent.has((report.status, report.sent_at))
+    and delay.min <= report.arrives_at - report.sent_at <= delay.max
 }
 
 spec fn World.laptops_keep_rules(self, end: Int) -> Bool {

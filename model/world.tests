@@ -4,7 +4,6 @@
 
 import ./health { Fate }
 import ./outcome { History, Truth }
-import ./reports { Status }
 import ./routine { Presence }
 import ./scenario { Fault, Habit }
 import /rollout
