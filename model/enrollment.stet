@@ -10,10 +10,31 @@ pub fn assign_rings(
   picking: Picking,
   edit rng: random.Rng,
 ) -> List<Int> {
+  claim result.size == groups.size
+
+  // A pilot that asks for any laptops has one.
+  claim if every pilot in pilots { pilot.laptops >= 1 } {
+    every ring in 0..pilots.size { result.has(ring) }
+  }
+
   var rings = List.filled(groups.size, Int(pilots.size)), picked = 0
   queue = picking_order(groups, picking, edit rng)
   for ring, pilot in pilots {
-    for laptop in queue[picked..picked + pilot.laptops] { rings[laptop] = ring }
+    invariant rings.size == groups.size and 0 <= picked <= queue.size
+    invariant every earlier in 0..ring {
+      pilots[earlier].laptops < 1 or any at in 0..picked { rings[queue[at]] == earlier }
+    }
+
+    spec was = rings
+    for at, laptop in queue[picked..picked + pilot.laptops] {
+      invariant rings.size == groups.size
+      invariant every place in 0..picked { rings[queue[place]] == was[queue[place]] }
+      invariant every place in picked..picked + at { rings[queue[place]] == ring }
+
+      rings[laptop] = ring
+    }
+
+    prove if pilot.laptops >= 1 { rings[queue[picked]] == ring }
     picked += pilot.laptops
   }
 
@@ -21,6 +42,12 @@ pub fn assign_rings(
 }
 
 fn picking_order(groups: [Size], picking: Picking, edit rng: random.Rng) -> List<Int> {
+  // Each laptop is in it once.
+  claim result.size == groups.size and every laptop in result { 0 <= laptop < groups.size }
+  claim every later in 0..result.size {
+    every at in 0..later { result[at] != result[later] }
+  }
+
   var queue = List.filled_by(groups.size, laptop => Int(laptop))
   rng.shuffle(edit queue)
   match picking {

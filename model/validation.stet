@@ -1,7 +1,7 @@
 // Checks a scenario before it's run. The inputs are plain numbers, and not ranged types, so that a
 // policy editor can be told which field to point at.
 
-import ./scenario { Absence, Fleet, Habit, HourRange, Office, Policy, Scenario, Update }
+import ./scenario { Absence, Fleet, Habit, HourRange, Office, Policy, Scenario, TeamRules, Update }
 
 // The largest count, size or time. With it, the megabytes that a whole fleet downloads fit an Int.
 const max_number = 1_000_000_000
@@ -12,12 +12,19 @@ pub data Problem { field: Text, message: Text }
 // Fails with the first problem that it finds.
 pub fn validate(scenario: Scenario) fails Problem {
   claim if succeeds { scenario.report_delay.min >= 0 }
+  claim if succeeds { needs_evidence(scenario.policy.team) }
 
   check_number("hours", scenario.hours, 0)
   check_hours("report_delay", scenario.report_delay, 0)
   laptops = check_fleet(scenario.fleet)
   check_update(scenario.update, scenario.fleet)
   check_policy(scenario.policy, laptops)
+}
+
+// No pilot is empty or content with silence, and there's no halt without a fault report.
+pub spec fn needs_evidence(rules: TeamRules) -> Bool {
+  rules.halt_faults >= 1
+    and every pilot in rules.pilots { pilot.laptops >= 1 and pilot.healthy_percent >= 1 }
 }
 
 // Returns the number of laptops.
@@ -88,6 +95,8 @@ fn check_update(update: Update, fleet: Fleet) {
 }
 
 fn check_policy(policy: Policy, laptops: Int) {
+  claim if succeeds { needs_evidence(policy.team) }
+
   var unassigned = laptops
   for at, pilot in policy.team.pilots {
     // An empty ring, or a share of 0, would be passed on silence alone.
