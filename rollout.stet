@@ -1,7 +1,8 @@
 // Rolls an update across invented laptops, and shows how far a hidden fault spreads before enough
 // reports come back.
 
-import ./model/outcome { Outcome }
+import ./model/outcome { Outcome, seats_of }
+import ./model/policy { Brief }
 import ./model/scenario { Scenario }
 import ./model/validation { Problem }
 import ./model/world { World }
@@ -39,6 +40,19 @@ export fn run(scenario: Scenario) -> Outcome fails Problem uses nothing {
         report.laptop == id and report.status == laptop.known and report.arrives_at < scenario.hours
       }
     }
+  }
+
+  // Each hour's ring, and the halt, are what the policy makes of the reports that had arrived by
+  // then.
+  claim if succeeds {
+    brief = Brief {
+      seats: seats_of(result.laptops),
+      group_count: scenario.fleet.hardware.size,
+      rules: scenario.policy.team,
+    }
+
+    policy.was_followed(result.timeline, brief, result.reports)
+      and result.halted_at == policy.standing_after(scenario.hours, brief, result.reports).halted_at
   }
 
   validate(scenario)

@@ -2,7 +2,7 @@
 
 import ./laptop { Laptop }
 import ./reports { Report, Status }
-import ./team { Member, Team }
+import ./team { Member, Seat, Team }
 
 // How many laptops are really in each state.
 pub data Truth {
@@ -42,7 +42,7 @@ pub data Snapshot {
 // What happened to one laptop.
 pub data History {
   // The position of its hardware group.
-  group: Int,
+  group: Size,
   ring: Int,
   // Whether it has the fault, or would have if it installed.
   is_at_risk: Bool,
@@ -63,6 +63,10 @@ pub data Outcome {
   laptops: List<History>,
   // Those that reached the team, in the order in which they did.
   reports: List<Report>,
+}
+
+pub spec fn seats_of(laptops: [History]) -> [Seat] {
+  laptops.map(laptop => Seat { group: laptop.group, ring: laptop.ring })
 }
 
 pub fn snapshot(laptops: [Laptop], team: Team, neighbor_mb: Int) -> Snapshot {

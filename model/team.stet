@@ -5,7 +5,10 @@ import ./reports { Report, Status }
 import ./scenario { TeamRules }
 import ./updater { Order }
 
-// The team's record of one laptop. `group` is the position of its hardware group.
+// A laptop's place in the rollout. `group` is the position of its hardware group.
+pub data Seat { group: Size, ring: Int }
+
+// The team's record of one laptop.
 pub data Member { group: Size, ring: Int, status: Status = :silent }
 
 pub type Team {
@@ -28,15 +31,26 @@ pub type Team {
     0 <= report.laptop < @members.size
       and (report.status != :faulty or @members[report.laptop].status == :faulty)
   }
+  claim every laptop, member in @members { member.status == latest_news(@inbox, laptop) }
+  claim every method {
+    @seats() == (old self).seats() and @group_count == old @group_count
+  }
   // A halt is final, and only a decision halts or widens.
   claim every method {
     if old @halted_at is not none { @halted_at == old @halted_at and @ring == old @ring }
   }
-  claim every method except [decide] { @halted_at == old @halted_at and @ring == old @ring }
+  claim every method except [decide] {
+    @halted_at == old @halted_at and @ring == old @ring and @ring_opened_at == old @ring_opened_at
+  }
 
-// Each seat is a laptop's hardware group and its ring.
-pub fn Team.new(seats: [(Size, Int)], group_count: Size) -> Team {
-  Team { members: seats.map(((group, ring)) => Member { group, ring }), group_count }
+pub fn Team.new(seats: [Seat], group_count: Size) -> Team {
+  claim result.seats() == seats
+
+  Team { members: seats.map(seat => Member { group: seat.group, ring: seat.ring }), group_count }
+}
+
+pub spec fn Team.seats(self) -> [Seat] {
+  @members.map(member => Seat { group: member.group, ring: member.ring })
 }
 
 pub fn Team.order_for(self, laptop: Int) -> Order {
@@ -61,8 +75,10 @@ pub fn Team.receive(edit self, report: Report, now: Int) {
 
 // Halts, widens by one ring or waits.
 pub fn Team.decide(edit self, rules: TeamRules, now: Int) {
-  spec halts = calls_for_halt(old self, rules)
-  spec widens = old @halted_at is none and not halts and has_passed(old self, rules, now)
+  spec halts = calls_for_halt(old @members, old @group_count, rules)
+  spec widens = old @halted_at is none
+    and not halts
+    and has_passed(old @members, old @group_count, rules, old @ring, now - old @ring_opened_at)
 
   claim if old @halted_at is none {
     @halted_at == if halts { some(now) } else { none }
@@ -144,10 +160,21 @@ fn weigh_groups(members: [Member], ring: Int, group_count: Size) -> List<Evidenc
 
 // The policy, as the claims state it. A `group` of none stands for the whole fleet.
 
-spec fn calls_for_halt(team: Team, rules: TeamRules) -> Bool {
-  has_too_many_faults(team.members, rules, none)
+// A laptop only ever moves down the list of statuses, whatever order its reports arrive in.
+pub spec fn latest_news(reports: [Report], laptop: Int) -> Status {
+  if has_said(reports, laptop, :faulty) { return :faulty }
+  if has_said(reports, laptop, :healthy) { return :healthy }
+  if has_said(reports, laptop, :installed) { :installed } else { :silent }
+}
+
+spec fn has_said(reports: [Report], laptop: Int, status: Status) -> Bool {
+  any report in reports { report.laptop == laptop and report.status == status }
+}
+
+pub spec fn calls_for_halt(members: [Member], group_count: Int, rules: TeamRules) -> Bool {
+  has_too_many_faults(members, rules, none)
     or (rules.judges_each_group
-      and any group in 0..team.group_count { has_too_many_faults(team.members, rules, group) })
+      and any group in 0..group_count { has_too_many_faults(members, rules, group) })
 }
 
 spec fn has_too_many_faults(members: [Member], rules: TeamRules, group: Int?) -> Bool {
@@ -156,12 +183,18 @@ spec fn has_too_many_faults(members: [Member], rules: TeamRules, group: Int?) ->
     and faulty * 100 >= rules.halt_percent * (reporting(members, :healthy, group) + faulty)
 }
 
-spec fn has_passed(team: Team, rules: TeamRules, now: Int) -> Bool {
-  pilot = rules.pilots.get(team.ring) else return false
-  now >= team.ring_opened_at + pilot.min_hours
-    and has_enough_healthy(team.members, team.ring, pilot.healthy_percent, none)
-    and (not rules.judges_each_group or every group in 0..team.group_count {
-      has_enough_healthy(team.members, team.ring, pilot.healthy_percent, group)
+pub spec fn has_passed(
+  members: [Member],
+  group_count: Int,
+  rules: TeamRules,
+  ring: Int,
+  hours_open: Int,
+) -> Bool {
+  pilot = rules.pilots.get(ring) else return false
+  hours_open >= pilot.min_hours
+    and has_enough_healthy(members, ring, pilot.healthy_percent, none)
+    and (not rules.judges_each_group or every group in 0..group_count {
+      has_enough_healthy(members, ring, pilot.healthy_percent, group)
     })
 }
 

@@ -7,7 +7,8 @@ fn policy(healthy_percent: Int = 75, min_hours: Int = 0) -> TeamRules {
 
 // There are three rings of four laptops, and the last laptop of each is in hardware group 1.
 fn new_team() -> Team {
-  Team.new(List.filled_by(12, laptop => (Size(if laptop % 4 == 3 { 1 } else { 0 }), laptop / 4)), 2)
+  seats = List.filled_by(12, id => Seat { group: if id % 4 == 3 { 1 } else { 0 }, ring: id / 4 })
+  Team.new(seats, 2)
 }
 
 fn Team.hear_from(edit self, laptops: [Int], status: Status) {

@@ -5,11 +5,12 @@ import ./enrollment
 import ./health
 import ./laptop { Laptop }
 import ./network { Peer }
-import ./outcome { Outcome, Snapshot }
+import ./outcome { Outcome, Snapshot, seats_of }
+import ./policy { Brief, Standing }
 import ./reports { Post, Report, Status }
 import ./routine { Routine }
 import ./scenario { Fleet, HourRange, Scenario }
-import ./team { Team }
+import ./team { Seat, Team }
 import ./updater { Updater }
 
 // A laptop's hardware group, habit and office, as positions in the fleet's lists.
@@ -78,11 +79,12 @@ fn new_laptop(scenario: Scenario, id: Int, placement: Placement) -> Laptop {
 }
 
 fn new_team(scenario: Scenario, placements: [Placement]) -> Team {
-  policy = scenario.policy
   groups = placements.map(placement => placement.group)
   var rng = generator(scenario.seed, :rings)
-  rings = enrollment.assign_rings(groups, policy.team.pilots, policy.picking, edit rng)
-  Team.new(List.filled_by(groups.size, id => (groups[id], rings[id])), scenario.fleet.hardware.size)
+  rings =
+    enrollment.assign_rings(groups, scenario.policy.team.pilots, scenario.policy.picking, edit rng)
+  seats = List.filled_by(groups.size, id => Seat { group: groups[id], ring: rings[id] })
+  Team.new(seats, scenario.fleet.hardware.size)
 }
 
 // The team decides last, so the earliest that a laptop can hear a decision is the next hour.
@@ -134,13 +136,35 @@ fn World.run_offices(edit self) {
 
 fn World.run_team(edit self) {
   proved require @accounts_for_reports(@now)
+  proved require @now >= 0 and @team_follows_policy(@now)
   claim @accounts_for_reports(@now + 1)
+  claim @team_follows_policy(@now + 1)
+  claim @brief() == (old self).brief()
+  claim every hour in 0..=@now {
+    policy.standing_after(hour, @brief(), @team.inbox)
+      == policy.standing_after(hour, (old self).brief(), old @team.inbox)
+  }
+
   claim @team.inbox
     == old @team.inbox + (old @post.in_transit).filter(report => report.arrives_at <= @now)
   claim @team.halted_at == old @team.halted_at
     or (old @team.halted_at is none and @team.halted_at == @now)
 
-  for report in @post.deliver(@now) { @team.receive(report, @now) }
+  spec before = @team.inbox
+  spec brief = @brief()
+  arrived = @post.deliver(@now)
+  for report in arrived { @team.receive(report, @now) }
+
+  prove @brief() == brief
+  prove @team.inbox == before + arrived
+  prove every hour in 0..=@now {
+    policy.standing_after(hour, brief, @team.inbox) == policy.standing_after(hour, brief, before)
+  } by {
+    policy.later_reports_are_ignored(hour, brief, before, arrived)
+  }
+
+  prove @team.inbox.filter(report => report.arrives_at <= @now) == @team.inbox
+  prove policy.records(brief.seats, @team.inbox) == @team.members
   @team.decide(@scenario.policy.team, @now)
 }
 
@@ -161,6 +185,8 @@ pub fn World.outcome(self) -> Outcome {
   // No other report comes back.
   claim every report in result.reports { was_sent(report, @laptops, @scenario.report_delay) }
 
+  claim seats_of(result.laptops) == @team.seats()
+
   laptops = List.filled_by(@laptops.size, id => outcome.history(@laptops[id], @team.members[id]))
   Outcome { timeline: @timeline, halted_at: @team.halted_at, laptops, reports: @team.inbox }
 }
@@ -172,6 +198,19 @@ pub spec fn World.keeps_rules(self) -> Bool {
     and (@team.halted_at is not some(halted) or halted < @now)
     and @scenario.report_delay.min >= 0
     and @accounts_for_reports(@now)
+    and @team.members.size == @laptops.size
+    and @team.group_count == @scenario.fleet.hardware.size
+    and @team_follows_policy(@now)
+    and policy.was_followed(@timeline, @brief(), @team.inbox)
+}
+
+pub spec fn World.brief(self) -> Brief {
+  Brief { seats: @team.seats(), group_count: @team.group_count, rules: @scenario.policy.team }
+}
+
+spec fn World.team_follows_policy(self, hours: Int) -> Bool {
+  policy.standing_after(hours, @brief(), @team.inbox)
+    == Standing { ring: @team.ring, opened_at: @team.ring_opened_at, halted_at: @team.halted_at }
 }
 
 // The team has the reports that arrived before `end`, and the post has all the others that were

@@ -52,7 +52,7 @@ fn plain_laptops(seed: Int, fleet: Fleet, fault: Fault) -> List<PlainLaptop> {
   laptops
 }
 
-fn untouched(group: Int, is_at_risk: Bool) -> History {
+fn untouched(group: Size, is_at_risk: Bool) -> History {
   History {
     group,
     ring: 0,

@@ -1,0 +1,70 @@
+// The team's decisions over a whole run, worked out from nothing but its list of laptops and its
+// reports. Only claims use this.
+
+import ./outcome { Snapshot }
+import ./reports { Report }
+import ./scenario { TeamRules }
+import ./team { Member, Seat }
+
+// Where a rollout stands between one hour and the next.
+pub spec data Standing { ring: Int, opened_at: Int, halted_at: Int? }
+
+// All that the team knows before any report comes.
+pub spec data Brief { seats: List<Seat>, group_count: Int, rules: TeamRules }
+
+// Where the policy leaves a rollout after its first `hours` hours. Each decision is made from the
+// reports that had arrived by then.
+pub spec fn standing_after(hours: Int, brief: Brief, reports: [Report]) -> Standing {
+  if hours <= 0 { return Standing { ring: 0, opened_at: 0, halted_at: none } }
+
+  now = hours - 1
+  before = standing_after(now, brief, reports)
+  members = records(brief.seats, reports.filter(report => report.arrives_at <= now))
+  if before.halted_at is not none {
+    before
+  } else if team.calls_for_halt(members, brief.group_count, brief.rules) {
+    Standing { ..before, halted_at: now }
+  } else if team.has_passed(
+    members,
+    brief.group_count,
+    brief.rules,
+    before.ring,
+    now - before.opened_at,
+  ) {
+    Standing { ..before, ring: before.ring + 1, opened_at: now }
+  } else {
+    before
+  }
+}
+
+pub spec fn records(seats: [Seat], reports: [Report]) -> [Member] {
+  range_list(0, seats.size).map(id => Member {
+    group: seats[id].group,
+    ring: seats[id].ring,
+    status: team.latest_news(reports, id),
+  })
+}
+
+pub spec fn was_followed(timeline: [Snapshot], brief: Brief, reports: [Report]) -> Bool {
+  every hour, snapshot in timeline {
+    standing = standing_after(hour + 1, brief, reports)
+    snapshot.ring == standing.ring and snapshot.is_halted == (standing.halted_at is not none)
+  }
+}
+
+// A report that arrives later makes no difference to what has been decided.
+pub proof fn later_reports_are_ignored(
+  hours: Int,
+  brief: Brief,
+  reports: [Report],
+  later: [Report],
+) {
+  require every report in later { report.arrives_at >= hours }
+  claim standing_after(hours, brief, reports + later) == standing_after(hours, brief, reports)
+
+  if hours > 0 {
+    later_reports_are_ignored(hours - 1, brief, reports, later)
+    prove (reports + later).filter(report => report.arrives_at <= hours - 1)
+      == reports.filter(report => report.arrives_at <= hours - 1)
+  }
+}
