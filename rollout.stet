@@ -1,7 +1,7 @@
 // Rolls an update across invented laptops, and shows how far a hidden fault spreads before enough
 // reports come back.
 
-import ./model/outcome { Outcome, seats_of }
+import ./model/outcome { Outcome, ring_before, seats_of }
 import ./model/policy { Brief }
 import ./model/scenario { Scenario }
 import ./model/validation { Problem }
@@ -53,6 +53,30 @@ export fn run(scenario: Scenario) -> Outcome fails Problem uses nothing {
 
     policy.was_followed(result.timeline, brief, result.reports)
       and result.halted_at == policy.standing_after(scenario.hours, brief, result.reports).halted_at
+  }
+
+  // Silence never counts as success: each ring that has been left had a healthy report from one of
+  // its own laptops by then.
+  claim if succeeds {
+    every hour, snapshot in result.timeline {
+      every ring in 0..snapshot.ring { result.has_good_news_of(ring, hour) }
+    }
+  }
+
+  // There's no halt before a fault report has arrived.
+  claim if succeeds and result.halted_at is some(halted) {
+    any report in result.reports { report.status == :faulty and report.arrives_at <= halted }
+  }
+
+  // Nothing is downloaded without an offer, and no offer gets ahead of the team's decisions.
+  claim if succeeds {
+    every laptop in result.laptops {
+      if laptop.offer_heard_at is some(heard) {
+        laptop.ring <= ring_before(result.timeline, heard)
+      } else {
+        laptop.downloaded_mb == 0 and laptop.installed_at is none
+      }
+    }
   }
 
   validate(scenario)

@@ -69,6 +69,20 @@ pub spec fn seats_of(laptops: [History]) -> [Seat] {
   laptops.map(laptop => Seat { group: laptop.group, ring: laptop.ring })
 }
 
+// Whether a healthy report from one of a ring's own laptops had arrived by an hour.
+pub spec fn Outcome.has_good_news_of(self, ring: Int, hour: Int) -> Bool {
+  any report in @reports {
+    report.status == :healthy
+      and report.arrives_at <= hour
+      and @laptops.get(report.laptop)?.ring == ring
+  }
+}
+
+// The newest ring that was open when an hour began.
+pub spec fn ring_before(timeline: [Snapshot], hour: Int) -> Int {
+  timeline.get(hour - 1)?.ring else 0
+}
+
 pub fn snapshot(laptops: [Laptop], team: Team, neighbor_mb: Int) -> Snapshot {
   var truth = Truth {}, known = Known {}, downloaded_mb = 0
   for laptop in laptops {

@@ -5,6 +5,7 @@ import ./outcome { Snapshot }
 import ./reports { Report }
 import ./scenario { TeamRules }
 import ./team { Member, Seat }
+import ./validation
 
 // Where a rollout stands between one hour and the next.
 pub spec data Standing { ring: Int, opened_at: Int, halted_at: Int? }
@@ -66,5 +67,57 @@ pub proof fn later_reports_are_ignored(
     later_reports_are_ignored(hours - 1, brief, reports, later)
     prove (reports + later).filter(report => report.arrives_at <= hours - 1)
       == reports.filter(report => report.arrives_at <= hours - 1)
+  }
+}
+
+// Whether the pilots can't be passed on silence, nor the rollout halted on it.
+pub spec fn Brief.needs_evidence(self) -> Bool {
+  validation.needs_evidence(@rules) and every ring in 0..@rules.pilots.size {
+    any seat in @seats { seat.ring == ring }
+  }
+}
+
+// Each ring that has been left has a healthy report of its own, and a halt has a fault report.
+pub spec fn has_evidence(hours: Int, brief: Brief, reports: [Report]) -> Bool {
+  standing = standing_after(hours, brief, reports)
+  (every ring in 0..standing.ring {
+    any report in reports {
+      report.status == :healthy
+        and report.arrives_at < hours
+        and brief.seats.get(report.laptop)?.ring == ring
+    }
+  })
+    and if standing.halted_at is some(halted) {
+      any report in reports { report.status == :faulty and report.arrives_at <= halted }
+    }
+}
+
+pub proof fn decisions_have_evidence(hours: Int, brief: Brief, reports: [Report]) {
+  require brief.needs_evidence()
+  claim has_evidence(hours, brief, reports)
+
+  if hours > 0 {
+    decisions_have_evidence(hours - 1, brief, reports)
+    before = standing_after(hours - 1, brief, reports)
+    arrived = reports.filter(report => report.arrives_at <= hours - 1)
+    members = records(brief.seats, arrived)
+    if team.calls_for_halt(members, brief.group_count, brief.rules) {
+      prove any member in members { member.status == :faulty }
+      prove any report in arrived { report.status == :faulty }
+    }
+
+    if team.has_passed(
+      members,
+      brief.group_count,
+      brief.rules,
+      before.ring,
+      hours - 1 - before.opened_at,
+    ) {
+      prove any member in members { member.ring == before.ring }
+      prove any member in members { member.ring == before.ring and member.status == :healthy }
+      prove any report in arrived {
+        report.status == :healthy and brief.seats.get(report.laptop)?.ring == before.ring
+      }
+    }
   }
 }

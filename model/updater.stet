@@ -15,6 +15,7 @@ pub type Updater {
   pub readonly installed_at: Int? = none,
 }
   claim 0 <= @downloaded_mb <= @update_mb
+  claim if @offer_heard_at is none { @downloaded_mb == 0 and @installed_at is none }
   // No laptop installs an incomplete download, or gets more postponements than allowed.
   claim if @installed_at is not none { @downloaded_mb == @update_mb }
   claim 0 <= @postponements <= @max_postponements

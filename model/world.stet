@@ -5,13 +5,14 @@ import ./enrollment
 import ./health
 import ./laptop { Laptop }
 import ./network { Peer }
-import ./outcome { Outcome, Snapshot, seats_of }
+import ./outcome { Outcome, Snapshot, ring_before, seats_of }
 import ./policy { Brief, Standing }
 import ./reports { Post, Report, Status }
 import ./routine { Routine }
 import ./scenario { Fleet, HourRange, Scenario }
 import ./team { Seat, Team }
 import ./updater { Updater }
+import ./validation
 
 // A laptop's hardware group, habit and office, as positions in the fleet's lists.
 data Placement { group: Size, habit: Size, office: Size }
@@ -40,7 +41,7 @@ fn generator(seed: Int, purpose: Purpose, laptop: Int = 0) -> random.Rng {
 
 // The scenario has to have been validated.
 pub fn World.new(take scenario: Scenario) -> World {
-  proved require scenario.report_delay.min >= 0
+  proved require scenario.report_delay.min >= 0 and validation.needs_evidence(scenario.policy.team)
   claim result.keeps_rules() and result.now == 0 and identical(result.scenario, scenario)
 
   placements = place_laptops(scenario.fleet)
@@ -102,6 +103,7 @@ pub fn World.advance(edit self) {
 fn World.run_laptops(edit self) {
   proved require @keeps_rules()
   claim @laptops_keep_rules(@now + 1) and @accounts_for_reports(@now)
+  claim @offers_were_open(@now + 1)
 
   for id in 0..@laptops.size {
     invariant @accounts_for_reports(@now)
@@ -116,7 +118,9 @@ fn World.run_laptops(edit self) {
 
 fn World.run_offices(edit self) {
   proved require @laptops_keep_rules(@now + 1) and @accounts_for_reports(@now)
+  proved require @offers_were_open(@now + 1)
   claim @laptops_keep_rules(@now + 1) and @accounts_for_reports(@now)
+  claim @offers_were_open(@now + 1)
 
   var present = List.filled(@scenario.fleet.offices.size, List<Int>())
   for id, laptop in @laptops {
@@ -186,6 +190,17 @@ pub fn World.outcome(self) -> Outcome {
   claim every report in result.reports { was_sent(report, @laptops, @scenario.report_delay) }
 
   claim seats_of(result.laptops) == @team.seats()
+  claim every hour, snapshot in result.timeline {
+    every ring in 0..snapshot.ring { result.has_good_news_of(ring, hour) }
+  } by {
+    policy.decisions_have_evidence(hour + 1, @brief(), @team.inbox)
+  }
+
+  claim if result.halted_at is some(halted) {
+    any report in result.reports { report.status == :faulty and report.arrives_at <= halted }
+  } by {
+    policy.decisions_have_evidence(@now, @brief(), @team.inbox)
+  }
 
   laptops = List.filled_by(@laptops.size, id => outcome.history(@laptops[id], @team.members[id]))
   Outcome { timeline: @timeline, halted_at: @team.halted_at, laptops, reports: @team.inbox }
@@ -198,13 +213,23 @@ pub spec fn World.keeps_rules(self) -> Bool {
     and (@team.halted_at is not some(halted) or halted < @now)
     and @scenario.report_delay.min >= 0
     and @accounts_for_reports(@now)
-    and @team.members.size == @laptops.size
     and @team.group_count == @scenario.fleet.hardware.size
+    and @brief().needs_evidence()
+    and @offers_were_open(@now)
+    and @team.ring == ring_before(@timeline, @now)
     and @team_follows_policy(@now)
     and policy.was_followed(@timeline, @brief(), @team.inbox)
 }
 
-pub spec fn World.brief(self) -> Brief {
+spec fn World.offers_were_open(self, end: Int) -> Bool {
+  @team.members.size == @laptops.size and every id, laptop in @laptops {
+    if laptop.updater.offer_heard_at is some(heard) {
+      heard < end and @team.members[id].ring <= ring_before(@timeline, heard)
+    }
+  }
+}
+
+spec fn World.brief(self) -> Brief {
   Brief { seats: @team.seats(), group_count: @team.group_count, rules: @scenario.policy.team }
 }
 
