@@ -11,7 +11,7 @@ pub type Laptop {
   pub readonly updater: Updater,
   pub readonly health: Health,
   pub readonly presence: Presence = :asleep,
-  routine: Routine,
+  pub readonly routine: Routine,
   // The user's answers to prompts. They have their own generator so that a policy that asks more
   // often doesn't change the routine.
   answers: random.Rng,
@@ -24,6 +24,7 @@ pub type Laptop {
   claim every method {
     if old @updater.halt_heard_at is not none { @updater == old @updater }
   }
+  claim every method { @health.fate == old @health.fate }
   claim every method { (old @sent).is_prefix_of(@sent) }
 
 pub fn Laptop.new(
@@ -40,6 +41,11 @@ pub fn Laptop.new(
 pub fn Laptop.live(edit self, now: Int, order: Order, habit: Habit, rules: DeviceRules) -> Status? {
   spec was = old @updater
   spec is_due = now >= old @next_check_in_at and not (old @health).is_cut_off()
+
+  // Its day doesn't depend on its orders or the policy.
+  claim (old @routine).after_hour(habit, now) is some((routine, presence))
+    and identical(@routine, routine)
+    and @presence == presence
 
   // It hears a halt, or sends a report, only when it's connected and due to check in.
   claim if @updater.halt_heard_at != old @updater.halt_heard_at or result is not none {

@@ -52,6 +52,13 @@ pub fn Routine.advance(edit self, habit: Habit, now: Int) -> Presence {
   }
 }
 
+// `advance` in a form that claims can call. To a proof, it's none if that doesn't return.
+pub fn Routine.after_hour(self, habit: Habit, now: Int) -> (Routine, Presence)? {
+  var next = copy self
+  presence = next.advance(habit, now)
+  (next, presence)
+}
+
 fn day_after(day: Day, habit: Habit, edit rng: random.Rng) -> Day {
   match day {
     :on_trip => if rng.below(habit.trips.mean_days) != 0 { return :on_trip }

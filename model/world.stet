@@ -2,14 +2,14 @@
 
 import random
 import ./enrollment
-import ./health
+import ./health { Fate }
 import ./laptop { Laptop }
 import ./network { Peer }
 import ./outcome { Outcome, Snapshot, ring_before, seats_of }
 import ./policy { Brief, Standing }
 import ./reports { Post, Report, Status }
 import ./routine { Routine }
-import ./scenario { Fleet, HourRange, Scenario }
+import ./scenario { Fault, Fleet, HourRange, Scenario }
 import ./team { Seat, Team }
 import ./updater { Updater }
 import ./validation
@@ -30,7 +30,9 @@ pub type World {
   pub readonly now: Int = 0,
   pub readonly timeline: List<Snapshot> = [],
 }
-  claim every method { identical(@scenario, old @scenario) }
+  claim every method {
+    identical(@scenario, old @scenario) and @placements == old @placements
+  }
 
 // Each laptop has a generator for each purpose, so that no policy can shift another's draws.
 type Purpose = rings | routine | fate | answers | report_delays
@@ -43,6 +45,16 @@ fn generator(seed: Int, purpose: Purpose, laptop: Int = 0) -> random.Rng {
 pub fn World.new(take scenario: Scenario) -> World {
   proved require scenario.report_delay.min >= 0 and validation.needs_evidence(scenario.policy.team)
   claim result.keeps_rules() and result.now == 0 and identical(result.scenario, scenario)
+
+  // No policy goes into a laptop's place, its fault or its routine.
+  claim result.placements == place_laptops(scenario.fleet)
+    and result.laptops.size == result.placements.size
+  claim every id, laptop in result.laptops {
+    placement = result.placements[id]
+    laptop.health.fate
+        == fate_of(scenario.seed, scenario.fleet, scenario.update.fault, id, placement)
+      and identical(laptop.routine, routine_of(scenario.seed, scenario.fleet, id, placement))
+  }
 
   placements = place_laptops(scenario.fleet)
   laptops = List.filled_by(placements.size, id => new_laptop(scenario, id, placements[id]))
@@ -68,15 +80,20 @@ fn place_laptops(fleet: Fleet) -> List<Placement> {
 }
 
 fn new_laptop(scenario: Scenario, id: Int, placement: Placement) -> Laptop {
-  fleet = scenario.fleet
-  var fate_rng = generator(scenario.seed, :fate, id)
-  fate =
-    health.draw_fate(scenario.update.fault, fleet.hardware[placement.group].name, edit fate_rng)
-  utc_offset = fleet.offices[placement.office].utc_offset
-  routine =
-    Routine.new(fleet.habits[placement.habit], utc_offset, generator(scenario.seed, :routine, id))
+  fate = fate_of(scenario.seed, scenario.fleet, scenario.update.fault, id, placement)
+  routine = routine_of(scenario.seed, scenario.fleet, id, placement)
   updater = Updater.new(scenario.update.size_mb, scenario.policy.devices.max_postponements)
   Laptop.new(updater, fate, routine, generator(scenario.seed, :answers, id))
+}
+
+fn fate_of(seed: Int, fleet: Fleet, fault: Fault, id: Int, placement: Placement) -> Fate {
+  var rng = generator(seed, :fate, id)
+  health.draw_fate(fault, fleet.hardware[placement.group].name, edit rng)
+}
+
+fn routine_of(seed: Int, fleet: Fleet, id: Int, placement: Placement) -> Routine {
+  utc_offset = fleet.offices[placement.office].utc_offset
+  Routine.new(fleet.habits[placement.habit], utc_offset, generator(seed, :routine, id))
 }
 
 fn new_team(scenario: Scenario, placements: [Placement]) -> Team {
@@ -92,6 +109,7 @@ fn new_team(scenario: Scenario, placements: [Placement]) -> Team {
 pub fn World.advance(edit self) {
   proved require @keeps_rules()
   claim @keeps_rules() and @now == old @now + 1
+  claim @has_kept_its_days(old self)
 
   @run_laptops()
   @run_offices()
@@ -104,6 +122,7 @@ fn World.run_laptops(edit self) {
   proved require @keeps_rules()
   claim @laptops_keep_rules(@now + 1) and @accounts_for_reports(@now)
   claim @offers_were_open(@now + 1)
+  claim @has_kept_its_days(old self)
 
   for id in 0..@laptops.size {
     invariant @accounts_for_reports(@now)
@@ -121,6 +140,14 @@ fn World.run_offices(edit self) {
   proved require @offers_were_open(@now + 1)
   claim @laptops_keep_rules(@now + 1) and @accounts_for_reports(@now)
   claim @offers_were_open(@now + 1)
+
+  // An office doesn't change a laptop's days or its health.
+  claim @laptops.size == old @laptops.size and every id, laptop in @laptops {
+    was = (old @laptops)[id]
+    identical(laptop.routine, was.routine)
+      and laptop.presence == was.presence
+      and laptop.health == was.health
+  }
 
   var present = List.filled(@scenario.fleet.offices.size, List<Int>())
   for id, laptop in @laptops {
@@ -219,6 +246,20 @@ pub spec fn World.keeps_rules(self) -> Bool {
     and @team.ring == ring_before(@timeline, @now)
     and @team_follows_policy(@now)
     and policy.was_followed(@timeline, @brief(), @team.inbox)
+}
+
+// Each laptop has its fault still, and its routine has moved on by an hour that no policy goes
+// into.
+spec fn World.has_kept_its_days(self, before: World) -> Bool {
+  @laptops.size == before.laptops.size and every id, laptop in @laptops {
+    was = before.laptops[id]
+    laptop.health.fate == was.health.fate
+      and before.placements.get(id) is some(placement)
+      and before.scenario.fleet.habits.get(placement.habit) is some(habit)
+      and was.routine.after_hour(habit, before.now) is some((routine, presence))
+      and identical(laptop.routine, routine)
+      and laptop.presence == presence
+  }
 }
 
 spec fn World.offers_were_open(self, end: Int) -> Bool {

@@ -2,10 +2,9 @@
 // the team's decisions from the run, since tests/audit.tests checks those. It shares only the
 // generators, the routine, the draw of a fate and the split of an office's hour with the real code.
 
-import ./health { Fate }
 import ./outcome { History, Truth }
 import ./routine { Presence }
-import ./scenario { Fault, Habit }
+import ./scenario { Habit }
 import /rollout
 import /tests/invented
 
