@@ -15,7 +15,7 @@ pub type Laptop {
   // The user's answers to prompts. They have their own generator so that a policy that asks more
   // often doesn't change the routine.
   answers: random.Rng,
-  next_check_in_at: Int = 0,
+  pub readonly next_check_in_at: Int = 0,
   last_sent: Status = :silent,
   // Each status that it has reported, with the hour at which it did.
   pub readonly sent: ProofOnly<List<(Status, Int)>> = proof_only([]),

@@ -110,6 +110,9 @@ pub fn World.advance(edit self) {
   proved require @keeps_rules()
   claim @keeps_rules() and @now == old @now + 1
   claim @has_kept_its_days(old self)
+  claim every id, laptop in @laptops {
+    obeys_halt((old @laptops)[id], laptop, old @team.halted_at, old @now)
+  }
 
   @run_laptops()
   @run_offices()
@@ -123,6 +126,9 @@ fn World.run_laptops(edit self) {
   claim @laptops_keep_rules(@now + 1) and @accounts_for_reports(@now)
   claim @offers_were_open(@now + 1)
   claim @has_kept_its_days(old self)
+  claim every id, laptop in @laptops {
+    obeys_halt((old @laptops)[id], laptop, @team.halted_at, @now)
+  }
 
   for id in 0..@laptops.size {
     invariant @accounts_for_reports(@now)
@@ -149,8 +155,20 @@ fn World.run_offices(edit self) {
       and laptop.health == was.health
   }
 
+  // It only serves those who are there, and haven't heard a halt or been cut off.
+  claim every id, laptop in @laptops {
+    was = (old @laptops)[id]
+    laptop.updater.halt_heard_at == was.updater.halt_heard_at
+      and (was.is_office_peer() or laptop.updater == was.updater)
+  }
+
+  spec before = @laptops
   var present = List.filled(@scenario.fleet.offices.size, List<Int>())
   for id, laptop in @laptops {
+    invariant every ids in present {
+      every peer in ids { 0 <= peer < before.size and before[peer].is_office_peer() }
+    }
+
     if laptop.is_office_peer() { present[@placements[id].office].push(id) }
   }
 
@@ -260,6 +278,20 @@ spec fn World.has_kept_its_days(self, before: World) -> Bool {
       and identical(laptop.routine, routine)
       and laptop.presence == presence
   }
+}
+
+// Through one hour, a laptop doesn't miss a halt if it checks in, and does nothing in or after the
+// hour in which it hears one.
+spec fn obeys_halt(was: Laptop, laptop: Laptop, halted_at: Int?, now: Int) -> Bool {
+  is_due = now >= was.next_check_in_at and not was.health.is_cut_off()
+  (if halted_at is not none and is_due and laptop.presence.is_online {
+    laptop.updater.halt_heard_at is not none
+  })
+    and if laptop.updater.halt_heard_at is not none {
+      laptop.updater.downloaded_mb == was.updater.downloaded_mb
+        and laptop.updater.installed_at == was.updater.installed_at
+    }
+    and if was.updater.halt_heard_at is not none { laptop.updater == was.updater }
 }
 
 spec fn World.offers_were_open(self, end: Int) -> Bool {
