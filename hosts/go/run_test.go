@@ -61,6 +61,22 @@ func TestTheTruthComesBackBesideWhatWasKnown(t *testing.T) {
 	expect(t, outcome.Reports[2], Report{Laptop: pilot, Status: Healthy, SentAt: 12, ArrivesAt: 17})
 }
 
+func TestASlowDownloadIsCounted(t *testing.T) {
+	s := tenDesks()
+	s.Fleet.Offices[0].UplinkMBPerHour = 100
+	timeline := mustRun(t, s).Timeline
+	expect(t, timeline[0].Truth, Truth{Awake: 10, Downloading: 2})
+	expect(t, timeline[1].Truth, Truth{Awake: 10, AwaitingRestart: 2})
+}
+
+func TestEachStatusKeepsItsMeaning(t *testing.T) {
+	var statuses []Status
+	for _, report := range mustRun(t, tenDesks()).Reports[:6] {
+		statuses = append(statuses, report.Status)
+	}
+	expect(t, [6]Status(statuses), [6]Status{Installed, Installed, Healthy, Healthy, Faulty, Faulty})
+}
+
 func TestARareGroupIsPickedAndJudged(t *testing.T) {
 	s := tenDesks()
 	s.Fleet.Hardware = append([]HardwareGroup{{"common", []Cohort{{990, "desk", "Tromsø"}}}}, s.Fleet.Hardware...)
