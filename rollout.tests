@@ -1,6 +1,6 @@
 import ./model/outcome { Known, Truth }
 import ./model/samples
-import ./model/scenario { Absence, Cohort, HourRange, Office }
+import ./model/scenario { Absence, Cohort, HourRange, Office, Picking }
 
 fn install_hours(outcome: Outcome) -> List<Int> {
   outcome.laptops.filter_map(laptop => laptop.installed_at).sorted()
@@ -108,6 +108,18 @@ test "each laptop keeps its own office's hours and its own user's habit" {
   laptops = run(scenario).laptops
   expect laptops[..10].all(laptop => laptop.offer_heard_at == 0 and laptop.postponements == 0)
   expect laptops[10].offer_heard_at == 19 and laptops[10].postponements == 2
+}
+
+test "any laptop may be picked for the pilot, depending on the seed" {
+  var scenario = Scenario { ..samples.ten_desks(), hours: 0 }, picked = Set<Int>()
+  scenario.policy.picking = each(Picking.all)
+  for seed in 0..100 {
+    for id, laptop in run(Scenario { ..scenario, seed }).laptops {
+      if laptop.ring == 0 { picked.add(id) }
+    }
+  }
+
+  expect picked.size == 10
 }
 
 test "a run can have no hours, or no laptops" {

@@ -47,3 +47,10 @@ test "fates follow the fault's chances and delays, on the listed hardware alone"
     expect (count - expected).abs() < 150
   }
 }
+
+test "each hardware group has its own chance of the fault" {
+  risks: List<Risk> = [Risk { hardware: "new", chance: 0.0 }, Risk { hardware: "old", chance: 1.0 }]
+  var rng = random.new(1)
+  expect draw_fate(Fault { risks }, "old", edit rng) == :fails_loudly(1)
+  expect draw_fate(Fault { risks }, "new", edit rng) == :sound
+}

@@ -16,6 +16,10 @@ test "without sharing, the uplink is split evenly, and what one doesn't need goe
   expect plan(office(60, 0), [0, 0, 0], true) == [(20, 0), (20, 0), (20, 0)]
 }
 
+test "what can't be split evenly goes first to those that need least" {
+  expect plan(office(5, 0), [0, 20, 10], false) == [(1, 0), (2, 0), (2, 0)]
+}
+
 test "neighbors share a download that's still partial" {
   expect plan(office(60, 500), [0, 10, 5], true) == [(0, 70), (60, 0), (0, 65)]
   expect plan(office(0, 500), [0, 10, 5], true) == [(0, 10), (0, 0), (0, 5)]

@@ -65,3 +65,31 @@ test "trips and leave take the same shares in the first hour as in the long run"
     expect is_near(seen, :offline, 0.1) and is_near(seen, :traveling, 0.15)
   }
 }
+
+test "a day at home or on a trip lasts for a whole shift, even one that passes midnight" {
+  trips = Absence { daily_chance: 0.3, mean_days: 2 }
+  habit = Habit { ..never_stops(), start_hour: 20, home_chance: 0.5, trips }
+  shifts = live(habit, 17 + 100 * 24, utc_offset: 3)[17..].chunks(24).map(shift => Set.of(shift))
+  expect shifts.all(places => places.size == 1)
+}
+
+test "a trip's length counts days off too" {
+  // Trips of one day alternate with ordinary days, so Wednesday is spent where Monday was.
+  trips = Absence { daily_chance: 1.0, mean_days: 1 }
+  workdays = [true, false, true, true, false, false, false]
+  week = live(Habit { ..never_stops(), workdays, trips }, 168)
+  expect week[0] == week[48] and week[48] != week[72]
+}
+
+test "anyone may nap, and only a traveler is ever offline" {
+  trips = Absence { daily_chance: 0.3, mean_days: 2 }
+  expect awake_hours(
+    live(Habit { ..never_stops(), trips, home_chance: 0.5, nap_chance: 1.0 }, 2400)
+  ).is_empty()
+  expect not live(Habit { ..never_stops(), home_chance: 0.5, offline_chance: 1.0 }, 2400)
+    .has(:offline)
+}
+
+test "someone who always works from home is there for a shift that began before hour 0" {
+  expect live(Habit { ..never_stops(), start_hour: 20, home_chance: 1.0 }, 1) == [:home]
+}
