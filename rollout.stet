@@ -12,6 +12,7 @@ export fn validate(scenario: Scenario) fails Problem { validation.validate(scena
 
 // Simulates a rollout. The same scenario always gives the same outcome.
 export fn run(scenario: Scenario) -> Outcome fails Problem uses nothing {
+  claim if validate(scenario) succeeds { succeeds } else { fails }
   claim if succeeds { result.timeline.size == scenario.hours }
 
   // No laptop installs an incomplete download, or gets more postponements than allowed.

@@ -1,4 +1,6 @@
 import ./samples
+import ./scenario { Cohort, HardwareGroup, Risk }
+import /rollout
 
 // Returns the problem that an edit makes in a valid scenario.
 fn problem(change: fn(edit Scenario)) -> Text {
@@ -53,4 +55,82 @@ test "a length may be 0 only if it's never used" {
     .starts_with("update.fault.delay.min is 0")
   expect problem((edit s) => s.policy.devices.postpone_hours = 0)
     .starts_with("policy.devices.postpone_hours is 0")
+}
+
+// Has two of everything, so that a check of just the first would be noticed.
+fn two_of_each() -> Scenario {
+  var s = samples.ten_failing_desks(3)
+  s.fleet.habits.push(Habit { ..s.fleet.habits[0], name: "roamer", home_chance: 0.5 })
+  s.fleet.habits[1].trips = Absence { daily_chance: 0.5, mean_days: 1 }
+  s.fleet.habits[1].leave = Absence { daily_chance: 0.1, mean_days: 1 }
+  s.fleet.offices.push(Office { ..s.fleet.offices[0], name: "Rome" })
+  cohort = Cohort { laptops: 10, habit: "roamer", office: "Rome" }
+  s.fleet.hardware.push(HardwareGroup { name: "old", cohorts: [cohort, cohort] })
+  s.update.fault.risks.push(Risk { hardware: "old", chance: 0.5 })
+  s.policy.team.pilots.push(s.policy.team.pilots[0])
+  s.policy.shares_downloads = true
+  s
+}
+
+fn refused_field(change: fn(edit Scenario)) -> Text? {
+  var scenario = two_of_each()
+  change(edit scenario)
+  validate(scenario) catch e { return e.field }
+  none
+}
+
+// A field is refused just outside its range, and at each end of it the scenario can be run. The Go
+// tests check that a refusal names the right field.
+fn expect_range(least: Int, most: Int, set: fn(edit Scenario, Int)) {
+  for number in [least - 1, most + 1] {
+    expect refused_field((edit s) => set(edit s, number)) is not none
+  }
+
+  for number in [least, most] {
+    var scenario = two_of_each()
+    set(edit scenario, number)
+    expect rollout.run(scenario) succeeds
+  }
+}
+
+const billion = 1_000_000_000
+
+test "each number of a habit or an office has its range" {
+  expect_range(0, 23, (edit s, n) => s.fleet.habits[1].start_hour = n)
+  expect_range(0, 24, (edit s, n) => s.fleet.habits[1].hours_per_day = n)
+  expect_range(1, billion, (edit s, n) => s.fleet.habits[1].trips.mean_days = n)
+  expect_range(1, billion, (edit s, n) => s.fleet.habits[1].leave.mean_days = n)
+  expect_range(0, billion, (edit s, n) => s.fleet.habits[1].home_mb_per_hour = n)
+  expect_range(0, billion, (edit s, n) => s.fleet.habits[1].trip_mb_per_hour = n)
+  expect_range(-12, 14, (edit s, n) => s.fleet.offices[1].utc_offset = n)
+  expect_range(0, billion, (edit s, n) => s.fleet.offices[1].uplink_mb_per_hour = n)
+  expect_range(0, billion, (edit s, n) => s.fleet.offices[1].neighbor_mb_per_hour = n)
+}
+
+test "each number of an update or a policy has its range" {
+  expect_range(1, billion, (edit s, n) => s.update.size_mb = n)
+  expect_range(3, billion, (edit s, n) => s.update.fault.delay.max = n)
+  expect_range(5, billion, (edit s, n) => s.report_delay.max = n)
+  expect_range(1, 28, (edit s, n) => s.policy.team.pilots[1].laptops = n)
+  expect_range(0, billion, (edit s, n) => s.policy.team.pilots[1].min_hours = n)
+  expect_range(1, 100, (edit s, n) => s.policy.team.pilots[1].healthy_percent = n)
+  expect_range(1, billion, (edit s, n) => s.policy.team.halt_faults = n)
+  expect_range(0, 100, (edit s, n) => s.policy.team.halt_percent = n)
+  expect_range(1, billion, (edit s, n) => s.policy.devices.check_in_hours = n)
+  expect_range(0, billion, (edit s, n) => s.policy.devices.soak_hours = n)
+  expect_range(0, billion, (edit s, n) => s.policy.devices.max_postponements = n)
+  expect_range(1, billion, (edit s, n) => s.policy.devices.postpone_hours = n)
+}
+
+test "the whole fleet may have a billion laptops, but no more" {
+  expect refused_field((edit s) => s.fleet.hardware[1].cohorts[1].laptops = billion - 20) is none
+  expect refused_field((edit s) => s.fleet.hardware[1].cohorts[1].laptops = billion - 19)
+    == "fleet.hardware[1].cohorts[1].laptops"
+}
+
+test "names are checked in every list, and not just at its start" {
+  expect refused_field((edit s) => s.fleet.hardware[1].name = "slim") == "fleet.hardware[1]"
+  expect refused_field((edit s) => s.fleet.habits[1].name = "desk") == "fleet.habits[1]"
+  expect refused_field((edit s) => s.update.fault.risks[1].hardware = "Old")
+    == "update.fault.risks[1].hardware"
 }
