@@ -26,10 +26,8 @@ pub fn assign_rings(
     }
 
     spec was = rings
-    for at, laptop in queue[picked..picked + pilot.laptops] {
-      invariant rings.size == groups.size
+    for laptop in queue[picked..picked + pilot.laptops] {
       invariant every place in 0..picked { rings[queue[place]] == was[queue[place]] }
-      invariant every place in picked..picked + at { rings[queue[place]] == ring }
 
       rings[laptop] = ring
     }

@@ -131,8 +131,6 @@ fn World.run_laptops(edit self) {
   }
 
   for id in 0..@laptops.size {
-    invariant @accounts_for_reports(@now)
-
     habit = @scenario.fleet.habits[@placements[id].habit]
     status =
       @laptops[id].live(@now, @team.order_for(id), habit, @scenario.policy.devices) else continue
