@@ -27,13 +27,16 @@
 - When each hardware group is judged, one with no laptops in a ring doesn't hold that ring back.
 - A laptop checks in at its first connected hour after the interval has passed. It reports only if
   its status has changed, and then only the latest. Reports can overtake each other, but none is lost.
+  It goes on reporting after it has heard a halt.
 - A laptop asks for a restart in the first waking hour after its download is complete, even offline.
-  A postponement lasts for hours on the clock, while the soak and the fault's delay count waking hours.
+  A postponement lasts for hours on the clock, while the soak and the fault's delay count waking hours,
+  even offline ones.
 - A download keeps its progress through sleep and travel. The update is fetched from its start, so a
   partial download can be shared.
 - A laptop shares only while it's awake in its own office, and not once it has heard a halt or been
   cut off. The one that's furthest along gets first call on the uplink, the others copy from it, and
-  the rest of the uplink is split evenly. There's no limit on how many copy at once.
+  the rest of the uplink is split evenly, with any odd megabytes for those that need least. There's
+  no limit on how many copy at once.
 - Some people are already on a trip or on leave at hour 0. Travelers keep their office's hours.
 - A laptop that has failed keeps its routine, and still counts as awake.
 - No count, size or number of hours may be over a billion, and nor may the fleet, so that totals fit

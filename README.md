@@ -36,23 +36,44 @@ Start from [the example](hosts/go/example_test.go). Every field is described in
 has the finer rules. Four weeks of 100,000 laptops take about 2.5 seconds and 60 MB.
 
 ## What's proved
-- No laptop installs an incomplete download, or gets more postponements than the policy allows.
-- A laptop hears a halt only after the team has called one, and only when it's connected and due to
-  check in. If it is, it doesn't miss the halt. After that it never downloads or installs.
-- The post delivers no report early or twice, and loses none. The team receives none before it
-  arrives, and counts a laptop as silent unless a report of its own has come. Late good news never
-  hides a reported fault.
-- Each decision to halt, widen or wait is exactly what the policy says of the team's records. A ring
-  is never passed without a healthy report from one of its own laptops, given that it has a laptop
-  and asks for at least 1%. That an empty ring or a share of 0% is refused is only tested.
+These hold for every call of the library's `run` that returns an outcome. It refuses just the
+scenarios that `validate` does.
+- **Decisions use only reports that have arrived.** Each hour's ring, and the halt, are exactly what
+  the policy makes of the reports that had arrived by then. There's no halt without a fault report,
+  and late good news never hides one.
+- **Silence never counts as success.** No ring is left until a healthy report has arrived from one
+  of its own laptops, and no laptop downloads or installs before its ring has opened.
+- **Reports are real, and none is lost.** Each one that a laptop sends reaches the team within the
+  scenario's range of delays, unless the run ends first, and no other does. A laptop that has
+  installed reports any change at its next check-in, even after a halt. It says healthy only once
+  its soak is over, and faulty once it has failed. Every waking hour after it has installed counts
+  toward the soak and the fault's delay, even offline.
+- **A halt is obeyed once it's heard.** A laptop hears it at its first check-in after the team has
+  called it, and in no other way. From that hour on it never downloads or installs. Until then, one
+  that has heard an offer downloads at its full speed at home or on a trip, and asks for a restart
+  whenever it's awake and one is due. It downloads nothing while asleep or offline.
+- **No laptop installs an incomplete download,** or gets more postponements than the policy allows.
+- **No policy changes a laptop's days or its fault.** Both are drawn by functions that aren't given
+  the policy. Each hour then keeps the fault, and moves the routine on without the policy.
+
+When a laptop reports, how fast it downloads and when it asks for a restart are proved of one hour
+of its own (`Laptop.live`), given its habit, rules and orders, and whether it's awake, online or cut
+off. That a run gives it the right ones, and does nothing more to it than an office's download, is
+only tested.
 
 ## What's only tested
-- Sleep, trips and leave, the fault's timing, when a laptop is cut off, and what it reports.
-- That a laptop carries on through its hours until it hears a halt.
-- Sharing and bandwidth, picking the rings, the hourly counts, and refusing bad scenarios.
-- That a seed gives the same waking hours and the same laptops at risk under every policy.
-- That a whole run's decisions can be made again from its reports, by a separate plain model.
-- The Go package, including calls from several goroutines.
+- That each laptop gets its own habit, time zone and hardware's risk, and the policy's intervals,
+  and is offered the update as soon as its ring is open. Random runs are lived again by a plain
+  model of the laptops, which has to give the same histories, true counts and reports, each just
+  once.
+- Sleep, trips and leave, the chances of a fault or a postponement, how long a postponement lasts,
+  and when a laptop is cut off.
+- How an office's bandwidth is split and shared, and picking the rings, beyond that no pilot is
+  empty.
+- The hourly counts, and that a laptop's history is copied out correctly, beyond the rules above.
+- That good scenarios are accepted and run without a panic, and that bad ones are refused. The
+  proofs cover only the refusals that the rules above need, such as an empty pilot or a share of 0%.
+- The Go package, including each field in both directions, and calls from several goroutines.
 
 Indexes and arithmetic are checked at run time. If a check fails, or memory runs out, that call
 returns an error and the Go program carries on.

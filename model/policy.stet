@@ -38,6 +38,7 @@ pub spec fn standing_after(hours: Int, brief: Brief, reports: [Report]) -> Stand
   }
 }
 
+// The team's list of laptops, once it has read these reports.
 pub spec fn records(seats: [Seat], reports: [Report]) -> [Member] {
   range_list(0, seats.size).map(id => Member {
     group: seats[id].group,
@@ -70,7 +71,7 @@ pub proof fn later_reports_are_ignored(
   }
 }
 
-// Whether the pilots can't be passed on silence, nor the rollout halted on it.
+// The rules ask for evidence, and each pilot has a laptop that could give it.
 pub spec fn Brief.needs_evidence(self) -> Bool {
   validation.needs_evidence(@rules) and every ring in 0..@rules.pilots.size {
     any seat in @seats { seat.ring == ring }

@@ -292,6 +292,7 @@ spec fn obeys_halt(was: Laptop, laptop: Laptop, halted_at: Int?, now: Int) -> Bo
     and if was.updater.halt_heard_at is not none { laptop.updater == was.updater }
 }
 
+// Each offer was heard before `end`, and in an hour that began with the laptop's ring open.
 spec fn World.offers_were_open(self, end: Int) -> Bool {
   @team.members.size == @laptops.size and every id, laptop in @laptops {
     if laptop.updater.offer_heard_at is some(heard) {
