@@ -1,6 +1,6 @@
 import ./model/outcome { Known, Truth }
 import ./model/samples
-import ./model/scenario { Absence, Cohort, HourRange, Office, Picking }
+import ./model/scenario { Absence, Cohort, HardwareGroup, HourRange, Office, Picking, Ring }
 
 fn install_hours(outcome: Outcome) -> List<Int> {
   outcome.laptops.filter_map(laptop => laptop.installed_at).sorted()
@@ -120,6 +120,16 @@ test "any laptop may be picked for the pilot, depending on the seed" {
   }
 
   expect picked.size == 10
+}
+
+test "picking evenly puts both of two groups in a second pilot of two" {
+  var scenario = Scenario { ..samples.ten_desks(), hours: 0, seed: each(0..20) }
+  scenario.fleet.hardware.push(HardwareGroup { ..scenario.fleet.hardware[0], name: "old" })
+  scenario.policy.picking = :evenly_by_hardware
+  scenario.policy.team.pilots =
+    [3, 2].map(laptops => Ring { laptops, min_hours: 0, healthy_percent: 100 })
+  second_pilot = run(scenario).laptops.filter(laptop => laptop.ring == 1)
+  expect second_pilot.map(laptop => laptop.group) == [0, 1]
 }
 
 test "a run can have no hours, or no laptops" {
