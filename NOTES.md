@@ -24,6 +24,8 @@
 - Only the newest ring's laptops count toward widening. Every ring's count toward a halt, which can
   come even after the last ring has opened.
 - A report that a laptop has installed isn't a success. Only a healthy one is.
+- Picking evenly takes the hardware groups in the same order in every round, and each pilot carries
+  on from the one before. So a pilot with room for every group has each that has laptops left.
 - When each hardware group is judged, one with no laptops in a ring doesn't hold that ring back.
 - A laptop checks in at its first connected hour after the interval has passed. It reports only if
   its status has changed, and then only the latest. Reports can overtake each other, but none is lost.

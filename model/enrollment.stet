@@ -51,12 +51,13 @@ fn picking_order(groups: [Size], picking: Picking, edit rng: random.Rng) -> List
   match picking {
     :at_random => {}
     :evenly_by_hardware => {
-      // Each group's first laptop comes before any group's second, and so on.
-      var turns = List.filled(groups.size, 0), seen = Map<Size, Int>()
-      for laptop in queue {
-        edit count = seen.get_or_insert(groups[laptop], 0)
-        turns[laptop] = count
-        count += 1
+      // Each group's first laptop comes before any group's second, and so on. The groups keep the
+      // order of their first laptops in every round, since a pilot may begin partway through one.
+      var turns = List.filled(groups.size, 0), next_turns = Map<Size, Int>()
+      for at, laptop in queue {
+        edit turn = next_turns.get_or_insert(groups[laptop], at)
+        turns[laptop] = turn
+        turn += queue.size
       }
 
       queue.sort_by_int(laptop => turns[laptop])
