@@ -23,7 +23,7 @@ func timeOf(t *testing.T, call func() error) time.Duration {
 }
 
 // Validate reads each part of a scenario once, which makes it a yardstick on any machine. A run of
-// one hour takes up to about twice as long, and one that searches a list for each laptop over 40 times.
+// one hour takes up to about twice as long, but one that searches lists over 30 times.
 func expectQuickStart(t *testing.T, s Scenario) {
 	t.Helper()
 	s.Hours = 1
@@ -34,13 +34,38 @@ func expectQuickStart(t *testing.T, s Scenario) {
 	}
 }
 
-func TestEachPersonMayHaveAHabitOfTheirOwn(t *testing.T) {
-	s := tenDesks()
-	for i := range largeFleet {
-		habit := s.Fleet.Habits[0]
-		habit.Name = fmt.Sprintf("%06d", i)
-		s.Fleet.Habits = append(s.Fleet.Habits, habit)
-		s.Fleet.Hardware[0].Cohorts = append(s.Fleet.Hardware[0].Cohorts, Cohort{1, habit.Name, "Tromsø"})
+// Each case adds a laptop to the fleet, along with one more item in one of the scenario's lists.
+func TestAnyListMayBeAsLongAsTheFleet(t *testing.T) {
+	addCohort := func(s *Scenario, habit, office string) {
+		s.Fleet.Hardware[0].Cohorts = append(s.Fleet.Hardware[0].Cohorts, Cohort{1, habit, office})
 	}
-	expectQuickStart(t, s)
+	for list, grow := range map[string]func(s *Scenario, name string){
+		"habits": func(s *Scenario, name string) {
+			habit := s.Fleet.Habits[0]
+			habit.Name = name
+			s.Fleet.Habits = append(s.Fleet.Habits, habit)
+			addCohort(s, name, "Tromsø")
+		},
+		"offices": func(s *Scenario, name string) {
+			s.Fleet.Offices = append(s.Fleet.Offices, Office{Name: name})
+			addCohort(s, "desk", name)
+		},
+		"hardware and risks": func(s *Scenario, name string) {
+			s.Fleet.Hardware = append(s.Fleet.Hardware, HardwareGroup{name, []Cohort{{1, "desk", "Tromsø"}}})
+			s.Update.Fault.Risks = append(s.Update.Fault.Risks, Risk{name, 0.5})
+		},
+		"pilots": func(s *Scenario, _ string) {
+			s.Policy.Team.Pilots = append(s.Policy.Team.Pilots, Ring{Laptops: 1, HealthyPercent: 100})
+			addCohort(s, "desk", "Tromsø")
+		},
+	} {
+		t.Run(list, func(t *testing.T) {
+			s := tenDesks()
+			s.Policy.Picking, s.Policy.Team.JudgesEachGroup, s.Policy.SharesDownloads = EvenlyByHardware, true, true
+			for i := range largeFleet {
+				grow(&s, fmt.Sprintf("%06d", i))
+			}
+			expectQuickStart(t, s)
+		})
+	}
 }
