@@ -2,15 +2,21 @@
 
 import random
 import ./reports { Status }
-import ./scenario { Fault }
+import ./scenario { Fault, HardwareGroup }
 
 // The hidden truth about a laptop. It's drawn before the rollout begins, so that the same laptops
 // are at risk under every policy.
 pub type Fate = sound | fails_loudly(Int) | fails_silently(Int)
 
-pub fn draw_fate(fault: Fault, hardware: Str, edit rng: random.Rng) -> Fate {
-  risk = fault.risks.first_where(risk => risk.hardware == hardware) else return :sound
-  if not rng.chance(risk.chance) { return :sound }
+// Each hardware group's chance of the fault, which is 0 if the fault doesn't list it.
+pub fn fault_chances(fault: Fault, hardware: [HardwareGroup]) -> List<F64> {
+  listed = Map.of(fault.risks, risk => (risk.hardware, risk.chance))
+  hardware.map(group => listed.get(group.name) else 0.0)
+}
+
+// `chance` is that of the laptop's hardware group.
+pub fn draw_fate(fault: Fault, chance: F64, edit rng: random.Rng) -> Fate {
+  if not rng.chance(chance) { return :sound }
   delay = rng.between(fault.delay.min, fault.delay.max)
   if rng.chance(fault.silence_chance) { :fails_silently(delay) } else { :fails_loudly(delay) }
 }

@@ -26,13 +26,18 @@ test "only a silent fault cuts a laptop off, and only once it has struck" {
   expect quiet.is_cut_off() and quiet.failed_at == 34
 }
 
+fn chances_of_old_and_new(fault: Fault) -> List<F64> {
+  fault_chances(fault, ["old", "new"].map(name => HardwareGroup { name, cohorts: [] }))
+}
+
 test "fates follow the fault's chances and delays, on the listed hardware alone" {
   risks: List<Risk> = [Risk { hardware: "old", chance: 0.5 }]
   fault = Fault { risks, delay: HourRange { min: 3, max: 4 }, silence_chance: 0.2 }
+  chances = chances_of_old_and_new(fault)
   var rng = random.new(1), counts = Map<Fate, Int>()
   for _ in 0..10_000 {
-    counts.increment(draw_fate(fault, "old", edit rng))
-    expect draw_fate(fault, "new", edit rng) == :sound
+    counts.increment(draw_fate(fault, chances[0], edit rng))
+    expect draw_fate(fault, chances[1], edit rng) == :sound
   }
 
   expect counts.size == 5
@@ -50,7 +55,8 @@ test "fates follow the fault's chances and delays, on the listed hardware alone"
 
 test "each hardware group has its own chance of the fault" {
   risks: List<Risk> = [Risk { hardware: "new", chance: 0.0 }, Risk { hardware: "old", chance: 1.0 }]
+  chances = chances_of_old_and_new(Fault { risks })
   var rng = random.new(1)
-  expect draw_fate(Fault { risks }, "old", edit rng) == :fails_loudly(1)
-  expect draw_fate(Fault { risks }, "new", edit rng) == :sound
+  expect draw_fate(Fault { risks }, chances[0], edit rng) == :fails_loudly(1)
+  expect draw_fate(Fault { risks }, chances[1], edit rng) == :sound
 }

@@ -51,13 +51,14 @@ pub fn World.new(take scenario: Scenario) -> World {
     and result.laptops.size == result.placements.size
   claim every id, laptop in result.laptops {
     placement = result.placements[id]
-    laptop.health.fate
-        == fate_of(scenario.seed, scenario.fleet, scenario.update.fault, id, placement)
+    chances = health.fault_chances(scenario.update.fault, scenario.fleet.hardware)
+    laptop.health.fate == fate_of(scenario.seed, scenario.update.fault, chances, id, placement)
       and identical(laptop.routine, routine_of(scenario.seed, scenario.fleet, id, placement))
   }
 
   placements = place_laptops(scenario.fleet)
-  laptops = List.filled_by(placements.size, id => new_laptop(scenario, id, placements[id]))
+  chances = health.fault_chances(scenario.update.fault, scenario.fleet.hardware)
+  laptops = List.filled_by(placements.size, id => new_laptop(scenario, chances, id, placements[id]))
   report_delays =
     List.filled_by(placements.size, id => generator(scenario.seed, :report_delays, id))
   team = new_team(scenario, placements)
@@ -65,13 +66,13 @@ pub fn World.new(take scenario: Scenario) -> World {
 }
 
 fn place_laptops(fleet: Fleet) -> List<Placement> {
+  habits = positions(fleet.habits.map(habit => habit.name))
+  offices = positions(fleet.offices.map(office => office.name))
   var placements = List<Placement>()
   for group, hardware in fleet.hardware {
     for cohort in hardware.cohorts {
-      habit = fleet.habits.find_where(habit => habit.name == cohort.habit)
-        else panic("names are validated")
-      office = fleet.offices.find_where(office => office.name == cohort.office)
-        else panic("names are validated")
+      habit = habits.get(cohort.habit) else panic("names are validated")
+      office = offices.get(cohort.office) else panic("names are validated")
       placements.grow_by(cohort.laptops, Placement { group, habit, office })
     }
   }
@@ -79,16 +80,23 @@ fn place_laptops(fleet: Fleet) -> List<Placement> {
   placements
 }
 
-fn new_laptop(scenario: Scenario, id: Int, placement: Placement) -> Laptop {
-  fate = fate_of(scenario.seed, scenario.fleet, scenario.update.fault, id, placement)
+fn positions(names: [Text]) -> Map<Text, Size> {
+  var found = Map<Text, Size>()
+  for at, name in names { found[name] = at }
+  found
+}
+
+fn new_laptop(scenario: Scenario, chances: [F64], id: Int, placement: Placement) -> Laptop {
+  fate = fate_of(scenario.seed, scenario.update.fault, chances, id, placement)
   routine = routine_of(scenario.seed, scenario.fleet, id, placement)
   updater = Updater.new(scenario.update.size_mb, scenario.policy.devices.max_postponements)
   Laptop.new(updater, fate, routine, generator(scenario.seed, :answers, id))
 }
 
-fn fate_of(seed: Int, fleet: Fleet, fault: Fault, id: Int, placement: Placement) -> Fate {
+// `chances` has each hardware group's chance of the fault.
+fn fate_of(seed: Int, fault: Fault, chances: [F64], id: Int, placement: Placement) -> Fate {
   var rng = generator(seed, :fate, id)
-  health.draw_fate(fault, fleet.hardware[placement.group].name, edit rng)
+  health.draw_fate(fault, chances[placement.group], edit rng)
 }
 
 fn routine_of(seed: Int, fleet: Fleet, id: Int, placement: Placement) -> Routine {

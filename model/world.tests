@@ -29,12 +29,13 @@ fn plain_laptops(seed: Int, fleet: Fleet, fault: Fault) -> List<PlainLaptop> {
   offsets = Map.of(fleet.offices, office => (office.name, office.utc_offset))
   var laptops = List<PlainLaptop>()
   for group, hardware in fleet.hardware {
+    chance = fault.risks.first_where(risk => risk.hardware == hardware.name)?.chance else 0.0
     for cohort in hardware.cohorts {
       for _ in 0..cohort.laptops {
         id = laptops.size
         habit = habits[cohort.habit]
         var rng = generator(seed, :fate, id)
-        fate = health.draw_fate(fault, hardware.name, edit rng)
+        fate = health.draw_fate(fault, chance, edit rng)
         laptops.push(PlainLaptop {
           history: untouched(group, fate != :sound),
           habit,
