@@ -72,6 +72,16 @@ func TestAProblemSaysWhereAndWhy(t *testing.T) {
 	}
 }
 
+func TestANameInLatin1IsAProblem(t *testing.T) {
+	s := tenDesks()
+	s.Fleet.Hardware[0].Cohorts[0].Office = "Troms\xf8"
+	want := Problem{"fleet.hardware[0].cohorts[0].office", `is "Troms\xf8", which isn't UTF-8`}
+	var problem *Problem
+	if err := Validate(s); !errors.As(err, &problem) || *problem != want {
+		t.Errorf("got %v", err)
+	}
+}
+
 func TestValuesThatTheLibraryCannotHoldAreErrors(t *testing.T) {
 	badText, badPicking := tenDesks(), tenDesks()
 	badText.Fleet.Hardware[0].Name = "\xff"
