@@ -28,36 +28,56 @@ func tenDesks() Scenario {
 	}
 }
 
-// eachNumber visits every int and float64 inside v, with its path.
-func eachNumber(v reflect.Value, path string, visit func(reflect.Value, string)) {
+// eachField visits everything inside v that isn't a struct or a slice, with its path.
+func eachField(v reflect.Value, path string, visit func(reflect.Value, string)) {
 	switch v.Kind() {
 	case reflect.Struct:
 		for i := range v.NumField() {
-			eachNumber(v.Field(i), path+"."+v.Type().Field(i).Name, visit)
+			eachField(v.Field(i), path+"."+v.Type().Field(i).Name, visit)
 		}
 	case reflect.Slice:
 		for i := range v.Len() {
-			eachNumber(v.Index(i), fmt.Sprintf("%s[%d]", path, i), visit)
+			eachField(v.Index(i), fmt.Sprintf("%s[%d]", path, i), visit)
 		}
-	case reflect.Int, reflect.Float64:
+	default:
 		visit(v, path)
 	}
 }
 
+// badValues has an entry for each type of field, which is empty if any value will do.
+var badValues = map[reflect.Type][]any{
+	reflect.TypeFor[int]():     {-99, 1 << 62},
+	reflect.TypeFor[float64](): {-99.0, float64(1 << 62)},
+	reflect.TypeFor[string]():  {"\xff", "cut short \xc3", "\xed\xa0\x80"},
+	reflect.TypeFor[Picking](): {EvenlyByHardware + 1, Picking(255)},
+	reflect.TypeFor[int64]():   {},
+	reflect.TypeFor[bool]():    {},
+	reflect.TypeFor[[7]bool](): {},
+}
+
 // This also shows that each number lands in the library's field of the same name.
-func TestEveryNumberIsChecked(t *testing.T) {
+func TestEveryWrongFieldIsNamed(t *testing.T) {
 	s := tenDesks()
-	if err := Validate(s); err != nil {
-		t.Fatal(err)
-	}
-	eachNumber(reflect.ValueOf(&s).Elem(), "", func(number reflect.Value, path string) {
-		defer number.Set(reflect.ValueOf(number.Interface()))
-		for _, bad := range []int{-99, 1 << 62} {
-			number.Set(reflect.ValueOf(bad).Convert(number.Type()))
-			var problem *Problem
-			err := Validate(s)
-			if !errors.As(err, &problem) || !strings.EqualFold("."+strings.ReplaceAll(problem.Field, "_", ""), path) {
-				t.Errorf("with %s = %d, got %v", path, bad, err)
+	s.Fleet.Habits = append(s.Fleet.Habits, Habit{Name: "idle"})
+	s.Fleet.Offices = append(s.Fleet.Offices, Office{Name: "Rome"})
+	s.Fleet.Hardware = append(s.Fleet.Hardware, HardwareGroup{"old", []Cohort{{1, "idle", "Rome"}, {1, "desk", "Rome"}}})
+	s.Update.Fault.Risks = append(s.Update.Fault.Risks, Risk{"old", 1})
+	mustRun(t, s)
+
+	eachField(reflect.ValueOf(&s).Elem(), "", func(field reflect.Value, path string) {
+		defer field.Set(reflect.ValueOf(field.Interface()))
+		values, isListed := badValues[field.Type()]
+		if !isListed {
+			t.Errorf("badValues has no entry for %s", path)
+		}
+		for _, bad := range values {
+			field.Set(reflect.ValueOf(bad))
+			_, runErr := Run(s)
+			for _, err := range []error{Validate(s), runErr} {
+				var problem *Problem
+				if !errors.As(err, &problem) || !strings.EqualFold("."+strings.ReplaceAll(problem.Field, "_", ""), path) {
+					t.Errorf("with %s = %#v, got %v", path, bad, err)
+				}
 			}
 		}
 	})
