@@ -37,6 +37,13 @@ func (p *Problem) Error() string { return "rollout: " + p.Field + " " + p.Messag
 
 // Validate returns a *Problem if one of the scenario's fields is wrong.
 func Validate(s Scenario) error {
+	if err := checkEncodable(s); err != nil {
+		return err
+	}
+	return validateInLibrary(s)
+}
+
+func validateInLibrary(s Scenario) error {
 	return withHeap(s, DefaultMemoryLimit, func(heap *C.rollout_Heap, input *C.rollout_Scenario) error {
 		var result C.rollout_NothingOrProblem
 		if status := C.rollout_try_validate(heap, input, &result); status != C.rollout_RETURNED {
@@ -55,6 +62,9 @@ func Run(s Scenario) (*Outcome, error) { return RunWithin(s, DefaultMemoryLimit)
 
 // RunWithin is Run with another limit on the library's memory, in bytes. With 0 there's no limit.
 func RunWithin(s Scenario, memoryLimit uint64) (outcome *Outcome, err error) {
+	if err := checkEncodable(s); err != nil {
+		return nil, err
+	}
 	err = withHeap(s, memoryLimit, func(heap *C.rollout_Heap, input *C.rollout_Scenario) error {
 		var result C.rollout_OutcomeOrProblem
 		if status := C.rollout_try_run(heap, input, &result); status != C.rollout_RETURNED {

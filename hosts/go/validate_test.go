@@ -102,12 +102,13 @@ func TestANameInLatin1IsAProblem(t *testing.T) {
 	}
 }
 
-func TestValuesThatTheLibraryCannotHoldAreErrors(t *testing.T) {
+// Validate refuses these first, so this goes around it to make the library stop.
+func TestAStopInTheLibraryIsAnError(t *testing.T) {
 	badText, badPicking := tenDesks(), tenDesks()
 	badText.Fleet.Hardware[0].Name = "\xff"
 	badPicking.Policy.Picking = 7
 	for _, s := range []Scenario{badText, badPicking} {
-		if err := Validate(s); err == nil || !strings.HasPrefix(err.Error(), "rollout: the library stopped") {
+		if err := validateInLibrary(s); err == nil || !strings.HasPrefix(err.Error(), "rollout: the library stopped") {
 			t.Errorf("got %v", err)
 		}
 	}
