@@ -104,6 +104,14 @@ pub fn Laptop.live(edit self, now: Int, order: Order, habit: Habit, rules: Devic
     @updater.installed_at == was.installed_at and @updater.postponements == was.postponements
   }
 
+  // Only a postponement puts a restart off, and for just as long as the rules say.
+  claim @updater.next_prompt_at
+    == if @updater.postponements > was.postponements {
+      now + rules.postpone_hours
+    } else {
+      was.next_prompt_at
+    }
+
   // Each waking hour after it has installed counts toward the soak and the fault, even offline.
   claim @health.hours_used
     == old @health.hours_used

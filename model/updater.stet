@@ -19,6 +19,11 @@ pub type Updater {
   // No laptop installs an incomplete download, or gets more postponements than allowed.
   claim if @installed_at is not none { @downloaded_mb == @update_mb }
   claim 0 <= @postponements <= @max_postponements
+  // Nothing puts a restart off without being counted as a postponement.
+  claim if @postponements == 0 { @next_prompt_at == 0 }
+  claim every method except [prompt] {
+    @next_prompt_at == old @next_prompt_at and @postponements == old @postponements
+  }
   claim every method {
     @update_mb == old @update_mb and @max_postponements == old @max_postponements
   }
@@ -88,6 +93,7 @@ pub fn Updater.prompt(edit self, now: Int, wants_to_postpone: Bool, postpone_hou
   spec is_postponed = is_due and wants_to_postpone and old @postponements < old @max_postponements
 
   claim @postponements == old @postponements + if is_postponed { 1 } else { 0 }
+  claim @next_prompt_at == if is_postponed { now + postpone_hours } else { old @next_prompt_at }
   claim @installed_at == if is_due and not is_postponed { some(now) } else { old @installed_at }
 
   if not @is_prompt_due(now) { return }
