@@ -42,17 +42,21 @@ scenarios that `validate` does.
   the policy makes of the reports that had arrived by then. There's no halt without a fault report,
   and late good news never hides one.
 - **Silence never counts as success.** No ring is left until a healthy report has arrived from one
-  of its own laptops, and no laptop downloads or installs before its ring has opened.
+  of its own laptops, and no laptop downloads or installs before its ring has opened. But a
+  healthy report never goes stale, so a laptop that sends one and is then cut off by the fault still
+  counts as healthy. And a ring doesn't wait for a hardware group that has no laptops in it. Both are
+  open questions in [NOTES.md](NOTES.md).
 - **Reports are real, and none is lost.** Each one that a laptop sends reaches the team within the
   scenario's range of delays, unless the run ends first, and no other does. A laptop that has
   installed reports any change at its next check-in, even after a halt. It says healthy only once
-  its soak is over, and faulty once it has failed. Every waking hour after it has installed counts
-  toward the soak and the fault's delay, even offline.
+  its soak is over, and faulty once it has failed, unless the fault has cut it off. Every waking hour
+  after it has installed counts toward the soak and the fault's delay, even offline.
 - **A halt is obeyed once it's heard.** A laptop hears it at its first check-in after the team has
   called it, and in no other way. From that hour on it never downloads or installs. Until then, one
   that has heard an offer downloads at its full speed at home or on a trip, and asks for a restart
   whenever it's awake and one is due. It downloads nothing while asleep or offline.
 - **No laptop installs an incomplete download,** or gets more postponements than the policy allows.
+  Only a counted postponement puts a restart off, and for just the hours that its rules give.
 - **No policy changes a laptop's days or its fault.** Both are drawn by functions that aren't given
   the policy. Each hour then keeps the fault, and moves the routine on without the policy.
 
@@ -66,14 +70,14 @@ only tested.
   and is offered the update as soon as its ring is open. Random runs are lived again by a plain
   model of the laptops, which has to give the same histories, true counts and reports, each just
   once.
-- Sleep, trips and leave, the chances of a fault or a postponement, how long a postponement lasts,
-  and when a laptop is cut off.
+- Sleep, trips and leave, the chances of a fault or a postponement, and when a laptop is cut off.
 - How an office's bandwidth is split and shared, and picking the rings, beyond that no pilot is
-  empty.
+  empty. That includes that picking evenly is even in every pilot.
 - The hourly counts, and that a laptop's history is copied out correctly, beyond the rules above.
 - That good scenarios are accepted and run without a panic, and that bad ones are refused. The
   proofs cover only the refusals that the rules above need, such as an empty pilot or a share of 0%.
 - The Go package, including each field in both directions, and calls from several goroutines.
 
-Indexes and arithmetic are checked at run time. If a check fails, or memory runs out, that call
-returns an error and the Go program carries on.
+Indexes and arithmetic are checked at run time. If a check fails, or the library needs more than its
+memory limit (2 GB, unless you use `RunWithin`), that call returns an error and the Go program
+carries on. The limit doesn't cover Go's own copy of the outcome.

@@ -39,6 +39,35 @@ test "a fault that silences the pilot holds the rollout, with no halt" {
   expect outcome.timeline[47].known == Known { offered: 2, installed: 2 }
 }
 
+// The next three show what open questions in NOTES.md cost, as they're answered today.
+test "a pilot that's cut off after its soak is passed on its old reports, two weeks later" {
+  var scenario = Scenario { ..samples.ten_failing_desks(6, silence_chance: 1.0), hours: 400 }
+  scenario.policy.team.pilots[0].min_hours = 336
+  outcome = run(scenario)
+  expect outcome.timeline[7].truth.failed == 2
+  expect outcome.timeline.find_where(hour => hour.ring == 1) == 336
+  expect outcome.halted_at is none and outcome.timeline[399].truth.failed == 10
+  expect outcome.timeline[399].known == Known { offered: 10, installed: 10, healthy: 10 }
+}
+
+test "a group that no pilot included gets the update untried, even when each group is judged" {
+  var scenario = samples.ten_failing_desks(1)
+  cohort = Cohort { laptops: 990, habit: "desk", office: "Oslo" }
+  scenario.fleet.hardware.push(HardwareGroup { name: "common", cohorts: [cohort] })
+  scenario.fleet.offices[0].uplink_mb_per_hour = 100_000
+  scenario.policy.team.judges_each_group = true
+  outcome = run(scenario)
+  expect outcome.laptops[..10].all(laptop => laptop.ring == 1 and laptop.failed_at is not none)
+}
+
+test "with no pilot left to hold, a fault that silences every laptop never halts" {
+  var scenario = samples.ten_failing_desks(3, silence_chance: 1.0)
+  scenario.policy.team.pilots = []
+  outcome = run(with_latecomer(scenario, "Oslo"))
+  expect outcome.timeline[4].truth.failed == 10 and outcome.laptops[10].installed_at == 25
+  expect outcome.halted_at is none
+}
+
 test "with sharing, an office fetches the update once" {
   (shares_downloads, server_mb, last_install) = each((true, 100, 15), (false, 1000, 36))
   var scenario = samples.ten_desks()

@@ -24,6 +24,7 @@ pub data Habit {
   trips: Absence = Absence {},
   // The chance that a working hour on a trip has no connection.
   offline_chance: F64 = 0.0,
+  // It begins only if a trip doesn't.
   leave: Absence = Absence {},
   // The chance of putting off a restart, each time that there's a choice.
   postpone_chance: F64 = 0.0,

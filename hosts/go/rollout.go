@@ -22,6 +22,7 @@ import (
 var _ string
 
 // DefaultMemoryLimit is the most bytes that the library takes for one call. RunWithin can change it.
+// Go's own copies of the scenario and the outcome come on top of that.
 const DefaultMemoryLimit = 2 << 30
 
 // ErrOutOfMemory is the error of a call that needed more memory than its limit, or than there was.

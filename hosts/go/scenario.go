@@ -43,7 +43,7 @@ type Habit struct {
 	HomeChance     float64 // that an ordinary day is spent at home and not in the office
 	Trips          Absence
 	OfflineChance  float64 // that a working hour on a trip has no connection
-	Leave          Absence
+	Leave          Absence // begins only if a trip doesn't
 	PostponeChance float64 // of putting off a restart, each time that there's a choice
 	HomeMBPerHour  int
 	TripMBPerHour  int
