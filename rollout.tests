@@ -39,7 +39,7 @@ test "a fault that silences the pilot holds the rollout, with no halt" {
   expect outcome.timeline[47].known == Known { offered: 2, installed: 2 }
 }
 
-// The next three show what open questions in NOTES.md cost, as they're answered today.
+// The next three show weaknesses of a policy, which the library is meant to show.
 test "a pilot that's cut off after its soak is passed on its old reports, two weeks later" {
   var scenario = Scenario { ..samples.ten_failing_desks(6, silence_chance: 1.0), hours: 400 }
   scenario.policy.team.pilots[0].min_hours = 336
