@@ -37,8 +37,16 @@ pub fn Laptop.new(
 }
 
 // Lives through one hour, apart from any download in an office. `order` is what it would be told
-// if it checked in. Returns the status that it reports, if it checks in with something new.
-pub fn Laptop.live(edit self, now: Int, order: Order, habit: Habit, rules: DeviceRules) -> Status? {
+// if it checked in. Returns the status that it reports, if it checks in with something new, or is
+// healthy and `repeats_healthy` is set.
+pub fn Laptop.live(
+  edit self,
+  now: Int,
+  order: Order,
+  habit: Habit,
+  rules: DeviceRules,
+  repeats_healthy: Bool,
+) -> Status? {
   spec was = old @updater
   spec is_due = now >= old @next_check_in_at and not (old @health).is_cut_off()
 
@@ -71,12 +79,13 @@ pub fn Laptop.live(edit self, now: Int, order: Order, habit: Habit, rules: Devic
     }
 
   // Once it has installed, each check-in reports any change, whether or not there's been a halt.
+  // Only good news is ever repeated.
   spec status = (old @health).status(rules.soak_hours)
   claim result
     == if is_due
         and @presence.is_online
         and was.installed_at is not none
-        and status != old @last_sent {
+        and (status != old @last_sent or (repeats_healthy and status == :healthy)) {
           some(status)
         } else {
           none
@@ -121,7 +130,7 @@ pub fn Laptop.live(edit self, now: Int, order: Order, habit: Habit, rules: Devic
   if not @presence.is_awake { return none }
 
   news = if @is_connected() and now >= @next_check_in_at {
-    @check_in(now, order, rules)
+    @check_in(now, order, rules, repeats_healthy)
   } else {
     none
   }
@@ -166,13 +175,19 @@ pub fn Laptop.download(edit self, megabytes: Int) { _ = @updater.download(megaby
 
 fn Laptop.is_connected(self) -> Bool { @presence.is_online and not @health.is_cut_off() }
 
-fn Laptop.check_in(edit self, now: Int, order: Order, rules: DeviceRules) -> Status? {
+fn Laptop.check_in(
+  edit self,
+  now: Int,
+  order: Order,
+  rules: DeviceRules,
+  repeats_healthy: Bool,
+) -> Status? {
   @next_check_in_at = now + rules.check_in_hours
   @updater.hear(order, now)
   if @updater.installed_at is none { return none }
 
   status = @health.status(rules.soak_hours)
-  if status == @last_sent { return none }
+  if status == @last_sent and not (repeats_healthy and status == :healthy) { return none }
   @last_sent = status
   @sent = proof_only(@sent + [(status, now)])
   status

@@ -21,13 +21,21 @@ fn home_worker() -> Habit {
 
 data Week { laptop: Laptop, sent: List<(Int, Status)> }
 
-fn week(habit: Habit, fate: Fate = :sound, offer_at: Int = 0, halt_at: Int = 1000) -> Week {
+fn week(
+  habit: Habit,
+  fate: Fate = :sound,
+  offer_at: Int = 0,
+  halt_at: Int = 1000,
+  repeats_healthy: Bool = false,
+) -> Week {
   routine = Routine.new(habit, 0, random.new(1))
   var laptop = Laptop.new(Updater.new(100, rules.max_postponements), fate, routine, random.new(2))
   var sent = List<(Int, Status)>()
   for now in 0..168 {
     order: Order = if now >= halt_at { :halt } else if now >= offer_at { :update } else { :wait }
-    if laptop.live(now, order, habit, rules) is some(status) { sent.push((now, status)) }
+    if laptop.live(now, order, habit, rules, repeats_healthy) is some(status) {
+      sent.push((now, status))
+    }
   }
 
   Week { laptop, sent }
@@ -79,6 +87,12 @@ test "a laptop that has heard a halt still reports its soak and its fault" {
   expect found.sent == [(13, :installed), (37, :healthy), (57, :faulty)]
 }
 
+test "a laptop repeats only that it's healthy, at every check-in, even after a halt" {
+  found = week(home_worker(), :fails_loudly(20), halt_at: each(13, 1000), repeats_healthy: true)
+  expect found.sent
+    == [(13, :installed), (37, :healthy), (57, :healthy), (61, :healthy), (81, :faulty)]
+}
+
 // Never sleeps, and is on one long trip, with a connection only in the hours that are listed.
 fn trip(online_hours: [Int], trip_mb_per_hour: Int, fate: Fate = :sound) -> Week {
   trips = Absence { daily_chance: 1.0, mean_days: 1_000_000 }
@@ -88,7 +102,7 @@ fn trip(online_hours: [Int], trip_mb_per_hour: Int, fate: Fate = :sound) -> Week
   var sent = List<(Int, Status)>()
   for now in 0..168 {
     habit.offline_chance = if online_hours.has(now) { 0.0 } else { 1.0 }
-    if laptop.live(now, :update, habit, rules) is some(status) { sent.push((now, status)) }
+    if laptop.live(now, :update, habit, rules, false) is some(status) { sent.push((now, status)) }
   }
 
   Week { laptop, sent }

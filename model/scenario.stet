@@ -88,6 +88,9 @@ pub data TeamRules {
   // If this is set, each hardware group in a ring has to reach `healthy_percent` too, and one
   // group's reports are enough for a halt.
   judges_each_group: Bool = false,
+  // How long a healthy report counts for, after the hour in which it was sent. Above 0, a healthy
+  // laptop says so again at every check-in. At 0 it says so once, and that never lapses.
+  healthy_for_hours: Int = 0,
 }
 
 // Some laptops of one hardware group whose users have the same habit and office, given by name.

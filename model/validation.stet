@@ -114,6 +114,7 @@ fn check_policy(policy: Policy, laptops: Int) {
 
   check_number("policy.team.halt_faults", policy.team.halt_faults, 1)
   check_number("policy.team.halt_percent", policy.team.halt_percent, 0, 100)
+  check_number("policy.team.healthy_for_hours", policy.team.healthy_for_hours, 0)
   check_number("policy.devices.check_in_hours", policy.devices.check_in_hours, 1)
   check_number("policy.devices.soak_hours", policy.devices.soak_hours, 0)
   check_number("policy.devices.max_postponements", policy.devices.max_postponements, 0)

@@ -116,6 +116,7 @@ test "each number of an update or a policy has its range" {
   expect_range(1, 100, (edit s, n) => s.policy.team.pilots[1].healthy_percent = n)
   expect_range(1, billion, (edit s, n) => s.policy.team.halt_faults = n)
   expect_range(0, 100, (edit s, n) => s.policy.team.halt_percent = n)
+  expect_range(0, billion, (edit s, n) => s.policy.team.healthy_for_hours = n)
   expect_range(1, billion, (edit s, n) => s.policy.devices.check_in_hours = n)
   expect_range(0, billion, (edit s, n) => s.policy.devices.soak_hours = n)
   expect_range(0, billion, (edit s, n) => s.policy.devices.max_postponements = n)

@@ -138,10 +138,12 @@ fn World.run_laptops(edit self) {
     obeys_halt((old @laptops)[id], laptop, @team.halted_at, @now)
   }
 
+  rules = @scenario.policy.devices
+  repeats_healthy = @scenario.policy.team.healthy_for_hours > 0
   for id in 0..@laptops.size {
     habit = @scenario.fleet.habits[@placements[id].habit]
     status =
-      @laptops[id].live(@now, @team.order_for(id), habit, @scenario.policy.devices) else continue
+      @laptops[id].live(@now, @team.order_for(id), habit, rules, repeats_healthy) else continue
     delay = @report_delays[id].between(@scenario.report_delay.min, @scenario.report_delay.max)
     @post.send(Report { laptop: id, status, sent_at: @now, arrives_at: @now + delay })
   }

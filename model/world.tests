@@ -94,7 +94,8 @@ fn PlainLaptop.check_in(edit self, id: Int, now: Int, decided: Snapshot?, scenar
   var status = Status.installed
   if @hours_used >= rules.soak_hours { status = :healthy }
   if @history.failed_at is not none { status = :faulty }
-  if @sent.any(report => report.status == status) { return }
+  is_repeated = status == :healthy and scenario.policy.team.healthy_for_hours != 0
+  if not is_repeated and @sent.any(report => report.status == status) { return }
   delay = @delays.between(scenario.report_delay.min, scenario.report_delay.max)
   @sent.push(Report { laptop: id, status, sent_at: now, arrives_at: now + delay })
 }
@@ -188,7 +189,7 @@ fn expect_plain_run(scenario: Scenario) {
 }
 
 test "every laptop's hours and reports match a plain model" (seed: Int) {
-  expect_plain_run(invented.scenario_for(seed))
+  expect_plain_run(invented.scenario_for(seed, has_limit: each(false, true)))
 }
 
 test "no two laptops, purposes or seeds share a generator" {

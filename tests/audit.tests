@@ -26,7 +26,7 @@ fn entries_at(outcome: Outcome, hour: Int) -> List<Entry> {
 }
 
 test "every decision can be made again from the reports that had arrived" (seed: Int) {
-  scenario = invented.scenario_for(seed)
+  scenario = invented.scenario_for(seed, has_limit: each(false, true))
   outcome = rollout.run(scenario)
   rules = scenario.policy.team
 
@@ -80,7 +80,7 @@ fn is_good(entries: [Entry], percent: Int) -> Bool {
 fn is_by(event: Int?, hour: Int) -> Bool { event is some(at) and at <= hour }
 
 test "the timeline's truth is the sum of the laptops' histories" (seed: Int) {
-  outcome = rollout.run(invented.scenario_for(seed))
+  outcome = rollout.run(invented.scenario_for(seed, has_limit: each(false, true)))
   laptops = outcome.laptops
   for hour, snapshot in outcome.timeline {
     truth = snapshot.truth
@@ -106,7 +106,7 @@ fn is_under_way(laptop: History, hour: Int) -> Bool {
 }
 
 test "an offer was open when it was heard, and a report was true when it was sent" (seed: Int) {
-  scenario = invented.scenario_for(seed)
+  scenario = invented.scenario_for(seed, has_limit: each(false, true))
   outcome = rollout.run(scenario)
   for laptop in outcome.laptops {
     heard = laptop.offer_heard_at else {
@@ -135,7 +135,7 @@ test "an offer was open when it was heard, and a report was true when it was sen
 }
 
 test "a fault that hasn't struck changes nothing that the team sees" (seed: Int) {
-  var scenario = invented.scenario_for(seed)
+  var scenario = invented.scenario_for(seed, has_limit: each(false, true))
   scenario.update.fault.delay = HourRange { min: 1000, max: 1000 }
   hidden = rollout.run(scenario)
   scenario.update.fault = Fault {}
@@ -145,7 +145,7 @@ test "a fault that hasn't struck changes nothing that the team sees" (seed: Int)
 }
 
 test "every policy meets the same laptops" (seed: Int, other: Int) {
-  scenario = invented.scenario_for(seed)
+  scenario = invented.scenario_for(seed, has_limit: each(false, true))
   var rng = random.new(other)
   first = rollout.run(scenario)
   second = rollout.run(Scenario { ..scenario, policy: invented.policy(edit rng) })
@@ -156,7 +156,7 @@ test "every policy meets the same laptops" (seed: Int, other: Int) {
 }
 
 test "the invented scenarios reach the cases that matter" {
-  outcomes = List.filled_by(100, seed => rollout.run(invented.scenario_for(seed)))
+  outcomes = List.filled_by(100, seed => rollout.run(invented.scenario_for(seed, has_limit: false)))
   expect outcomes.count(outcome => outcome.halted_at is not none) >= 15
   expect outcomes.count(outcome => outcome.timeline[239].ring >= 2) >= 15
   expect outcomes.count(outcome => outcome.timeline[239].neighbor_mb > 0) >= 15

@@ -8,8 +8,8 @@ import /model/scenario {
 
 const names: List<Text> = ["a", "b", "c"]
 
-// It has from 12 to 36 laptops.
-pub fn scenario_for(seed: Int) -> Scenario {
+// It has from 12 to 36 laptops. `has_limit` only adds a limit on how long a healthy report counts.
+pub fn scenario_for(seed: Int, has_limit: Bool) -> Scenario {
   var rng = random.new(seed)
   fleet = Fleet {
     hardware: names.map(name => HardwareGroup {
@@ -26,7 +26,7 @@ pub fn scenario_for(seed: Int) -> Scenario {
     silence_chance: rng.float() / 2.0,
   }
 
-  Scenario {
+  var scenario = Scenario {
     seed,
     hours: 240,
     fleet,
@@ -34,6 +34,9 @@ pub fn scenario_for(seed: Int) -> Scenario {
     policy: policy(edit rng),
     report_delay: hours(0, 40, edit rng),
   }
+
+  if has_limit { scenario.policy.team.healthy_for_hours = rng.between(1, 72) }
+  scenario
 }
 
 pub fn policy(edit rng: random.Rng) -> Policy {

@@ -109,6 +109,7 @@ func (e *encoder) policy(p Policy) C.rollout_Policy {
 			halt_faults:       C.int64_t(p.Team.HaltFaults),
 			halt_percent:      C.int64_t(p.Team.HaltPercent),
 			judges_each_group: C.bool(p.Team.JudgesEachGroup),
+			healthy_for_hours: C.int64_t(p.Team.HealthyForHours),
 		},
 		devices: C.rollout_DeviceRules{
 			check_in_hours:    C.int64_t(p.Devices.CheckInHours),

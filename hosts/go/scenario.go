@@ -108,6 +108,9 @@ type TeamRules struct {
 	// If this is set, each hardware group in a ring has to reach HealthyPercent too, and one
 	// group's reports are enough for a halt.
 	JudgesEachGroup bool
+	// How long a healthy report counts for, after the hour in which it was sent. Above 0, a healthy
+	// laptop says so again at every check-in. At 0 it says so once, and that never lapses.
+	HealthyForHours int
 }
 
 // A Ring is a set of laptops that's offered the update before the rest.
