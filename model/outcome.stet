@@ -22,10 +22,12 @@ pub data Known {
   // The laptops in the rings that have been opened. Each is either silent or known to be installed.
   offered: Int = 0,
   silent: Int = 0,
-  // This includes the healthy and the faulty.
+  // This includes the healthy, the faulty and the lapsed.
   installed: Int = 0,
   healthy: Int = 0,
   faulty: Int = 0,
+  // Those with no fault report, whose healthy reports are all too old to count.
+  lapsed: Int = 0,
 }
 
 // The end of one hour, after that hour's decision.
@@ -52,7 +54,7 @@ pub data History {
   postponements: Int,
   installed_at: Int?,
   failed_at: Int?,
-  // What the team had heard from it by the end.
+  // What the team made of its reports in the last hour.
   known: Status,
 }
 
@@ -121,6 +123,7 @@ fn Known.add(edit self, status: Status) {
   if status == :silent { @silent += 1 } else { @installed += 1 }
   if status == :healthy { @healthy += 1 }
   if status == :faulty { @faulty += 1 }
+  if status == :lapsed { @lapsed += 1 }
 }
 
 pub fn history(laptop: Laptop, member: Member) -> History {

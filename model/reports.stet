@@ -1,7 +1,8 @@
 // Health reports, and their slow way to the team.
 
-// What the team has heard from a laptop. A laptop only ever moves down this list.
-pub type Status = silent | installed | healthy | faulty
+// What the team has heard from a laptop. A laptop reports only the middle three, and in that order.
+// It's lapsed when its healthy reports are all too old to count.
+pub type Status = silent | installed | healthy | faulty | lapsed
 
 pub data Report { laptop: Int, status: Status, sent_at: Int, arrives_at: Int }
 

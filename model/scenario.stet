@@ -73,7 +73,7 @@ pub data Ring {
   laptops: Int,
   // The least time that it stays the newest ring.
   min_hours: Int,
-  // The share of all its laptops, heard from or not, that have to report healthy, from 1 to 100.
+  // The share of all its laptops, heard from or not, that have to count as healthy, from 1 to 100.
   healthy_percent: Int,
 }
 
@@ -82,7 +82,7 @@ pub data TeamRules {
   // After the last of these comes a ring of all the other laptops.
   pilots: List<Ring>,
   // It halts when there are this many fault reports, and they're at least `halt_percent` of the
-  // laptops that have reported either healthy or faulty.
+  // laptops that are faulty or count as healthy in that hour.
   halt_faults: Int,
   halt_percent: Int = 0,
   // If this is set, each hardware group in a ring has to reach `healthy_percent` too, and one

@@ -9,7 +9,13 @@ import ./updater { Order }
 pub data Seat { group: Size, ring: Int }
 
 // The team's record of one laptop.
-pub data Member { group: Size, ring: Int, status: Status = :silent }
+pub data Member {
+  group: Size,
+  ring: Int,
+  status: Status = :silent,
+  // When it sent the newest of its healthy reports that have arrived.
+  healthy_sent_at: Int? = none,
+}
 
 pub type Team {
   pub readonly members: List<Member>,
@@ -67,10 +73,34 @@ pub fn Team.receive(edit self, report: Report, now: Int) {
   proved require report.arrives_at <= now
   claim @inbox == old @inbox + [report]
 
-  // A report that was overtaken is older news than the one that overtook it.
   edit member = @members[report.laptop]
-  if Int(report.status) > Int(member.status) { member.status = report.status }
+  member.status = after_hearing(member.status, report.status)
+  if report.status == :healthy {
+    member.healthy_sent_at = max(report.sent_at, member.healthy_sent_at else report.sent_at)
+  }
+
   @inbox.push(report)
+}
+
+// A report that was overtaken is older news than the one that overtook it.
+table after_hearing(known: Status, news: Status) -> Status {
+  :faulty | _          => :faulty
+  _       | :faulty    => :faulty
+  _       | :healthy   => :healthy
+  :silent | :installed => :installed
+  else                 => known
+}
+
+// Call this in each hour, once its reports have been received, since one may be old on arrival.
+pub fn Team.lapse_old_news(edit self, rules: TeamRules, now: Int) {
+  if rules.healthy_for_hours == 0 { return }
+  for edit member in @members {
+    if member.status == :healthy
+        and member.healthy_sent_at is some(sent_at)
+        and now - sent_at > rules.healthy_for_hours {
+      member.status = :lapsed
+    }
+  }
 }
 
 // Halts, widens by one ring or waits.
@@ -125,7 +155,8 @@ fn Evidence.add(edit self, member: Member, ring: Int) {
   if member.status == :faulty { @faulty += 1 }
 }
 
-// Laptops that have given no verdict are left out, so that they can't dilute the faults.
+// Laptops that have given no verdict, or have lapsed, are left out so that they can't dilute the
+// faults.
 fn Evidence.is_alarming(self, rules: TeamRules) -> Bool {
   @faulty >= rules.halt_faults and @faulty * 100 >= rules.halt_percent * (@healthy + @faulty)
 }

@@ -84,3 +84,85 @@ test "when each group is judged, a rare one's silence holds the ring and its fau
   team.decide(rules, 1)
   expect (team.halted_at == 1) == judges_each_group
 }
+
+// Returns laptop 0's status in each of 40 hours, with a limit of 24. Each report is a status, the
+// hour in which it's sent and the one in which it arrives.
+fn statuses_after(reports: [(Status, Int, Int)]) -> List<Status> {
+  var team = new_team(), statuses = List<Status>()
+  for now in 0..40 {
+    for (status, sent_at, arrives_at) in reports {
+      if arrives_at == now {
+        team.receive(Report { laptop: 0, status, sent_at, arrives_at }, now)
+      }
+    }
+
+    team.lapse_old_news(TeamRules { ..policy(), healthy_for_hours: 24 }, now)
+    statuses.push(team.members[0].status)
+  }
+
+  statuses
+}
+
+fn hours(count: Size, status: Status) -> List<Status> { List.filled(count, status) }
+
+test "of two healthy reports, the one that was sent last decides" {
+  expect statuses_after([(:healthy, 12, 13), (:healthy, 10, 20)])
+    == hours(13, :silent) + hours(24, :healthy) + hours(3, :lapsed)
+}
+
+test "a fault report never lapses, and no good news replaces it" {
+  expect statuses_after([(:healthy, 12, 13), (:healthy, 10, 20), (:faulty, 14, 15)])
+    == hours(13, :silent) + hours(2, :healthy) + hours(25, :faulty)
+}
+
+test "only a fault, or a healthy report that counts, ends a lapse" {
+  (status, sent_at, then) = each(
+    (Status.installed, 0, Status.lapsed),
+    (Status.healthy, 1, Status.lapsed),
+    (Status.healthy, 5, Status.lapsed),
+    (Status.healthy, 15, Status.healthy),
+    (Status.faulty, 3, Status.faulty),
+  )
+
+  expect statuses_after([(:healthy, 2, 2), (status, sent_at, 30)])
+    == hours(2, :silent) + hours(25, :healthy) + hours(3, :lapsed) + hours(10, then)
+}
+
+// Laptop 3 last reported healthy at hour 0, and these others at hour 1.
+fn team_with_old_news(laptops: [Int]) -> Team {
+  var team = new_team()
+  team.hear_from([3], :healthy)
+  for laptop in laptops {
+    team.receive(Report { laptop, status: :healthy, sent_at: 1, arrives_at: 1 }, 1)
+  }
+
+  team
+}
+
+test "a lapsed laptop is still one of its ring and its group, but isn't healthy for either" {
+  (healthy_percent, judges_each_group, ring) = each((75, false, 1), (76, false, 0), (75, true, 0))
+  rules = TeamRules { ..policy(healthy_percent), judges_each_group, healthy_for_hours: 24 }
+  var team = team_with_old_news([0, 1, 2])
+  team.lapse_old_news(rules, 25)
+  team.decide(rules, 25)
+  expect team.ring == ring
+}
+
+test "a lapsed laptop stops diluting its own group's faults" {
+  rules = TeamRules {
+    pilots: [],
+    halt_faults: 1,
+    halt_percent: 51,
+    judges_each_group: true,
+    healthy_for_hours: 24,
+  }
+
+  var team = team_with_old_news([0, 1, 2])
+  team.hear_from([7], :faulty)
+  for now in 1..30 {
+    team.lapse_old_news(rules, now)
+    team.decide(rules, now)
+  }
+
+  expect team.halted_at == 25
+}

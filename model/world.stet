@@ -221,6 +221,7 @@ fn World.run_team(edit self) {
   }
 
   prove @team.inbox.filter(report => report.arrives_at <= @now) == @team.inbox
+  @team.lapse_old_news(@scenario.policy.team, @now)
   prove policy.records(brief.seats, @team.inbox) == @team.members
   @team.decide(@scenario.policy.team, @now)
 }

@@ -184,7 +184,15 @@ fn expect_plain_run(scenario: Scenario) {
   expect found.reports == arrived.sorted_by(report => (report.arrives_at, report.sent_at))
   for id, laptop in laptops {
     newest = arrived.last_where(report => report.laptop == id)
-    expect found.laptops[id] == History { ..laptop.history, known: newest?.status else :silent }
+    var known = newest?.status else :silent
+    limit = scenario.policy.team.healthy_for_hours
+    if newest is some(report)
+        and known == :healthy
+        and 0 < limit < scenario.hours - 1 - report.sent_at {
+      known = :lapsed
+    }
+
+    expect found.laptops[id] == History { ..laptop.history, known }
   }
 }
 

@@ -8,20 +8,33 @@ import /model/scenario { Fault, HourRange, Scenario }
 import /rollout
 
 // What a person would conclude of one laptop from the reports on their desk.
-data Entry { group: Int, ring: Int, has_spoken: Bool, is_healthy: Bool, is_faulty: Bool }
+data Entry {
+  group: Int,
+  ring: Int,
+  has_spoken: Bool,
+  is_healthy: Bool,
+  is_faulty: Bool,
+  is_lapsed: Bool,
+}
 
-fn entries_at(outcome: Outcome, hour: Int) -> List<Entry> {
+fn entries_at(outcome: Outcome, hour: Int, limit: Int) -> List<Entry> {
   var said = List.filled(outcome.laptops.size, List<Status>())
+  var counts = List.filled(outcome.laptops.size, false)
   for report in outcome.reports {
     if report.arrives_at <= hour { said[report.laptop].push(report.status) }
+    last_hour = if limit == 0 { Int.max_value() } else { report.sent_at + limit }
+    if report.status == :healthy and report.arrives_at <= hour <= last_hour {
+      counts[report.laptop] = true
+    }
   }
 
   List.filled_by(said.size, id => Entry {
     group: outcome.laptops[id].group,
     ring: outcome.laptops[id].ring,
     has_spoken: not said[id].is_empty(),
-    is_healthy: said[id].has(:healthy) and not said[id].has(:faulty),
+    is_healthy: counts[id] and not said[id].has(:faulty),
     is_faulty: said[id].has(:faulty),
+    is_lapsed: said[id].has(:healthy) and not counts[id] and not said[id].has(:faulty),
   })
 }
 
@@ -32,7 +45,7 @@ test "every decision can be made again from the reports that had arrived" (seed:
 
   var ring = 0, opened_at = 0, halted_at: Int? = none
   for hour, snapshot in outcome.timeline {
-    entries = entries_at(outcome, hour)
+    entries = entries_at(outcome, hour, rules.healthy_for_hours)
     var panels: List<List<Entry>> = [entries]
     if rules.judges_each_group {
       panels.append(entries.group_by(entry => entry.group).values())
@@ -61,6 +74,7 @@ test "every decision can be made again from the reports that had arrived" (seed:
       installed: entries.count(entry => entry.has_spoken),
       healthy: entries.count(entry => entry.is_healthy),
       faulty: entries.count(entry => entry.is_faulty),
+      lapsed: entries.count(entry => entry.is_lapsed),
     }
   }
 
@@ -162,6 +176,28 @@ test "the invented scenarios reach the cases that matter" {
   expect outcomes.count(outcome => outcome.timeline[239].neighbor_mb > 0) >= 15
   expect outcomes.count(outcome => installs_after_halt(outcome)) >= 5
   expect outcomes.count(outcome => has_overtaken_report(outcome)) >= 15
+}
+
+test "with a limit, the invented scenarios lapse, recover, and change the team's decisions" {
+  limited = List.filled_by(100, seed => rollout.run(invented.scenario_for(seed, has_limit: true)))
+  trusting = List.filled_by(100, seed => rollout.run(invented.scenario_for(seed, has_limit: false)))
+  expect limited.count(outcome => outcome.laptops.any(laptop => laptop.known == :lapsed)) >= 15
+  expect limited.count(outcome => has_recovery(outcome)) >= 15
+  expect limited.count(outcome => outcome.timeline[239].ring >= 2) >= 15
+  expect limited.count(outcome => halts_without_news(outcome)) >= 1
+  expect List
+      .filled_by(100, at => limited[at].timeline[239].ring - trusting[at].timeline[239].ring)
+      .count(lead => lead < 0)
+    >= 5
+}
+
+fn has_recovery(outcome: Outcome) -> Bool {
+  not outcome.timeline.map(hour => hour.known.lapsed + hour.known.faulty).is_sorted()
+}
+
+fn halts_without_news(outcome: Outcome) -> Bool {
+  halted = outcome.halted_at else return false
+  not outcome.reports.any(report => report.status == :faulty and report.arrives_at == halted)
 }
 
 fn installs_after_halt(outcome: Outcome) -> Bool {

@@ -42,8 +42,9 @@ type Truth struct {
 type Known struct {
 	Offered         int // in the rings that have been opened, and so either Silent or Installed
 	Silent          int
-	Installed       int // including the healthy and the faulty
+	Installed       int // including the healthy, the faulty and the lapsed
 	Healthy, Faulty int
+	Lapsed          int // with no fault report, and only healthy ones that are too old to count
 }
 
 // A History is what happened to one laptop. Any of its hours may be Never.
@@ -54,7 +55,7 @@ type History struct {
 	OfferHeardAt, HaltHeardAt   int
 	DownloadedMB, Postponements int
 	InstalledAt, FailedAt       int
-	Known                       Status // what the team had heard from it by the end
+	Known                       Status // what the team made of its reports in the last hour
 }
 
 // A Report is one laptop's news of its health.
@@ -72,6 +73,7 @@ const (
 	Installed Status = C.rollout_Status_installed
 	Healthy   Status = C.rollout_Status_healthy
 	Faulty    Status = C.rollout_Status_faulty
+	Lapsed    Status = C.rollout_Status_lapsed // only in a History, and never in a Report
 )
 
 func decodeList[From, To any](data *From, size C.size_t, decode func(From) To) []To {
@@ -117,6 +119,7 @@ func decodeSnapshot(s C.rollout_Snapshot) Snapshot {
 			Installed: int(s.known.installed),
 			Healthy:   int(s.known.healthy),
 			Faulty:    int(s.known.faulty),
+			Lapsed:    int(s.known.lapsed),
 		},
 		ServerMB:   int64(s.server_mb),
 		NeighborMB: int64(s.neighbor_mb),

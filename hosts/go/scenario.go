@@ -103,7 +103,7 @@ type TeamRules struct {
 	// After the last of these comes a ring of all the other laptops.
 	Pilots []Ring
 	// It halts when there are HaltFaults fault reports, and they're at least HaltPercent of the
-	// laptops that have reported either healthy or faulty.
+	// laptops that are faulty or count as healthy in that hour.
 	HaltFaults, HaltPercent int
 	// If this is set, each hardware group in a ring has to reach HealthyPercent too, and one
 	// group's reports are enough for a halt.
@@ -117,7 +117,7 @@ type TeamRules struct {
 type Ring struct {
 	Laptops        int
 	MinHours       int // the least time that it stays the newest ring
-	HealthyPercent int // the share of all its laptops, heard from or not, that have to report healthy
+	HealthyPercent int // the share of all its laptops, heard from or not, that have to count as healthy
 }
 
 // DeviceRules are the part of a policy that each laptop follows by itself.
