@@ -75,6 +75,22 @@ func TestEachStatusKeepsItsMeaning(t *testing.T) {
 		statuses = append(statuses, report.Status)
 	}
 	expect(t, [6]Status(statuses), [6]Status{Installed, Installed, Healthy, Healthy, Faulty, Faulty})
+	expect(t, [5]Status{Silent, Installed, Healthy, Faulty, Lapsed}, [5]Status{0, 1, 2, 3, 4})
+}
+
+func TestAPilotThatIsCutOffLapses(t *testing.T) {
+	s := tenDesks()
+	s.Update.Fault.SilenceChance = 1
+	s.Policy.Team.Pilots[0].MinHours = 34
+	s.Policy.Team.HealthyForHours = 24
+	outcome := mustRun(t, s)
+
+	// The pilot reports healthy in each hour from 6 to 9, and then fails.
+	expect(t, len(outcome.Reports), 2*5)
+	expect(t, outcome.Timeline[33].Known, Known{Offered: 2, Installed: 2, Healthy: 2})
+	expect(t, outcome.Timeline[34].Known, Known{Offered: 2, Installed: 2, Lapsed: 2})
+	expect(t, outcome.Timeline[47].Ring, 0)
+	expect(t, outcome.Laptops[outcome.Reports[0].Laptop].Known, Lapsed)
 }
 
 func TestARareGroupIsPickedAndJudged(t *testing.T) {

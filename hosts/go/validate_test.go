@@ -92,6 +92,18 @@ func TestAProblemSaysWhereAndWhy(t *testing.T) {
 	}
 }
 
+func TestHealthyForHoursIsFromZeroToABillion(t *testing.T) {
+	s := tenDesks()
+	for _, s.Policy.Team.HealthyForHours = range []int{-1, 1_000_000_001} {
+		var problem *Problem
+		if err := Validate(s); !errors.As(err, &problem) || problem.Field != "policy.team.healthy_for_hours" {
+			t.Errorf("got %v", err)
+		}
+	}
+	s.Policy.Team.HealthyForHours = 1_000_000_000
+	mustRun(t, s)
+}
+
 func TestANameInLatin1IsAProblem(t *testing.T) {
 	s := tenDesks()
 	s.Fleet.Hardware[0].Cohorts[0].Office = "Troms\xf8"

@@ -58,3 +58,19 @@ func TestALargeFleetFitsInModestMemory(t *testing.T) {
 		t.Errorf("the team knew of every exposed laptop: %+v", halt)
 	}
 }
+
+// A sound update, offered to all at once, brings the most reports of the four policies.
+func TestALargeFleetsRepeatedReportsFitTheDefaultMemoryLimit(t *testing.T) {
+	scenario := company(1000)
+	scenario.Hours, scenario.Policy = 28*24, policies(1000)[0].Policy
+	scenario.Policy.Team.HealthyForHours = 96
+	scenario.Update.Fault = rollout.Fault{}
+	outcome, err := rollout.Run(scenario)
+	if err != nil {
+		t.Fatal(err)
+	}
+	known := outcome.Timeline[scenario.Hours-1].Known
+	if len(outcome.Reports) < 2_000_000 || known.Lapsed == 0 || known.Healthy < 80_000 {
+		t.Errorf("%d reports came to %+v", len(outcome.Reports), known)
+	}
+}
