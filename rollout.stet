@@ -4,6 +4,7 @@
 import ./model/outcome { Outcome, ring_before, seats_of }
 import ./model/policy { Brief }
 import ./model/scenario { Scenario }
+import ./model/team
 import ./model/validation { Problem }
 import ./model/world { World }
 
@@ -38,7 +39,9 @@ export fn run(scenario: Scenario) -> Outcome fails Problem uses nothing {
   claim if succeeds {
     every id, laptop in result.laptops {
       laptop.known == :silent or any report in result.reports {
-        report.laptop == id and report.status == laptop.known and report.arrives_at < scenario.hours
+        report.laptop == id
+          and report.status == team.as_reported(laptop.known)
+          and report.arrives_at < scenario.hours
       }
     }
   }

@@ -20,7 +20,7 @@ pub spec fn standing_after(hours: Int, brief: Brief, reports: [Report]) -> Stand
 
   now = hours - 1
   before = standing_after(now, brief, reports)
-  members = records(brief.seats, reports.filter(report => report.arrives_at <= now))
+  members = records(brief, reports.filter(report => report.arrives_at <= now), now)
   if before.halted_at is not none {
     before
   } else if team.calls_for_halt(members, brief.group_count, brief.rules) {
@@ -38,12 +38,14 @@ pub spec fn standing_after(hours: Int, brief: Brief, reports: [Report]) -> Stand
   }
 }
 
-// The team's list of laptops, once it has read these reports.
-pub spec fn records(seats: [Seat], reports: [Report]) -> [Member] {
+// The team's list of laptops in an hour, once it has read these reports.
+pub spec fn records(brief: Brief, reports: [Report], now: Int) -> [Member] {
+  seats = brief.seats
   range_list(0, seats.size).map(id => Member {
     group: seats[id].group,
     ring: seats[id].ring,
-    status: team.latest_news(reports, id),
+    status: team.status_at(reports, id, brief.rules, now),
+    healthy_sent_at: team.last_healthy_at(reports, id),
   })
 }
 
@@ -101,7 +103,7 @@ pub proof fn decisions_have_evidence(hours: Int, brief: Brief, reports: [Report]
     decisions_have_evidence(hours - 1, brief, reports)
     before = standing_after(hours - 1, brief, reports)
     arrived = reports.filter(report => report.arrives_at <= hours - 1)
-    members = records(brief.seats, arrived)
+    members = records(brief, arrived, hours - 1)
     if team.calls_for_halt(members, brief.group_count, brief.rules) {
       prove any member in members { member.status == :faulty }
       prove any report in arrived { report.status == :faulty }

@@ -29,15 +29,21 @@ pub type Team {
 }
   // A laptop is silent on the team's list until a report of its own says otherwise.
   claim every laptop, member in @members {
-    member.status == :silent
-      or any report in @inbox { report.laptop == laptop and report.status == member.status }
+    member.status == :silent or any report in @inbox {
+      report.laptop == laptop and report.status == as_reported(member.status)
+    }
   }
   // No report hides a fault that another has told of.
   claim every report in @inbox {
     0 <= report.laptop < @members.size
       and (report.status != :faulty or @members[report.laptop].status == :faulty)
   }
-  claim every laptop, member in @members { member.status == latest_news(@inbox, laptop) }
+  claim every laptop, member in @members {
+    as_reported(member.status) == latest_news(@inbox, laptop)
+  }
+  claim every laptop, member in @members {
+    member.healthy_sent_at == last_healthy_at(@inbox, laptop)
+  }
   claim every method {
     @seats() == (old self).seats() and @group_count == old @group_count
   }
@@ -72,6 +78,9 @@ pub fn Team.order_for(self, laptop: Int) -> Order {
 pub fn Team.receive(edit self, report: Report, now: Int) {
   proved require report.arrives_at <= now
   claim @inbox == old @inbox + [report]
+  claim every laptop, member in @members {
+    member.status != :lapsed or member == (old @members)[laptop]
+  }
 
   edit member = @members[report.laptop]
   member.status = after_hearing(member.status, report.status)
@@ -93,6 +102,9 @@ table after_hearing(known: Status, news: Status) -> Status {
 
 // Call this in each hour, once its reports have been received, since one may be old on arrival.
 pub fn Team.lapse_old_news(edit self, rules: TeamRules, now: Int) {
+  proved require @lapsed_only_when_due(rules, now)
+  claim @is_current(rules, now) and @inbox == old @inbox
+
   if rules.healthy_for_hours == 0 { return }
   for edit member in @members {
     if member.status == :healthy
@@ -191,8 +203,55 @@ fn weigh_groups(members: [Member], ring: Int, group_count: Size) -> List<Evidenc
 
 // The policy, as the claims state it. A `group` of none stands for the whole fleet.
 
-// A laptop only ever moves down the list of statuses, whatever order its reports arrive in.
-pub spec fn latest_news(reports: [Report], laptop: Int) -> Status {
+// What the team makes of a laptop in an hour, from the reports that have arrived.
+pub spec fn status_at(reports: [Report], laptop: Int, rules: TeamRules, now: Int) -> Status {
+  news = latest_news(reports, laptop)
+  counts = any report in reports {
+    report.laptop == laptop and report.status == :healthy and is_fresh(report.sent_at, rules, now)
+  }
+
+  if news == :healthy and not counts { :lapsed } else { news }
+}
+
+spec fn is_fresh(sent_at: Int, rules: TeamRules, now: Int) -> Bool {
+  rules.healthy_for_hours == 0 or now <= sent_at + rules.healthy_for_hours
+}
+
+pub spec fn Team.is_current(self, rules: TeamRules, now: Int) -> Bool {
+  every laptop, member in @members { member.status == status_at(@inbox, laptop, rules, now) }
+}
+
+pub spec fn Team.lapsed_only_when_due(self, rules: TeamRules, now: Int) -> Bool {
+  every member in @members {
+    member.status != :lapsed
+      or (member.healthy_sent_at is some(sent_at) and not is_fresh(sent_at, rules, now))
+  }
+}
+
+// The status of the report that a laptop's own status comes from.
+pub spec fn as_reported(status: Status) -> Status {
+  if status == :lapsed { :healthy } else { status }
+}
+
+pub spec fn last_healthy_at(reports: [Report], laptop: Int) -> Int? {
+  claim every report in reports {
+    if report.laptop == laptop and report.status == :healthy {
+      result is some(latest) and report.sent_at <= latest
+    }
+  }
+
+  claim result is none or any report in reports {
+    report.laptop == laptop and report.status == :healthy and result == report.sent_at
+  }
+
+  last = reports.last() else return none
+  before = last_healthy_at(reports[..reports.size - 1], laptop)
+  if last.laptop != laptop or last.status != :healthy { return before }
+  if before is some(sent_at) and sent_at > last.sent_at { before } else { some(last.sent_at) }
+}
+
+// A laptop's reports only ever move down the list of statuses, whatever order they arrive in.
+spec fn latest_news(reports: [Report], laptop: Int) -> Status {
   if has_said(reports, laptop, :faulty) { return :faulty }
   if has_said(reports, laptop, :healthy) { return :healthy }
   if has_said(reports, laptop, :installed) { :installed } else { :silent }

@@ -194,8 +194,10 @@ fn World.run_offices(edit self) {
 fn World.run_team(edit self) {
   proved require @accounts_for_reports(@now)
   proved require @now >= 0 and @team_follows_policy(@now)
+  proved require @team.is_current(@scenario.policy.team, @now - 1)
   claim @accounts_for_reports(@now + 1)
   claim @team_follows_policy(@now + 1)
+  claim @team.is_current(@scenario.policy.team, @now)
   claim @brief() == (old self).brief()
   claim every hour in 0..=@now {
     policy.standing_after(hour, @brief(), @team.inbox)
@@ -210,7 +212,11 @@ fn World.run_team(edit self) {
   spec before = @team.inbox
   spec brief = @brief()
   arrived = @post.deliver(@now)
-  for report in arrived { @team.receive(report, @now) }
+  for report in arrived {
+    invariant @team.lapsed_only_when_due(@scenario.policy.team, @now)
+
+    @team.receive(report, @now)
+  }
 
   prove @brief() == brief
   prove @team.inbox == before + arrived
@@ -222,7 +228,7 @@ fn World.run_team(edit self) {
 
   prove @team.inbox.filter(report => report.arrives_at <= @now) == @team.inbox
   @team.lapse_old_news(@scenario.policy.team, @now)
-  prove policy.records(brief.seats, @team.inbox) == @team.members
+  prove policy.records(brief, @team.inbox, @now) == @team.members
   @team.decide(@scenario.policy.team, @now)
 }
 
@@ -271,6 +277,7 @@ pub spec fn World.keeps_rules(self) -> Bool {
     and @brief().needs_evidence()
     and @offers_were_open(@now)
     and @team.ring == ring_before(@timeline, @now)
+    and @team.is_current(@scenario.policy.team, @now - 1)
     and @team_follows_policy(@now)
     and policy.was_followed(@timeline, @brief(), @team.inbox)
 }
