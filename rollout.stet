@@ -46,6 +46,18 @@ export fn run(scenario: Scenario) -> Outcome fails Problem uses nothing {
     }
   }
 
+  // A laptop ends lapsed just if its reports say so in the last hour, and no report has that
+  // status.
+  claim if succeeds {
+    every id, laptop in result.laptops {
+      laptop.known == team.status_at(result.reports, id, scenario.policy.team, scenario.hours - 1)
+    }
+  }
+
+  claim if succeeds {
+    every report in result.reports { report.status != :lapsed }
+  }
+
   // Each hour's ring, and the halt, are what the policy makes of the reports that had arrived by
   // then.
   claim if succeeds {
@@ -65,6 +77,17 @@ export fn run(scenario: Scenario) -> Outcome fails Problem uses nothing {
     every hour, snapshot in result.timeline {
       every ring in 0..snapshot.ring { result.has_good_news_of(ring, hour) }
     }
+  }
+
+  // With a limit, no ring opens and no halt is held off on the word of a report that's older.
+  claim if succeeds and scenario.policy.team.healthy_for_hours > 0 {
+    brief = Brief {
+      seats: seats_of(result.laptops),
+      group_count: scenario.fleet.hardware.size,
+      rules: scenario.policy.team,
+    }
+
+    policy.ignores_old_news(result.timeline, brief, result.reports)
   }
 
   // There's no halt before a fault report has arrived.

@@ -80,6 +80,24 @@ pub spec fn Outcome.has_good_news_of(self, ring: Int, hour: Int) -> Bool {
   }
 }
 
+// Whether a laptop's fault report had arrived by an hour.
+pub spec fn is_known_faulty(reports: [Report], laptop: Int, hour: Int) -> Bool {
+  any report in reports {
+    report.laptop == laptop and report.status == :faulty and report.arrives_at <= hour
+  }
+}
+
+// Whether all that had arrived from a laptop by an hour was good, and some of it was a healthy
+// report sent no more than `limit` hours before.
+pub spec fn is_recently_healthy(reports: [Report], laptop: Int, hour: Int, limit: Int) -> Bool {
+  not is_known_faulty(reports, laptop, hour) and any report in reports {
+    report.laptop == laptop
+      and report.status == :healthy
+      and report.arrives_at <= hour
+      and hour - report.sent_at <= limit
+  }
+}
+
 // The newest ring that was open when an hour began.
 pub spec fn ring_before(timeline: [Snapshot], hour: Int) -> Int {
   timeline.get(hour - 1)?.ring else 0

@@ -1,7 +1,7 @@
 // The team's decisions over a whole run, worked out from nothing but its list of laptops and its
 // reports. Only claims use this.
 
-import ./outcome { Snapshot }
+import ./outcome { Snapshot, is_known_faulty, is_recently_healthy, ring_before }
 import ./reports { Report }
 import ./scenario { TeamRules }
 import ./team { Member, Seat }
@@ -123,4 +123,61 @@ pub proof fn decisions_have_evidence(hours: Int, brief: Brief, reports: [Report]
       }
     }
   }
+}
+
+// Each ring that was left, and each hour without a halt, can be justified without any healthy
+// report that was older than the limit.
+pub spec fn ignores_old_news(timeline: [Snapshot], brief: Brief, reports: [Report]) -> Bool {
+  every hour, snapshot in timeline {
+    ring = ring_before(timeline, hour)
+    (snapshot.ring == ring or passes_on_recent_news(ring, hour, brief, reports))
+      and (snapshot.is_halted or goes_on_with_recent_news(hour, brief, reports))
+  }
+}
+
+// Recent good news alone is enough for a pilot's share of healthy laptops.
+pub spec fn passes_on_recent_news(ring: Int, hour: Int, brief: Brief, reports: [Report]) -> Bool {
+  limit = brief.rules.healthy_for_hours
+  ids = range_list(0, brief.seats.size)
+  size = ids.count(id => brief.seats[id].ring == ring)
+  healthy =
+    ids.count(id => brief.seats[id].ring == ring and is_recently_healthy(reports, id, hour, limit))
+  brief.rules.pilots.get(ring) is some(pilot) and healthy * 100 >= pilot.healthy_percent * size
+}
+
+// The fleet's faults are too few for a halt, or recent good news alone outweighs them.
+pub spec fn goes_on_with_recent_news(hour: Int, brief: Brief, reports: [Report]) -> Bool {
+  rules = brief.rules
+  ids = range_list(0, brief.seats.size)
+  faulty = ids.count(id => is_known_faulty(reports, id, hour))
+  healthy = ids.count(id => is_recently_healthy(reports, id, hour, rules.healthy_for_hours))
+  faulty < rules.halt_faults or faulty * 100 < rules.halt_percent * (healthy + faulty)
+}
+
+pub proof fn old_news_decides_nothing(hour: Int, brief: Brief, reports: [Report]) {
+  require hour >= 0 and brief.rules.healthy_for_hours > 0
+
+  spec before = standing_after(hour, brief, reports)
+  spec after = standing_after(hour + 1, brief, reports)
+  claim after.ring == before.ring or passes_on_recent_news(before.ring, hour, brief, reports)
+  claim after.halted_at is not none or goes_on_with_recent_news(hour, brief, reports)
+
+  limit = brief.rules.healthy_for_hours
+  ids = range_list(0, brief.seats.size)
+  members = records(brief, reports.filter(report => report.arrives_at <= hour), hour)
+  prove every id, member in members {
+    (member.status == :faulty) == is_known_faulty(reports, id, hour)
+      and (member.status == :healthy) == is_recently_healthy(reports, id, hour, limit)
+  }
+
+  prove members.count(member => member.status == :faulty)
+    == ids.count(id => is_known_faulty(reports, id, hour))
+  prove members.count(member => member.status == :healthy)
+    == ids.count(id => is_recently_healthy(reports, id, hour, limit))
+  prove members.count(member => member.ring == before.ring)
+    == ids.count(id => brief.seats[id].ring == before.ring)
+  prove members.count(member => member.ring == before.ring and member.status == :healthy)
+    == ids.count(
+      id => brief.seats[id].ring == before.ring and is_recently_healthy(reports, id, hour, limit)
+    )
 }

@@ -262,6 +262,21 @@ pub fn World.outcome(self) -> Outcome {
     policy.decisions_have_evidence(@now, @brief(), @team.inbox)
   }
 
+  claim if @scenario.policy.team.healthy_for_hours > 0 {
+    policy.ignores_old_news(result.timeline, @brief(), result.reports)
+  } by {
+    prove every hour in 0..@now {
+      before = policy.standing_after(hour, @brief(), @team.inbox)
+      after = policy.standing_after(hour + 1, @brief(), @team.inbox)
+      (after.ring == before.ring
+          or policy.passes_on_recent_news(before.ring, hour, @brief(), @team.inbox))
+        and (after.halted_at is not none
+          or policy.goes_on_with_recent_news(hour, @brief(), @team.inbox))
+    } by {
+      policy.old_news_decides_nothing(hour, @brief(), @team.inbox)
+    }
+  }
+
   laptops = List.filled_by(@laptops.size, id => outcome.history(@laptops[id], @team.members[id]))
   Outcome { timeline: @timeline, halted_at: @team.halted_at, laptops, reports: @team.inbox }
 }
