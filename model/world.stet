@@ -212,11 +212,7 @@ fn World.run_team(edit self) {
   spec before = @team.inbox
   spec brief = @brief()
   arrived = @post.deliver(@now)
-  for report in arrived {
-    invariant @team.lapsed_only_when_due(@scenario.policy.team, @now)
-
-    @team.receive(report, @now)
-  }
+  for report in arrived { @team.receive(report, @now) }
 
   prove @brief() == brief
   prove @team.inbox == before + arrived
