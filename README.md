@@ -35,6 +35,22 @@ Start from [the example](hosts/go/example_test.go). Every field is described in
 [scenario.go](hosts/go/scenario.go) and [outcome.go](hosts/go/outcome.go), and [NOTES.md](NOTES.md)
 has the finer rules. Four weeks of 100,000 laptops take about 2.5 seconds and 60 MB.
 
+Any number of neighbors may copy an update at once, which flatters sharing in a large office.
+
+## Letting good news lapse
+By default a healthy report counts until a fault report replaces it. So a pilot that reports healthy
+and is then cut off by the fault still passes, and the whole fleet can fail while the team sees only
+good news. To defend against that, set `Policy.Team.HealthyForHours`. A healthy laptop then says so
+at every check-in, and each report counts for that many hours after it was sent. A laptop with only
+older ones is `Lapsed`. It doesn't help its ring to pass, and doesn't dilute `HaltPercent`.
+
+**A limit shorter than a weekend can hold a ring back or bring a halt on,** since sound laptops lapse
+in their sleep. Leave room for the time between check-ins, and for the reports' delay, too.
+
+Every repeat is listed in the outcome. With a limit of 96 hours, four weeks of the example company
+at 100,000 laptops have up to 3.3 million reports, and take about 3 seconds and 230 MB. More frequent
+check-ins take more memory, and delays of weeks take more time.
+
 ## What's proved
 These hold for every call of the library's `run` that returns an outcome. It refuses just the
 scenarios that `validate` does.
@@ -42,13 +58,17 @@ scenarios that `validate` does.
   the policy makes of the reports that had arrived by then. There's no halt without a fault report,
   and late good news never hides one.
 - **Silence never counts as success.** No ring is left until a healthy report has arrived from one
-  of its own laptops, and no laptop downloads or installs before its ring has opened. But a
-  healthy report never goes stale, so a laptop that sends one and is then cut off by the fault still
-  counts as healthy. And a ring doesn't wait for a hardware group that has no laptops in it. Both are
-  open questions in [NOTES.md](NOTES.md).
+  of its own laptops, and no laptop downloads or installs before its ring has opened. But with no
+  limit, that report may be of any age. And a ring doesn't wait for a hardware group that has no
+  laptops in it.
+- **With a limit, old good news decides nothing.** No ring opens, and no halt is held off, on the
+  word of a healthy report that was sent longer ago than the limit. A history ends as `Lapsed` just
+  if a healthy report has arrived, none counts in the last hour, and no fault report has arrived. No
+  report has that status.
 - **Reports are real, and none is lost.** Each one that a laptop sends reaches the team within the
   scenario's range of delays, unless the run ends first, and no other does. A laptop that has
-  installed reports any change at its next check-in, even after a halt. It says healthy only once
+  installed reports any change at its next check-in, even after a halt. If its rules say to repeat
+  that it's healthy, it does at every check-in, and it repeats nothing else. It says healthy only once
   its soak is over, and faulty once it has failed, unless the fault has cut it off. Every waking hour
   after it has installed counts toward the soak and the fault's delay, even offline.
 - **A halt is obeyed once it's heard.** A laptop hears it at its first check-in after the team has
@@ -67,13 +87,14 @@ only tested.
 
 ## What's only tested
 - That each laptop gets its own habit, time zone and hardware's risk, and the policy's intervals,
-  and is offered the update as soon as its ring is open. Random runs are lived again by a plain
-  model of the laptops, which has to give the same histories, true counts and reports, each just
-  once.
+  repeats its healthy reports just when there's a limit, and is offered the update as soon as its
+  ring is open. Random runs are lived again by a plain model of the laptops, which has to give the
+  same histories, true counts and reports, each just once.
 - Sleep, trips and leave, the chances of a fault or a postponement, and when a laptop is cut off.
 - How an office's bandwidth is split and shared, and picking the rings, beyond that no pilot is
   empty. That includes that picking evenly is even in every pilot.
-- The hourly counts, and that a laptop's history is copied out correctly, beyond the rules above.
+- The hourly counts, including `Healthy` and `Lapsed`, and that a laptop's history is copied out
+  correctly, beyond the rules above.
 - That good scenarios are accepted and run without a panic, and that bad ones are refused. The
   proofs cover only the refusals that the rules above need, such as an empty pilot or a share of 0%.
 - The Go package, including each field in both directions, and calls from several goroutines.
