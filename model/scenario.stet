@@ -54,8 +54,10 @@ pub data DeviceRules {
   // The waking hours that a laptop has to run the update for before it reports healthy.
   soak_hours: Int,
   max_postponements: Int,
-  // How long one postponement lasts.
+  // How long one postponement lasts, of either restart.
   postpone_hours: Int,
+  // These are counted apart from the update's.
+  max_rollback_postponements: Int = 0,
 }
 
 pub data Office {
@@ -101,7 +103,12 @@ pub data HardwareGroup { name: Text, cohorts: List<Cohort> }
 // Laptops are numbered from 0, in the order of their groups and cohorts.
 pub data Fleet { hardware: List<HardwareGroup>, habits: List<Habit>, offices: List<Office> }
 
-pub data Update { size_mb: Int, fault: Fault = Fault {} }
+pub data Update {
+  size_mb: Int,
+  fault: Fault = Fault {},
+  // The size of the package that restores the old version.
+  rollback_mb: Int = 0,
+}
 
 // How laptops are chosen for the pilot rings. The second way takes one from each hardware group in
 // turn, for as long as a group has any left.
@@ -111,8 +118,10 @@ pub data Policy {
   picking: Picking = :at_random,
   team: TeamRules,
   devices: DeviceRules,
-  // Whether laptops in the same office copy the update from one another.
+  // Whether laptops in the same office copy their downloads from one another.
   shares_downloads: Bool = false,
+  // Whether a laptop that has installed restores the old version once it hears a halt.
+  rolls_back: Bool = false,
 }
 
 pub data Scenario {

@@ -80,6 +80,7 @@ fn check_office(field: Str, office: Office) {
 
 fn check_update(update: Update, fleet: Fleet) {
   check_number("update.size_mb", update.size_mb, 1)
+  check_number("update.rollback_mb", update.rollback_mb, 0)
 
   fault = update.fault
   hardware = Set.of(fleet.hardware.map(group => group.name))
@@ -115,11 +116,18 @@ fn check_policy(policy: Policy, laptops: Int) {
   check_number("policy.team.halt_faults", policy.team.halt_faults, 1)
   check_number("policy.team.halt_percent", policy.team.halt_percent, 0, 100)
   check_number("policy.team.healthy_for_hours", policy.team.healthy_for_hours, 0)
-  check_number("policy.devices.check_in_hours", policy.devices.check_in_hours, 1)
-  check_number("policy.devices.soak_hours", policy.devices.soak_hours, 0)
-  check_number("policy.devices.max_postponements", policy.devices.max_postponements, 0)
-  least_hours = if policy.devices.max_postponements > 0 { 1 } else { 0 }
-  check_number("policy.devices.postpone_hours", policy.devices.postpone_hours, least_hours)
+
+  devices = policy.devices
+  check_number("policy.devices.check_in_hours", devices.check_in_hours, 1)
+  check_number("policy.devices.soak_hours", devices.soak_hours, 0)
+  check_number("policy.devices.max_postponements", devices.max_postponements, 0)
+  check_number("policy.devices.max_rollback_postponements", devices.max_rollback_postponements, 0)
+  can_postpone = devices.max_postponements > 0 or devices.max_rollback_postponements > 0
+  check_number(
+    "policy.devices.postpone_hours",
+    devices.postpone_hours,
+    if can_postpone { 1 } else { 0 },
+  )
 }
 
 fn check_hours(field: Str, range: HourRange, least: Int) {

@@ -57,6 +57,32 @@ test "a length may be 0 only if it's never used" {
     .starts_with("policy.devices.postpone_hours is 0")
 }
 
+test "the rollback's numbers are checked whether or not the policy rolls back" {
+  rolls_back = each(false, true)
+  number = each(-1, 1_000_000_001)
+  expect problem((edit s) => {
+    s.policy.rolls_back = rolls_back
+    s.update.rollback_mb = number
+  }) == "update.rollback_mb is {number}, but has to be from 0 to 1000000000"
+
+  expect problem((edit s) => {
+    s.policy.rolls_back = rolls_back
+    s.policy.devices.max_rollback_postponements = number
+  }) == "policy.devices.max_rollback_postponements is {number}, but has to be from 0 to 1000000000"
+}
+
+test "a postponement needs a length if either restart may be postponed" {
+  (for_update, for_rollback, is_valid) = each((0, 0, true), (1, 0, false), (0, 1, false))
+  rolls_back = each(false, true)
+  refusal = "policy.devices.postpone_hours is 0, but has to be from 1 to 1000000000"
+  expect problem((edit s) => {
+    s.policy.rolls_back = rolls_back
+    s.policy.devices.max_postponements = for_update
+    s.policy.devices.max_rollback_postponements = for_rollback
+    s.policy.devices.postpone_hours = 0
+  }) == if is_valid { "valid" } else { refusal }
+}
+
 // Has two of everything, so that a check of just the first would be noticed.
 fn two_of_each() -> Scenario {
   var s = samples.ten_failing_desks(3)
@@ -69,6 +95,7 @@ fn two_of_each() -> Scenario {
   s.update.fault.risks.push(Risk { hardware: "old", chance: 0.5 })
   s.policy.team.pilots.push(s.policy.team.pilots[0])
   s.policy.shares_downloads = true
+  s.policy.rolls_back = true
   s
 }
 
@@ -109,6 +136,7 @@ test "each number of a habit or an office has its range" {
 
 test "each number of an update or a policy has its range" {
   expect_range(1, billion, (edit s, n) => s.update.size_mb = n)
+  expect_range(0, billion, (edit s, n) => s.update.rollback_mb = n)
   expect_range(3, billion, (edit s, n) => s.update.fault.delay.max = n)
   expect_range(5, billion, (edit s, n) => s.report_delay.max = n)
   expect_range(1, 28, (edit s, n) => s.policy.team.pilots[1].laptops = n)
@@ -120,6 +148,7 @@ test "each number of an update or a policy has its range" {
   expect_range(1, billion, (edit s, n) => s.policy.devices.check_in_hours = n)
   expect_range(0, billion, (edit s, n) => s.policy.devices.soak_hours = n)
   expect_range(0, billion, (edit s, n) => s.policy.devices.max_postponements = n)
+  expect_range(0, billion, (edit s, n) => s.policy.devices.max_rollback_postponements = n)
   expect_range(1, billion, (edit s, n) => s.policy.devices.postpone_hours = n)
 }
 

@@ -32,7 +32,7 @@ func (e *encoder) scenario(s Scenario) *C.rollout_Scenario {
 		seed:         C.int64_t(s.Seed),
 		hours:        C.int64_t(s.Hours),
 		fleet:        e.fleet(s.Fleet),
-		update:       C.rollout_Update{size_mb: C.int64_t(s.Update.SizeMB), fault: e.fault(s.Update.Fault)},
+		update:       e.update(s.Update),
 		policy:       e.policy(s.Policy),
 		report_delay: e.hourRange(s.ReportDelay),
 	}
@@ -92,6 +92,10 @@ func (e *encoder) office(o Office) C.rollout_Office {
 	}
 }
 
+func (e *encoder) update(u Update) C.rollout_Update {
+	return C.rollout_Update{size_mb: C.int64_t(u.SizeMB), fault: e.fault(u.Fault), rollback_mb: C.int64_t(u.RollbackMB)}
+}
+
 func (e *encoder) fault(f Fault) C.rollout_Fault {
 	out := C.rollout_Fault{delay: e.hourRange(f.Delay), silence_chance: C.double(f.SilenceChance)}
 	out.risks.data, out.risks.size = encodeList(e, f.Risks, e.risk)
@@ -112,12 +116,14 @@ func (e *encoder) policy(p Policy) C.rollout_Policy {
 			healthy_for_hours: C.int64_t(p.Team.HealthyForHours),
 		},
 		devices: C.rollout_DeviceRules{
-			check_in_hours:    C.int64_t(p.Devices.CheckInHours),
-			soak_hours:        C.int64_t(p.Devices.SoakHours),
-			max_postponements: C.int64_t(p.Devices.MaxPostponements),
-			postpone_hours:    C.int64_t(p.Devices.PostponeHours),
+			check_in_hours:             C.int64_t(p.Devices.CheckInHours),
+			soak_hours:                 C.int64_t(p.Devices.SoakHours),
+			max_postponements:          C.int64_t(p.Devices.MaxPostponements),
+			postpone_hours:             C.int64_t(p.Devices.PostponeHours),
+			max_rollback_postponements: C.int64_t(p.Devices.MaxRollbackPostponements),
 		},
 		shares_downloads: C.bool(p.SharesDownloads),
+		rolls_back:       C.bool(p.RollsBack),
 	}
 	out.team.pilots.data, out.team.pilots.size = encodeList(e, p.Team.Pilots, e.ring)
 	return out

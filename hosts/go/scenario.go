@@ -65,8 +65,9 @@ type Office struct {
 
 // An Update is what's being rolled out.
 type Update struct {
-	SizeMB int
-	Fault  Fault
+	SizeMB     int
+	Fault      Fault
+	RollbackMB int // the size of the package that restores the old version
 }
 
 // A Fault is hidden in an update. The zero value is no fault.
@@ -87,7 +88,8 @@ type Policy struct {
 	Picking         Picking
 	Team            TeamRules
 	Devices         DeviceRules
-	SharesDownloads bool // whether laptops in the same office copy the update from one another
+	SharesDownloads bool // whether laptops in the same office copy their downloads from one another
+	RollsBack       bool // whether a laptop that has installed restores the old version once it hears a halt
 }
 
 // Picking is how laptops are chosen for the pilot rings.
@@ -122,8 +124,9 @@ type Ring struct {
 
 // DeviceRules are the part of a policy that each laptop follows by itself.
 type DeviceRules struct {
-	CheckInHours     int // the least time between check-ins, for orders and reports
-	SoakHours        int // the waking hours that it runs the update for before it reports healthy
-	MaxPostponements int
-	PostponeHours    int // how long one postponement lasts
+	CheckInHours             int // the least time between check-ins, for orders and reports
+	SoakHours                int // the waking hours that it runs the update for before it reports healthy
+	MaxPostponements         int
+	PostponeHours            int // how long one postponement lasts, of either restart
+	MaxRollbackPostponements int // counted apart from the update's
 }
