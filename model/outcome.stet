@@ -22,12 +22,14 @@ pub data Known {
   // The laptops in the rings that have been opened. Each is either silent or known to be installed.
   offered: Int = 0,
   silent: Int = 0,
-  // This includes the healthy, the faulty and the lapsed.
+  // This includes the healthy, the faulty, the lapsed and those that have rolled back.
   installed: Int = 0,
   healthy: Int = 0,
   faulty: Int = 0,
   // Those with no fault report, whose healthy reports are all too old to count.
   lapsed: Int = 0,
+  // These are no longer healthy, faulty or lapsed.
+  rolled_back: Int = 0,
 }
 
 // The end of one hour, after that hour's decision.
@@ -142,6 +144,7 @@ fn Known.add(edit self, status: Status) {
   if status == :healthy { @healthy += 1 }
   if status == :faulty { @faulty += 1 }
   if status == :lapsed { @lapsed += 1 }
+  if status == :rolled_back { @rolled_back += 1 }
 }
 
 pub fn history(laptop: Laptop, member: Member) -> History {

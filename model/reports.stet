@@ -1,8 +1,9 @@
 // Health reports, and their slow way to the team.
 
-// What the team has heard from a laptop. A laptop reports only the middle three, and in that order.
-// It's lapsed when its healthy reports are all too old to count.
-pub type Status = silent | installed | healthy | faulty | lapsed
+// What the team has heard from a laptop. A laptop reports them in this order, but never says that
+// it's silent or lapsed. It's lapsed when its healthy reports are all too old to count. Hosts see
+// each one's position, so a new one goes last.
+pub type Status = silent | installed | healthy | faulty | lapsed | rolled_back
 
 pub data Report { laptop: Int, status: Status, sent_at: Int, arrives_at: Int }
 

@@ -33,10 +33,10 @@ pub type Team {
       report.laptop == laptop and report.status == as_reported(member.status)
     }
   }
-  // No report hides a fault that another has told of.
+  // No report hides a fault that another has told of, unless it says that the laptop is repaired.
   claim every report in @inbox {
     0 <= report.laptop < @members.size
-      and (report.status != :faulty or @members[report.laptop].status == :faulty)
+      and (report.status != :faulty or @members[report.laptop].status is :faulty | :rolled_back)
   }
   claim every laptop, member in @members {
     as_reported(member.status) == latest_news(@inbox, laptop)
@@ -93,11 +93,13 @@ pub fn Team.receive(edit self, report: Report, now: Int) {
 
 // A report that was overtaken is older news than the one that overtook it.
 table after_hearing(known: Status, news: Status) -> Status {
-  :faulty | _          => :faulty
-  _       | :faulty    => :faulty
-  _       | :healthy   => :healthy
-  :silent | :installed => :installed
-  else                 => known
+  :rolled_back | _            => :rolled_back
+  _            | :rolled_back => :rolled_back
+  :faulty      | _            => :faulty
+  _            | :faulty      => :faulty
+  _            | :healthy     => :healthy
+  :silent      | :installed   => :installed
+  else                        => known
 }
 
 // Call this in each hour, once its reports have been received, since one may be old on arrival.
@@ -252,6 +254,7 @@ pub spec fn last_healthy_at(reports: [Report], laptop: Int) -> Int? {
 
 // A laptop's reports only ever move down the list of statuses, whatever order they arrive in.
 spec fn latest_news(reports: [Report], laptop: Int) -> Status {
+  if has_said(reports, laptop, :rolled_back) { return :rolled_back }
   if has_said(reports, laptop, :faulty) { return :faulty }
   if has_said(reports, laptop, :healthy) { return :healthy }
   if has_said(reports, laptop, :installed) { :installed } else { :silent }

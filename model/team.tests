@@ -1,3 +1,4 @@
+import ./outcome { Known }
 import ./scenario { Ring }
 
 fn policy(healthy_percent: Int = 75, min_hours: Int = 0) -> TeamRules {
@@ -126,6 +127,32 @@ test "only a fault, or a healthy report that counts, ends a lapse" {
 
   expect statuses_after([(:healthy, 2, 2), (status, sent_at, 30)])
     == hours(2, :silent) + hours(25, :healthy) + hours(3, :lapsed) + hours(10, then)
+}
+
+test "a rollback report replaces any other, and never lapses" {
+  status = each(Status.installed, Status.healthy, Status.faulty)
+  expect statuses_after([(status, 2, 2), (:rolled_back, 5, 6)])
+    == hours(2, :silent) + hours(4, status) + hours(34, :rolled_back)
+  expect statuses_after([(:healthy, 2, 2), (:rolled_back, 3, 30)])
+    == hours(2, :silent) + hours(25, :healthy) + hours(3, :lapsed) + hours(10, :rolled_back)
+}
+
+test "a rollback report outranks any report that it overtook" {
+  status = each(Status.installed, Status.healthy, Status.faulty)
+  expect statuses_after([(:rolled_back, 10, 11), (status, 7, 20)])
+    == hours(11, :silent) + hours(29, :rolled_back)
+}
+
+test "laptops that have rolled back count only as installed, and the halt stands" {
+  var team = new_team()
+  team.hear_from([0, 1], :faulty)
+  team.hear_from([2, 3], :healthy)
+  team.decide(policy(25), 7)
+  team.hear_from([0, 1, 2], :rolled_back)
+  team.decide(policy(25), 8)
+  expect team.halted_at == 7 and team.ring == 0
+  expect outcome.snapshot([], team, 0).known
+    == Known { offered: 4, installed: 4, healthy: 1, rolled_back: 3 }
 }
 
 // Laptop 3 last reported healthy at hour 0, and these others at hour 1.

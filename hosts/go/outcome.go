@@ -42,9 +42,10 @@ type Truth struct {
 type Known struct {
 	Offered         int // in the rings that have been opened, and so either Silent or Installed
 	Silent          int
-	Installed       int // including the healthy, the faulty and the lapsed
+	Installed       int // including the healthy, the faulty, the lapsed and those that have rolled back
 	Healthy, Faulty int
 	Lapsed          int // with no fault report, and only healthy ones that are too old to count
+	RolledBack      int // and so no longer healthy, faulty or lapsed
 }
 
 // A History is what happened to one laptop. Any of its hours may be Never.
@@ -69,11 +70,12 @@ type Report struct {
 type Status uint8
 
 const (
-	Silent    Status = C.rollout_Status_silent
-	Installed Status = C.rollout_Status_installed
-	Healthy   Status = C.rollout_Status_healthy
-	Faulty    Status = C.rollout_Status_faulty
-	Lapsed    Status = C.rollout_Status_lapsed // only in a History, and never in a Report
+	Silent     Status = C.rollout_Status_silent
+	Installed  Status = C.rollout_Status_installed
+	Healthy    Status = C.rollout_Status_healthy
+	Faulty     Status = C.rollout_Status_faulty
+	Lapsed     Status = C.rollout_Status_lapsed      // only in a History, and never in a Report
+	RolledBack Status = C.rollout_Status_rolled_back // a laptop's last report, which outranks its others
 )
 
 func decodeList[From, To any](data *From, size C.size_t, decode func(From) To) []To {
@@ -114,12 +116,13 @@ func decodeSnapshot(s C.rollout_Snapshot) Snapshot {
 			HeardHalt:       int(s.truth.heard_halt),
 		},
 		Known: Known{
-			Offered:   int(s.known.offered),
-			Silent:    int(s.known.silent),
-			Installed: int(s.known.installed),
-			Healthy:   int(s.known.healthy),
-			Faulty:    int(s.known.faulty),
-			Lapsed:    int(s.known.lapsed),
+			Offered:    int(s.known.offered),
+			Silent:     int(s.known.silent),
+			Installed:  int(s.known.installed),
+			Healthy:    int(s.known.healthy),
+			Faulty:     int(s.known.faulty),
+			Lapsed:     int(s.known.lapsed),
+			RolledBack: int(s.known.rolled_back),
 		},
 		ServerMB:   int64(s.server_mb),
 		NeighborMB: int64(s.neighbor_mb),

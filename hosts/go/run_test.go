@@ -75,7 +75,7 @@ func TestEachStatusKeepsItsMeaning(t *testing.T) {
 		statuses = append(statuses, report.Status)
 	}
 	expect(t, [6]Status(statuses), [6]Status{Installed, Installed, Healthy, Healthy, Faulty, Faulty})
-	expect(t, [5]Status{Silent, Installed, Healthy, Faulty, Lapsed}, [5]Status{0, 1, 2, 3, 4})
+	expect(t, [6]Status{Silent, Installed, Healthy, Faulty, Lapsed, RolledBack}, [6]Status{0, 1, 2, 3, 4, 5})
 }
 
 func TestAPilotThatIsCutOffLapses(t *testing.T) {
