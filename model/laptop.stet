@@ -9,6 +9,8 @@ import ./updater { Order, Updater }
 
 pub type Laptop {
   pub readonly updater: Updater,
+  // Fetches and installs the rollback package. Its offer is the halt, and nothing halts it in turn.
+  pub readonly rollback: Updater,
   pub readonly health: Health,
   pub readonly presence: Presence = :asleep,
   pub readonly routine: Routine,
@@ -20,7 +22,7 @@ pub type Laptop {
   // Each status that it has reported, with the hour at which it did.
   pub readonly sent: ProofOnly<List<(Status, Int)>> = proof_only([]),
 }
-  // Once it has heard a halt, it never downloads or installs.
+  // Once it has heard a halt, it never downloads or installs the update.
   claim every method {
     if old @updater.halt_heard_at is not none { @updater == old @updater }
   }
@@ -31,16 +33,17 @@ pub type Laptop {
 
 pub fn Laptop.new(
   take updater: Updater,
+  take rollback: Updater,
   fate: Fate,
   take routine: Routine,
   take answers: random.Rng,
 ) -> Laptop {
-  Laptop { updater, health: Health.new(fate), routine, answers }
+  Laptop { updater, rollback, health: Health.new(fate), routine, answers }
 }
 
 // Lives through one hour, apart from any download in an office. `order` is what it would be told
 // if it checked in. Returns the status that it reports, if it checks in with something new, or is
-// healthy and `repeats_healthy` is set.
+// healthy and `repeats_healthy` is set. `rolls_back` says whether a halt takes the update back.
 pub fn Laptop.live(
   edit self,
   now: Int,
@@ -48,6 +51,7 @@ pub fn Laptop.live(
   habit: Habit,
   rules: DeviceRules,
   repeats_healthy: Bool,
+  rolls_back: Bool,
 ) -> Status? {
   spec was = old @updater
   spec is_due = now >= old @next_check_in_at and not (old @health).is_cut_off()
@@ -82,7 +86,12 @@ pub fn Laptop.live(
 
   // Once it has installed, each check-in reports any change, whether or not there's been a halt.
   // Only good news is ever repeated.
-  spec status = (old @health).status(rules.soak_hours)
+  spec status = if old @rollback.installed_at is not none {
+    Status.rolled_back
+  } else {
+    (old @health).status(rules.soak_hours)
+  }
+
   claim result
     == if is_due
         and @presence.is_online
@@ -123,10 +132,15 @@ pub fn Laptop.live(
       was.next_prompt_at
     }
 
-  // Each waking hour after it has installed counts toward the soak and the fault, even offline.
+  // Each waking hour after it has installed counts toward the soak and the fault, even offline, up
+  // to but not including the one in which it rolls back.
   claim @health.hours_used
     == old @health.hours_used
-      + if @presence.is_awake and was.installed_at is not none { 1 } else { 0 }
+      + if @presence.is_awake and was.installed_at is not none and @rollback.installed_at is none {
+        1
+      } else {
+        0
+      }
 
   @presence = @routine.advance(habit, now)
   if not @presence.is_awake { return none }
@@ -138,10 +152,14 @@ pub fn Laptop.live(
   }
 
   if @updater.installed_at is not none {
-    @health.use(now)
+    if rolls_back and @updater.halt_heard_at is not none { @ask_to_roll_back(now, habit, rules) }
+    if @rollback.installed_at is none { @health.use(now) }
   } else if @updater.is_prompt_due(now) {
     @updater.prompt(now, @answers.chance(habit.postpone_chance), rules.postpone_hours)
-  } else if @presence == :home {
+  }
+
+  // This comes last, since nothing is downloaded in the hour in which the fault cuts it off.
+  if @presence == :home {
     @download(habit.home_mb_per_hour)
   } else if @presence == :traveling {
     @download(habit.trip_mb_per_hour)
@@ -173,7 +191,23 @@ pub fn Laptop.is_office_peer(self) -> Bool {
     and @updater.halt_heard_at is none
 }
 
-pub fn Laptop.download(edit self, megabytes: Int) { _ = @updater.download(megabytes) }
+// It never wants both downloads, since it fetches the package only once it has installed.
+pub fn Laptop.download(edit self, megabytes: Int) {
+  if @updater.installed_at is none {
+    _ = @updater.download(megabytes)
+  } else if not @health.is_cut_off() {
+    _ = @rollback.download(megabytes)
+  }
+}
+
+// Starts the rollback if it hasn't started, and asks for its restart if that's due.
+fn Laptop.ask_to_roll_back(edit self, now: Int, habit: Habit, rules: DeviceRules) {
+  if @health.is_cut_off() { return }
+  @rollback.hear(:update, now)
+  if @rollback.is_prompt_due(now) {
+    @rollback.prompt(now, @answers.chance(habit.postpone_chance), rules.postpone_hours)
+  }
+}
 
 fn Laptop.is_connected(self) -> Bool { @presence.is_online and not @health.is_cut_off() }
 
@@ -188,7 +222,12 @@ fn Laptop.check_in(
   @updater.hear(order, now)
   if @updater.installed_at is none { return none }
 
-  status = @health.status(rules.soak_hours)
+  status: Status = if @rollback.installed_at is none {
+    @health.status(rules.soak_hours)
+  } else {
+    :rolled_back
+  }
+
   if status == @last_sent and not (repeats_healthy and status == :healthy) { return none }
   @last_sent = status
   @sent = proof_only(@sent + [(status, now)])

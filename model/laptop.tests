@@ -5,6 +5,7 @@ const rules = DeviceRules {
   soak_hours: 6,
   max_postponements: 2,
   postpone_hours: 3,
+  max_rollback_postponements: 1,
 }
 
 // Works from 9 to 17 every day, and needs three hours to download the update.
@@ -21,19 +22,26 @@ fn home_worker() -> Habit {
 
 data Week { laptop: Laptop, sent: List<(Int, Status)> }
 
+fn new_laptop(habit: Habit, fate: Fate, rollback_mb: Int) -> Laptop {
+  updater = Updater.new(100, rules.max_postponements)
+  rollback = Updater.new(rollback_mb, rules.max_rollback_postponements)
+  Laptop.new(updater, rollback, fate, Routine.new(habit, 0, random.new(1)), random.new(2))
+}
+
+// It rolls back only if it's given a `rollback_mb`.
 fn week(
   habit: Habit,
   fate: Fate = :sound,
   offer_at: Int = 0,
   halt_at: Int = 1000,
   repeats_healthy: Bool = false,
+  rollback_mb: Int? = none,
 ) -> Week {
-  routine = Routine.new(habit, 0, random.new(1))
-  var laptop = Laptop.new(Updater.new(100, rules.max_postponements), fate, routine, random.new(2))
-  var sent = List<(Int, Status)>()
+  var laptop = new_laptop(habit, fate, rollback_mb else 0), sent = List<(Int, Status)>()
   for now in 0..168 {
     order: Order = if now >= halt_at { :halt } else if now >= offer_at { :update } else { :wait }
-    if laptop.live(now, order, habit, rules, repeats_healthy) is some(status) {
+    if laptop.live(now, order, habit, rules, repeats_healthy, rollback_mb is not none)
+        is some(status) {
       sent.push((now, status))
     }
   }
@@ -94,15 +102,22 @@ test "a laptop repeats only that it's healthy, at every check-in, even after a h
 }
 
 // Never sleeps, and is on one long trip, with a connection only in the hours that are listed.
-fn trip(online_hours: [Int], trip_mb_per_hour: Int, fate: Fate = :sound) -> Week {
+fn trip(
+  online_hours: [Int],
+  trip_mb_per_hour: Int,
+  fate: Fate = :sound,
+  halt_at: Int = 1000,
+  rollback_mb: Int? = none,
+) -> Week {
   trips = Absence { daily_chance: 1.0, mean_days: 1_000_000 }
   var habit = Habit { ..home_worker(), hours_per_day: 24, trips, trip_mb_per_hour }
-  routine = Routine.new(habit, 0, random.new(1))
-  var laptop = Laptop.new(Updater.new(100, rules.max_postponements), fate, routine, random.new(2))
-  var sent = List<(Int, Status)>()
+  var laptop = new_laptop(habit, fate, rollback_mb else 0), sent = List<(Int, Status)>()
   for now in 0..168 {
     habit.offline_chance = if online_hours.has(now) { 0.0 } else { 1.0 }
-    if laptop.live(now, :update, habit, rules, false) is some(status) { sent.push((now, status)) }
+    order: Order = if now >= halt_at { :halt } else { :update }
+    if laptop.live(now, order, habit, rules, false, rollback_mb is not none) is some(status) {
+      sent.push((now, status))
+    }
   }
 
   Week { laptop, sent }
@@ -126,4 +141,48 @@ test "a laptop doesn't share from a trip, from home or in its sleep" {
   for found in weeks {
     expect found.laptop.updater.offer_heard_at is not none and not found.laptop.is_office_peer()
   }
+}
+
+test "a laptop rolls back once it has the package, says so once, and then never fails" {
+  fate = each(Fate.sound, Fate.fails_loudly(12), Fate.fails_silently(12))
+  found = week(home_worker(), fate, halt_at: 34, repeats_healthy: true, rollback_mb: 100)
+  expect found.laptop.updater.halt_heard_at == 37 and found.laptop.rollback.installed_at == 40
+  expect found.laptop.health.failed_at is none
+  expect found.sent == [(13, :installed), (37, :healthy), (57, :rolled_back)]
+}
+
+test "a fault that a laptop hadn't reported when it rolled back goes unreported" {
+  found = week(home_worker(), :fails_loudly(11), halt_at: 34, rollback_mb: 100)
+  expect found.laptop.health.failed_at == 39 and found.laptop.rollback.installed_at == 40
+  expect found.sent == [(13, :installed), (37, :healthy), (57, :rolled_back)]
+}
+
+test "a laptop that hasn't installed never fetches the package, or rolls back" {
+  habit = Habit { ..home_worker(), postpone_chance: 1.0 }
+  found = week(habit, halt_at: 10, rollback_mb: each(0, 100))
+  expect found.laptop.updater.downloaded_mb == 100 and found.sent.is_empty()
+  expect found.laptop.rollback.downloaded_mb == 0 and found.laptop.rollback.installed_at is none
+}
+
+test "each restart has its own allowance of postponements" {
+  habit = Habit { ..home_worker(), postpone_chance: 1.0 }
+  laptop = week(habit, halt_at: 34, rollback_mb: 0).laptop
+  expect laptop.updater.postponements == 2 and laptop.updater.halt_heard_at == 37
+  expect laptop.rollback.postponements == 1 and laptop.rollback.installed_at == 40
+}
+
+test "a laptop that's cut off doesn't roll back, even with the whole package" {
+  // It hears the halt and fetches the package at 37, and postpones from 38 until the next morning.
+  (delay, downloaded_mb, postponements) = each((4, 0, 0), (5, 40, 1), (6, 40, 1))
+  habit = Habit { ..home_worker(), postpone_chance: 1.0 }
+  laptop = week(habit, :fails_silently(delay), halt_at: 34, rollback_mb: 40).laptop
+  expect laptop.health.failed_at == 33 + delay and laptop.rollback.installed_at is none
+  expect laptop.rollback.downloaded_mb == downloaded_mb
+  expect laptop.rollback.postponements == postponements
+}
+
+test "the package keeps its progress on a trip, and the laptop rolls back offline" {
+  found = trip([0, 8, 20, 100], 100, halt_at: 5, rollback_mb: 150)
+  expect found.laptop.rollback.installed_at == 21
+  expect found.sent == [(8, :healthy), (100, :rolled_back)]
 }

@@ -1,5 +1,6 @@
 // The agent on one laptop, which downloads the update and restarts to install it. It can't see the
-// team, so all that it knows of the rollout is what it's told by `hear`.
+// team, so all that it knows of the rollout is what it's told by `hear`. A laptop has a second
+// one for the rollback package, which is just an update to the old version.
 
 // What a laptop is told when it checks in.
 pub type Order = wait | update | halt
@@ -35,7 +36,7 @@ pub type Updater {
   claim every method except [hear] { @halt_heard_at == old @halt_heard_at }
 
 pub fn Updater.new(update_mb: Int, max_postponements: Int) -> Updater {
-  require update_mb >= 1, max_postponements >= 0
+  require update_mb >= 0, max_postponements >= 0
 
   Updater { update_mb, max_postponements }
 }
