@@ -20,7 +20,8 @@ test "a sound update widens in the hour that the pilot's reports arrive" {
 test "a fault that strikes during the soak stays in the pilot" {
   outcome = run(samples.ten_failing_desks(3))
   expect outcome.halted_at == 10 and install_hours(outcome) == [1, 1]
-  expect outcome.timeline[9].truth == Truth { awake: 10, installed: 2, exposed: 2, failed: 2 }
+  expect outcome.timeline[9].truth
+    == Truth { awake: 10, installed: 2, exposed: 2, failed: 2, still_exposed: 2, still_failed: 2 }
   expect outcome.timeline[9].known == Known { offered: 2, installed: 2 }
   expect outcome.laptops.all(laptop => laptop.halt_heard_at == 11)
 }
@@ -28,7 +29,15 @@ test "a fault that strikes during the soak stays in the pilot" {
 test "a fault that strikes after the soak has spread by the time that the team hears" {
   outcome = run(samples.ten_failing_desks(8))
   expect outcome.halted_at == 15
-  expect outcome.timeline[15].truth == Truth { awake: 10, installed: 10, exposed: 10, failed: 2 }
+  expect outcome.timeline[15].truth == Truth {
+    awake: 10,
+    installed: 10,
+    exposed: 10,
+    failed: 2,
+    still_exposed: 10,
+    still_failed: 2,
+  }
+
   expect outcome.timeline[15].known == Known { offered: 10, silent: 8, installed: 2, faulty: 2 }
 }
 

@@ -7,7 +7,7 @@ import ./team { Member, Seat, Team }
 // How many laptops are really in each state.
 pub data Truth {
   awake: Int = 0,
-  // These two leave out the laptops that have heard a halt.
+  // These two are only about the update, and leave out the laptops that have heard a halt.
   downloading: Int = 0,
   awaiting_restart: Int = 0,
   installed: Int = 0,
@@ -15,6 +15,12 @@ pub data Truth {
   exposed: Int = 0,
   failed: Int = 0,
   heard_halt: Int = 0,
+  // These stay in `installed`, `exposed` and `failed`.
+  rolled_back: Int = 0,
+  cut_off: Int = 0,
+  // These two leave out the laptops that have rolled back.
+  still_exposed: Int = 0,
+  still_failed: Int = 0,
 }
 
 // What the team's reports add up to.
@@ -38,7 +44,7 @@ pub data Snapshot {
   is_halted: Bool,
   truth: Truth,
   known: Known,
-  // The totals so far, by where they came from.
+  // The totals so far, of the update and the rollback package, by where they came from.
   server_mb: Int,
   neighbor_mb: Int,
 }
@@ -58,6 +64,11 @@ pub data History {
   failed_at: Int?,
   // What the team made of its reports in the last hour.
   known: Status,
+  // How much of the rollback package it has fetched.
+  rollback_mb: Int,
+  rollback_postponements: Int,
+  rolled_back_at: Int?,
+  is_cut_off: Bool,
 }
 
 pub data Outcome {
@@ -109,7 +120,7 @@ pub fn snapshot(laptops: [Laptop], team: Team, neighbor_mb: Int) -> Snapshot {
   var truth = Truth {}, known = Known {}, downloaded_mb = 0
   for laptop in laptops {
     truth.add(laptop)
-    downloaded_mb += laptop.updater.downloaded_mb
+    downloaded_mb += laptop.updater.downloaded_mb + laptop.rollback.downloaded_mb
   }
 
   for member in team.members {
@@ -129,13 +140,20 @@ pub fn snapshot(laptops: [Laptop], team: Team, neighbor_mb: Int) -> Snapshot {
 
 fn Truth.add(edit self, laptop: Laptop) {
   updater = laptop.updater
+  is_exposed = updater.installed_at is not none and laptop.health.fate != :sound
+  has_failed = laptop.health.failed_at is not none
+  has_rolled_back = laptop.rollback.installed_at is not none
   if laptop.presence.is_awake { @awake += 1 }
   if updater.wanted_mb() > 0 { @downloading += 1 }
   if updater.awaits_restart() { @awaiting_restart += 1 }
   if updater.installed_at is not none { @installed += 1 }
-  if updater.installed_at is not none and laptop.health.fate != :sound { @exposed += 1 }
-  if laptop.health.failed_at is not none { @failed += 1 }
+  if is_exposed { @exposed += 1 }
+  if has_failed { @failed += 1 }
   if updater.halt_heard_at is not none { @heard_halt += 1 }
+  if has_rolled_back { @rolled_back += 1 }
+  if laptop.health.is_cut_off() { @cut_off += 1 }
+  if is_exposed and not has_rolled_back { @still_exposed += 1 }
+  if has_failed and not has_rolled_back { @still_failed += 1 }
 }
 
 fn Known.add(edit self, status: Status) {
@@ -160,5 +178,9 @@ pub fn history(laptop: Laptop, member: Member) -> History {
     installed_at: updater.installed_at,
     failed_at: laptop.health.failed_at,
     known: member.status,
+    rollback_mb: laptop.rollback.downloaded_mb,
+    rollback_postponements: laptop.rollback.postponements,
+    rolled_back_at: laptop.rollback.installed_at,
+    is_cut_off: laptop.health.is_cut_off(),
   }
 }

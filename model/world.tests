@@ -64,6 +64,10 @@ fn untouched(group: Size, is_at_risk: Bool) -> History {
     installed_at: none,
     failed_at: none,
     known: :silent,
+    rollback_mb: 0,
+    rollback_postponements: 0,
+    rolled_back_at: none,
+    is_cut_off: false,
   }
 }
 
@@ -108,6 +112,7 @@ fn PlainLaptop.work(edit self, now: Int, scenario: Scenario) {
     @hours_used += 1
     if @fate == :fails_loudly(@hours_used) or @fate == :fails_silently(@hours_used) {
       @history.failed_at = now
+      @history.is_cut_off = @fate is :fails_silently(_)
     }
   } else if @takes_part() and @history.downloaded_mb < size_mb {
     if @presence == :home { @history.downloaded_mb += @habit.home_mb_per_hour }
@@ -148,6 +153,7 @@ fn share_offices(edit laptops: List<PlainLaptop>, scenario: Scenario) -> Int {
 
 fn plain_truth(laptops: [PlainLaptop], size_mb: Int) -> Truth {
   all = laptops.map(laptop => laptop.history)
+  still = all.filter(laptop => laptop.installed_at is not none and laptop.rolled_back_at is none)
   pending = laptops.filter(laptop => laptop.takes_part() and laptop.history.installed_at is none)
   Truth {
     awake: laptops.count(laptop => laptop.presence != :asleep),
@@ -157,6 +163,10 @@ fn plain_truth(laptops: [PlainLaptop], size_mb: Int) -> Truth {
     exposed: all.count(laptop => laptop.installed_at is not none and laptop.is_at_risk),
     failed: all.count(laptop => laptop.failed_at is not none),
     heard_halt: all.count(laptop => laptop.halt_heard_at is not none),
+    rolled_back: all.count(laptop => laptop.rolled_back_at is not none),
+    cut_off: all.count(laptop => laptop.is_cut_off),
+    still_exposed: still.count(laptop => laptop.is_at_risk),
+    still_failed: still.count(laptop => laptop.failed_at is not none),
   }
 }
 

@@ -25,17 +25,20 @@ type Snapshot struct {
 	IsHalted             bool
 	Truth                Truth
 	Known                Known
-	ServerMB, NeighborMB int64 // the totals downloaded so far, by where they came from
+	ServerMB, NeighborMB int64 // the totals so far, of the update and the rollback package, by where they came from
 }
 
 // Truth is how many laptops are really in each state.
 type Truth struct {
 	Awake                        int
-	Downloading, AwaitingRestart int // leaving out those that have heard a halt
+	Downloading, AwaitingRestart int // the update, leaving out those that have heard a halt
 	Installed                    int
 	Exposed                      int // installed and has the fault, whether or not it has struck
 	Failed                       int
 	HeardHalt                    int
+	RolledBack                   int // these stay in Installed, Exposed and Failed
+	CutOff                       int // by the fault, so that they can't roll back
+	StillExposed, StillFailed    int // leaving out those that have rolled back
 }
 
 // Known is what the team's reports add up to.
@@ -57,6 +60,10 @@ type History struct {
 	DownloadedMB, Postponements int
 	InstalledAt, FailedAt       int
 	Known                       Status // what the team made of its reports in the last hour
+	RollbackMB                  int    // how much of the rollback package it has fetched
+	RollbackPostponements       int
+	RolledBackAt                int
+	IsCutOff                    bool
 }
 
 // A Report is one laptop's news of its health.
@@ -114,6 +121,10 @@ func decodeSnapshot(s C.rollout_Snapshot) Snapshot {
 			Exposed:         int(s.truth.exposed),
 			Failed:          int(s.truth.failed),
 			HeardHalt:       int(s.truth.heard_halt),
+			RolledBack:      int(s.truth.rolled_back),
+			CutOff:          int(s.truth.cut_off),
+			StillExposed:    int(s.truth.still_exposed),
+			StillFailed:     int(s.truth.still_failed),
 		},
 		Known: Known{
 			Offered:    int(s.known.offered),
@@ -131,16 +142,20 @@ func decodeSnapshot(s C.rollout_Snapshot) Snapshot {
 
 func decodeHistory(h C.rollout_History) History {
 	return History{
-		Group:         int(h.group),
-		Ring:          int(h.ring),
-		IsAtRisk:      bool(h.is_at_risk),
-		OfferHeardAt:  decodeHour(h.offer_heard_at),
-		HaltHeardAt:   decodeHour(h.halt_heard_at),
-		DownloadedMB:  int(h.downloaded_mb),
-		Postponements: int(h.postponements),
-		InstalledAt:   decodeHour(h.installed_at),
-		FailedAt:      decodeHour(h.failed_at),
-		Known:         Status(h.known),
+		Group:                 int(h.group),
+		Ring:                  int(h.ring),
+		IsAtRisk:              bool(h.is_at_risk),
+		OfferHeardAt:          decodeHour(h.offer_heard_at),
+		HaltHeardAt:           decodeHour(h.halt_heard_at),
+		DownloadedMB:          int(h.downloaded_mb),
+		Postponements:         int(h.postponements),
+		InstalledAt:           decodeHour(h.installed_at),
+		FailedAt:              decodeHour(h.failed_at),
+		Known:                 Status(h.known),
+		RollbackMB:            int(h.rollback_mb),
+		RollbackPostponements: int(h.rollback_postponements),
+		RolledBackAt:          decodeHour(h.rolled_back_at),
+		IsCutOff:              bool(h.is_cut_off),
 	}
 }
 

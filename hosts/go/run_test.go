@@ -35,20 +35,21 @@ func TestTheTruthComesBackBesideWhatWasKnown(t *testing.T) {
 	expect(t, len(outcome.Timeline), 48)
 	expect(t, outcome.Timeline[20], Snapshot{
 		Ring:       1,
-		Truth:      Truth{Awake: 10, AwaitingRestart: 8, Installed: 2, Exposed: 2, Failed: 2},
+		Truth:      Truth{Awake: 10, AwaitingRestart: 8, Installed: 2, Exposed: 2, Failed: 2, StillExposed: 2, StillFailed: 2},
 		Known:      Known{Offered: 10, Silent: 8, Installed: 2, Healthy: 2},
 		ServerMB:   100,
 		NeighborMB: 900,
 	})
 	expect(t, outcome.Timeline[22].IsHalted, true)
-	expect(t, outcome.Timeline[22].Truth, Truth{Awake: 10, Installed: 2, Exposed: 2, Failed: 2, HeardHalt: 10})
+	expect(t, outcome.Timeline[22].Truth, Truth{Awake: 10, Installed: 2, Exposed: 2, Failed: 2, HeardHalt: 10,
+		StillExposed: 2, StillFailed: 2})
 	expect(t, outcome.Timeline[22].Known, Known{Offered: 10, Silent: 8, Installed: 2, Faulty: 2})
 
 	byRing := []History{
 		{Ring: 0, IsAtRisk: true, OfferHeardAt: 0, HaltHeardAt: 22, DownloadedMB: 100, Postponements: 2,
-			InstalledAt: 7, FailedAt: 15, Known: Faulty},
+			InstalledAt: 7, FailedAt: 15, Known: Faulty, RolledBackAt: Never},
 		{Ring: 1, IsAtRisk: true, OfferHeardAt: 18, HaltHeardAt: 22, DownloadedMB: 100, Postponements: 1,
-			InstalledAt: Never, FailedAt: Never, Known: Silent},
+			InstalledAt: Never, FailedAt: Never, Known: Silent, RolledBackAt: Never},
 	}
 	expect(t, len(outcome.Laptops), 10)
 	for _, laptop := range outcome.Laptops {
@@ -91,6 +92,27 @@ func TestAPilotThatIsCutOffLapses(t *testing.T) {
 	expect(t, outcome.Timeline[34].Known, Known{Offered: 2, Installed: 2, Lapsed: 2})
 	expect(t, outcome.Timeline[47].Ring, 0)
 	expect(t, outcome.Laptops[outcome.Reports[0].Laptop].Known, Lapsed)
+}
+
+func TestAPilotRollsBack(t *testing.T) {
+	s := tenDesks()
+	s.Fleet.Habits[0].HomeChance, s.Fleet.Habits[0].HomeMBPerHour, s.Fleet.Habits[0].PostponeChance = 1, 100, 1
+	s.Update.RollbackMB = 150
+	s.Policy.RollsBack, s.Policy.Devices.MaxRollbackPostponements = true, 1
+	outcome := mustRun(t, s)
+
+	// The pilot hears the halt at 22, has the package after 23, and postpones from 24 until 27. Its
+	// report of that leaves at 28, and arrives at 33.
+	last := outcome.Reports[len(outcome.Reports)-1]
+	expect(t, last, Report{Laptop: last.Laptop, Status: RolledBack, SentAt: 28, ArrivesAt: 33})
+	expect(t, outcome.Laptops[last.Laptop], History{
+		IsAtRisk: true, HaltHeardAt: 22, DownloadedMB: 100, Postponements: 2, InstalledAt: 7, FailedAt: 15,
+		Known: RolledBack, RollbackMB: 150, RollbackPostponements: 1, RolledBackAt: 27,
+	})
+	expect(t, outcome.Timeline[27].Truth, Truth{Awake: 10, Installed: 2, Exposed: 2, Failed: 2, HeardHalt: 10, RolledBack: 2})
+	expect(t, outcome.Timeline[32].Known, Known{Offered: 10, Silent: 8, Installed: 2, Faulty: 2})
+	expect(t, outcome.Timeline[33].Known, Known{Offered: 10, Silent: 8, Installed: 2, RolledBack: 2})
+	expect(t, outcome.Timeline[47].ServerMB, 10*100+2*150)
 }
 
 func TestARareGroupIsPickedAndJudged(t *testing.T) {
