@@ -181,7 +181,7 @@ spec fn own_speed(presence: Presence, habit: Habit) -> Int {
   }
 }
 
-// Whether it takes part in its office's downloads this hour, to fetch or to share.
+// Whether it takes part in its office's download of the update this hour, to fetch or to share.
 pub fn Laptop.is_office_peer(self) -> Bool {
   claim result == (@presence == :office and carries_on(@updater) and not @health.is_cut_off())
 
@@ -189,6 +189,13 @@ pub fn Laptop.is_office_peer(self) -> Bool {
     and @is_connected()
     and @updater.offer_heard_at is not none
     and @updater.halt_heard_at is none
+}
+
+// The same for the rollback package, which it goes on sharing after it has rolled back.
+pub fn Laptop.is_rollback_peer(self) -> Bool {
+  claim result == (@presence == :office and carries_on(@rollback) and not @health.is_cut_off())
+
+  @presence == :office and @is_connected() and @rollback.offer_heard_at is not none
 }
 
 // It never wants both downloads, since it fetches the package only once it has installed.

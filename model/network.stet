@@ -1,4 +1,4 @@
-// Divides an hour of an office's bandwidth among the laptops that are there. The update is fetched
+// Divides an hour of an office's bandwidth among the laptops that are there. A download is fetched
 // from its start, so a laptop that's further along has everything that one behind it has.
 
 import ./scenario { Office }
@@ -6,9 +6,16 @@ import ./scenario { Office }
 pub data Peer { held_mb: Int, wanted_mb: Int }
 pub data Transfer { server_mb: Int = 0, neighbor_mb: Int = 0 }
 
-// Returns a transfer for each peer.
-pub fn plan_hour(office: Office, peers: [Peer], shares_downloads: Bool) -> List<Transfer> {
-  var transfers = List.filled(peers.size, Transfer {}), uplink_mb = office.uplink_mb_per_hour
+// Returns a transfer for each of the peers of one download. `used_mb` is how much of the uplink
+// another download has already taken in this hour.
+pub fn plan_hour(
+  office: Office,
+  peers: [Peer],
+  shares_downloads: Bool,
+  used_mb: Int = 0,
+) -> List<Transfer> {
+  var transfers = List.filled(peers.size, Transfer {})
+  var uplink_mb = office.uplink_mb_per_hour - used_mb
 
   // One laptop gets first call on the uplink. If they all split it, they'd all fetch the same part,
   // and have nothing to share.

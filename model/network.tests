@@ -29,6 +29,13 @@ test "the uplink helps when copying is slow" {
   expect plan(office(60, 10), [100, 0, 0], true) == [(0, 0), (30, 10), (30, 10)]
 }
 
+test "a download gets only what another has left of the uplink, and can still be copied" {
+  peers = [0, 10].map(held_mb => Peer { held_mb, wanted_mb: 100 - held_mb })
+  (used_mb, fetched_mb) = each((45, 15), (60, 0))
+  expect plan_hour(office(60, 500), peers, true, used_mb)
+    == [Transfer { neighbor_mb: 10 + fetched_mb }, Transfer { server_mb: fetched_mb }]
+}
+
 test "no limit is passed, nothing is copied that no neighbor has, and no uplink is wasted" (
   laptops: List<(u8, u8)>,
   uplink: u8,

@@ -166,32 +166,52 @@ fn World.run_offices(edit self) {
       and laptop.health == was.health
   }
 
-  // It only serves those who are there, and haven't heard a halt or been cut off.
+  // It only serves those who are there and haven't been cut off, and gives the update only to those
+  // who haven't heard a halt.
   claim every id, laptop in @laptops {
     was = (old @laptops)[id]
     laptop.updater.halt_heard_at == was.updater.halt_heard_at
       and (was.is_office_peer() or laptop.updater == was.updater)
+      and (was.is_rollback_peer() or laptop.rollback == was.rollback)
   }
 
   spec before = @laptops
-  var present = List.filled(@scenario.fleet.offices.size, List<Int>())
+  offices = @scenario.fleet.offices.size
+  var updating = List.filled(offices, List<Int>()), rolling_back = List.filled(offices, List<Int>())
   for id, laptop in @laptops {
-    invariant every ids in present {
+    invariant every ids in updating {
       every peer in ids { 0 <= peer < before.size and before[peer].is_office_peer() }
     }
 
-    if laptop.is_office_peer() { present[@placements[id].office].push(id) }
-  }
+    invariant every ids in rolling_back {
+      every peer in ids { 0 <= peer < before.size and before[peer].is_rollback_peer() }
+    }
 
-  for office, ids in present {
-    peers = ids.map(id => as_peer(@laptops[id].updater))
-    transfers =
-      network.plan_hour(@scenario.fleet.offices[office], peers, @scenario.policy.shares_downloads)
-    for at, transfer in transfers {
-      @laptops[ids[at]].download(transfer.server_mb + transfer.neighbor_mb)
-      @neighbor_mb += transfer.neighbor_mb
+    if laptop.is_office_peer() {
+      updating[@placements[id].office].push(id)
+    } else if laptop.is_rollback_peer() {
+      rolling_back[@placements[id].office].push(id)
     }
   }
+
+  // The package gets the uplink first, and the update gets what's left.
+  for office in 0..offices {
+    used_mb = @serve(office, rolling_back[office], 0)
+    _ = @serve(office, updating[office], used_mb)
+  }
+}
+
+// Runs an office's hour for the peers of one download, and returns how much of the uplink it took.
+fn World.serve(edit self, office: Int, ids: [Int], used_mb: Int) -> Int {
+  peers = ids.map(id => as_peer(@laptops[id]))
+  shares = @scenario.policy.shares_downloads
+  transfers = network.plan_hour(@scenario.fleet.offices[office], peers, shares, used_mb)
+  for at, transfer in transfers {
+    @laptops[ids[at]].download(transfer.server_mb + transfer.neighbor_mb)
+    @neighbor_mb += transfer.neighbor_mb
+  }
+
+  transfers.sum(transfer => transfer.server_mb)
 }
 
 fn World.run_team(edit self) {
@@ -231,7 +251,8 @@ fn World.run_team(edit self) {
   @team.decide(@scenario.policy.team, @now)
 }
 
-fn as_peer(updater: Updater) -> Peer {
+fn as_peer(laptop: Laptop) -> Peer {
+  updater = if laptop.updater.halt_heard_at is none { laptop.updater } else { laptop.rollback }
   Peer { held_mb: updater.downloaded_mb, wanted_mb: updater.wanted_mb() }
 }
 

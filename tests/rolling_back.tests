@@ -129,3 +129,89 @@ test "a laptop that's cut off keeps what it had of the package, and needs a tech
   left = 100 - end.truth.rolled_back
   expect (end.truth.still_failed, end.truth.cut_off, end.known.healthy) == (left, left, left)
 }
+
+// They're all in one office, whose uplink is enough for one download in an hour.
+fn in_office(rollback_mb: Int, shares_downloads: Bool) -> Scenario {
+  var scenario = early_and_late(rollback_mb)
+  for edit habit in scenario.fleet.habits { habit.home_chance = 0.0 }
+  scenario.fleet.offices[0].uplink_mb_per_hour = 100
+  scenario.fleet.offices[0].neighbor_mb_per_hour = 100
+  scenario.policy.shares_downloads = shares_downloads
+  scenario
+}
+
+fn totals(outcome: Outcome) -> (Int, Int) {
+  (outcome.timeline[47].server_mb, outcome.timeline[47].neighbor_mb)
+}
+
+test "with sharing, an office fetches the package once" {
+  outcome = rollout.run(in_office(100, true))
+  expect_hours(outcome, (1, 6, 8, 9), (5, none, 8, 9))
+  expect totals(outcome) == (200, 19_800)
+}
+
+test "a laptop goes on sharing the package after it has rolled back" {
+  var scenario = in_office(100, true)
+  scenario.fleet.habits[1].hours_per_day = 4
+  outcome = rollout.run(scenario)
+  expect_hours(outcome, (1, 6, 8, 9), (5, none, 28, 29))
+  expect totals(outcome) == (200, 19_800)
+}
+
+test "a laptop stops fetching in its office in the hour in which it's cut off" {
+  var scenario = in_office(1000, true)
+  scenario.policy.team.halt_faults = 1
+  scenario.update.fault.silence_chance = 0.5
+  cut_off = rollout.run(scenario).laptops[10..].filter(laptop => laptop.is_cut_off)
+  expect not cut_off.is_empty() and cut_off.all(laptop => laptop.rollback_mb == 200)
+}
+
+// One early laptop, and five that are awake from 11:00 and so begin the update as the team halts.
+fn crowded_uplink(shares_downloads: Bool = false) -> Scenario {
+  var scenario = in_office(150, shares_downloads)
+  scenario.fleet.hardware[0].cohorts[0].laptops = 1
+  scenario.fleet.hardware[0].cohorts[1].laptops = 5
+  scenario.fleet.habits[1].start_hour = 11
+  scenario.fleet.habits[1].hours_per_day = 13
+  scenario.policy.devices.check_in_hours = 4
+  scenario.policy.team.halt_faults = 1
+  scenario.report_delay = HourRange { min: 3, max: 3 }
+  scenario
+}
+
+test "the package gets the uplink first, and the update gets what's left" {
+  scenario = crowded_uplink()
+  outcome = rollout.run(scenario)
+  expect outcome.halted_at == 11 and hours_of(outcome.laptops[0]) == (1, 6, 12, 14)
+  expect outcome.timeline.find_where(hour => hour.known.rolled_back == 1) == 19
+  expect outcome.laptops[1..].all(laptop => hours_of(laptop) == (none, none, 15, none))
+  for (hour, package_mb, update_mb) in [
+    (11, 0, 20),
+    (12, 100, 20),
+    (13, 150, 30),
+    (14, 150, 50),
+    (47, 150, 50),
+  ] {
+    laptops = rollout.run(Scenario { ..scenario, hours: hour + 1 }).laptops
+    expect laptops[0].rollback_mb == package_mb
+    expect laptops[1..].all(laptop => laptop.downloaded_mb == update_mb and laptop.rollback_mb == 0)
+  }
+}
+
+test "without a rollback, the update has the whole uplink" {
+  var scenario = crowded_uplink()
+  scenario.policy.rolls_back = false
+  expect rollout.run(scenario).laptops[1..].all(laptop => laptop.downloaded_mb == 80)
+}
+
+test "holding one download is no help with the other" {
+  var scenario = Scenario { ..crowded_uplink(shares_downloads: true), hours: 14 }
+  scenario.fleet.offices[0].neighbor_mb_per_hour = 10
+  scenario.update.rollback_mb = 200
+  laptops = rollout.run(scenario).laptops
+
+  // At hour 11, each of the five copied 10 MB from the early one and fetched 20. Since then, the
+  // early one has taken the whole uplink, and shared nothing that they want.
+  expect laptops[0].rollback_mb == 200
+  expect laptops[1..].all(laptop => laptop.downloaded_mb == 30 and laptop.rollback_mb == 0)
+}
