@@ -192,3 +192,18 @@ test "the largest numbers that are accepted don't overflow" {
   end = run(scenario).timeline[47]
   expect end.server_mb == 2 * most and end.ring == 0
 }
+
+test "the largest package, and the most postponements of it, don't overflow" {
+  most = 1_000_000_000
+  var scenario = samples.ten_failing_desks(3)
+  scenario.update.size_mb = most
+  scenario.update.rollback_mb = most
+  scenario.fleet.offices[0].uplink_mb_per_hour = most
+  scenario.fleet.habits[0].postpone_chance = 1.0
+  scenario.policy.rolls_back = true
+  scenario.policy.devices.max_postponements = 0
+  scenario.policy.devices.max_rollback_postponements = most
+  scenario.policy.devices.postpone_hours = most
+  end = run(scenario).timeline[47]
+  expect end.server_mb == 4 * most and end.truth.still_failed == 2
+}

@@ -20,6 +20,7 @@ data PlainLaptop {
   hours_used: Int = 0,
   checked_in_at: Int? = none,
   postponed_at: Int? = none,
+  rollback_postponed_at: Int? = none,
   sent: List<Report> = [],
 }
 
@@ -83,6 +84,12 @@ fn PlainLaptop.takes_part(self) -> Bool {
   @history.offer_heard_at is not none and @history.halt_heard_at is none
 }
 
+fn PlainLaptop.is_told_to_roll_back(self, scenario: Scenario) -> Bool {
+  scenario.policy.rolls_back
+    and @history.installed_at is not none
+    and @history.halt_heard_at is not none
+}
+
 // `decided` is the end of the hour before, if there was one.
 fn PlainLaptop.check_in(edit self, id: Int, now: Int, decided: Snapshot?, scenario: Scenario) {
   rules = scenario.policy.devices
@@ -98,6 +105,7 @@ fn PlainLaptop.check_in(edit self, id: Int, now: Int, decided: Snapshot?, scenar
   var status = Status.installed
   if @hours_used >= rules.soak_hours { status = :healthy }
   if @history.failed_at is not none { status = :faulty }
+  if @history.rolled_back_at is not none { status = :rolled_back }
   is_repeated = status == :healthy and scenario.policy.team.healthy_for_hours != 0
   if not is_repeated and @sent.any(report => report.status == status) { return }
   delay = @delays.between(scenario.report_delay.min, scenario.report_delay.max)
@@ -107,12 +115,23 @@ fn PlainLaptop.check_in(edit self, id: Int, now: Int, decided: Snapshot?, scenar
 fn PlainLaptop.work(edit self, now: Int, scenario: Scenario) {
   rules = scenario.policy.devices
   size_mb = scenario.update.size_mb
-  if @presence == :asleep { return }
+  if @presence == :asleep or @history.rolled_back_at is not none { return }
   if @history.installed_at is not none {
+    if @restarts_to_roll_back(now, scenario) {
+      @history.rolled_back_at = now
+      return
+    }
+
     @hours_used += 1
     if @fate == :fails_loudly(@hours_used) or @fate == :fails_silently(@hours_used) {
       @history.failed_at = now
       @history.is_cut_off = @fate is :fails_silently(_)
+    }
+
+    if @is_told_to_roll_back(scenario) and not @history.is_cut_off {
+      if @presence == :home { @history.rollback_mb += @habit.home_mb_per_hour }
+      if @presence == :traveling { @history.rollback_mb += @habit.trip_mb_per_hour }
+      @history.rollback_mb = min(@history.rollback_mb, scenario.update.rollback_mb)
     }
   } else if @takes_part() and @history.downloaded_mb < size_mb {
     if @presence == :home { @history.downloaded_mb += @habit.home_mb_per_hour }
@@ -129,22 +148,42 @@ fn PlainLaptop.work(edit self, now: Int, scenario: Scenario) {
   }
 }
 
+fn PlainLaptop.restarts_to_roll_back(edit self, now: Int, scenario: Scenario) -> Bool {
+  rules = scenario.policy.devices
+  if not @is_told_to_roll_back(scenario) or @history.is_cut_off { return false }
+  if @history.rollback_mb < scenario.update.rollback_mb { return false }
+  if not has_waited(@rollback_postponed_at, rules.postpone_hours, now) { return false }
+  if not @answers.chance(@habit.postpone_chance) { return true }
+  if @history.rollback_postponements == rules.max_rollback_postponements { return true }
+  @history.rollback_postponements += 1
+  @rollback_postponed_at = now
+  false
+}
+
 // Returns how much was copied from neighbors.
 fn share_offices(edit laptops: List<PlainLaptop>, scenario: Scenario) -> Int {
   var copied_mb = 0
   for office in scenario.fleet.offices {
-    var ids = List<Int>(), peers = List<Peer>()
-    for id, laptop in laptops {
-      if laptop.office != office.name or laptop.presence != :office { continue }
-      if not laptop.can_be_reached() or not laptop.takes_part() { continue }
-      held_mb = laptop.history.downloaded_mb
-      ids.push(id)
-      peers.push(Peer { held_mb, wanted_mb: scenario.update.size_mb - held_mb })
-    }
+    var left = copy office
+    for is_package in [true, false] {
+      size_mb = if is_package { scenario.update.rollback_mb } else { scenario.update.size_mb }
+      var ids = List<Int>(), peers = List<Peer>()
+      for id, laptop in laptops {
+        if laptop.office != office.name or laptop.presence != :office { continue }
+        joins = if is_package { laptop.is_told_to_roll_back(scenario) } else { laptop.takes_part() }
+        if not laptop.can_be_reached() or not joins { continue }
+        held_mb = if is_package { laptop.history.rollback_mb } else { laptop.history.downloaded_mb }
+        ids.push(id)
+        peers.push(Peer { held_mb, wanted_mb: size_mb - held_mb })
+      }
 
-    for at, got in network.plan_hour(office, peers, scenario.policy.shares_downloads) {
-      laptops[ids[at]].history.downloaded_mb += got.server_mb + got.neighbor_mb
-      copied_mb += got.neighbor_mb
+      for at, got in network.plan_hour(left, peers, scenario.policy.shares_downloads) {
+        edit history = laptops[ids[at]].history
+        edit held_mb = if is_package { history.rollback_mb } else { history.downloaded_mb }
+        held_mb += got.server_mb + got.neighbor_mb
+        copied_mb += got.neighbor_mb
+        left.uplink_mb_per_hour -= got.server_mb
+      }
     }
   }
 
@@ -186,7 +225,8 @@ fn expect_plain_run(scenario: Scenario) {
     copied_mb += share_offices(edit laptops, scenario)
     expect snapshot.truth == plain_truth(laptops, scenario.update.size_mb)
     expect snapshot.neighbor_mb == copied_mb
-    expect snapshot.server_mb == laptops.sum(laptop => laptop.history.downloaded_mb) - copied_mb
+    total_mb = laptops.sum(laptop => laptop.history.downloaded_mb + laptop.history.rollback_mb)
+    expect snapshot.server_mb == total_mb - copied_mb
   }
 
   arrived =
@@ -207,7 +247,9 @@ fn expect_plain_run(scenario: Scenario) {
 }
 
 test "every laptop's hours and reports match a plain model" (seed: Int) {
-  expect_plain_run(invented.scenario_for(seed, has_limit: each(false, true)))
+  expect_plain_run(
+    invented.scenario_for(seed, has_limit: each(false, true), rolls_back: each(false, true))
+  )
 }
 
 test "no two laptops, purposes or seeds share a generator" {

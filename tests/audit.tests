@@ -15,6 +15,7 @@ data Entry {
   is_healthy: Bool,
   is_faulty: Bool,
   is_lapsed: Bool,
+  has_rolled_back: Bool,
 }
 
 fn entries_at(outcome: Outcome, hour: Int, limit: Int) -> List<Entry> {
@@ -28,6 +29,14 @@ fn entries_at(outcome: Outcome, hour: Int, limit: Int) -> List<Entry> {
     }
   }
 
+  // A rollback makes all that the laptop said before it old news.
+  for id, edit statuses in said {
+    if statuses.has(:rolled_back) {
+      statuses = [:rolled_back]
+      counts[id] = false
+    }
+  }
+
   List.filled_by(said.size, id => Entry {
     group: outcome.laptops[id].group,
     ring: outcome.laptops[id].ring,
@@ -35,11 +44,13 @@ fn entries_at(outcome: Outcome, hour: Int, limit: Int) -> List<Entry> {
     is_healthy: counts[id] and not said[id].has(:faulty),
     is_faulty: said[id].has(:faulty),
     is_lapsed: said[id].has(:healthy) and not counts[id] and not said[id].has(:faulty),
+    has_rolled_back: said[id].has(:rolled_back),
   })
 }
 
 test "every decision can be made again from the reports that had arrived" (seed: Int) {
-  scenario = invented.scenario_for(seed, has_limit: each(false, true))
+  scenario =
+    invented.scenario_for(seed, has_limit: each(false, true), rolls_back: each(false, true))
   outcome = rollout.run(scenario)
   rules = scenario.policy.team
 
@@ -75,6 +86,7 @@ test "every decision can be made again from the reports that had arrived" (seed:
       healthy: entries.count(entry => entry.is_healthy),
       faulty: entries.count(entry => entry.is_faulty),
       lapsed: entries.count(entry => entry.is_lapsed),
+      rolled_back: entries.count(entry => entry.has_rolled_back),
     }
   }
 
@@ -94,7 +106,9 @@ fn is_good(entries: [Entry], percent: Int) -> Bool {
 fn is_by(event: Int?, hour: Int) -> Bool { event is some(at) and at <= hour }
 
 test "the timeline's truth is the sum of the laptops' histories" (seed: Int) {
-  outcome = rollout.run(invented.scenario_for(seed, has_limit: each(false, true)))
+  outcome = rollout.run(
+    invented.scenario_for(seed, has_limit: each(false, true), rolls_back: each(false, true))
+  )
   laptops = outcome.laptops
   for hour, snapshot in outcome.timeline {
     truth = snapshot.truth
@@ -103,6 +117,14 @@ test "the timeline's truth is the sum of the laptops' histories" (seed: Int) {
       == laptops.count(laptop => is_by(laptop.installed_at, hour) and laptop.is_at_risk)
     expect truth.failed == laptops.count(laptop => is_by(laptop.failed_at, hour))
     expect truth.heard_halt == laptops.count(laptop => is_by(laptop.halt_heard_at, hour))
+    still = laptops.filter(laptop => not is_by(laptop.rolled_back_at, hour))
+    expect truth.rolled_back == laptops.size - still.size
+    expect truth.still_exposed
+      == still.count(laptop => is_by(laptop.installed_at, hour) and laptop.is_at_risk)
+    expect truth.still_failed == still.count(laptop => is_by(laptop.failed_at, hour))
+    expect truth.cut_off
+      == still.count(laptop => is_by(laptop.failed_at, hour) and laptop.is_cut_off)
+    expect snapshot.known.rolled_back <= truth.rolled_back
     expect truth.downloading + truth.awaiting_restart
       == laptops.count(laptop => is_under_way(laptop, hour))
     expect snapshot.known.faulty <= truth.failed <= truth.exposed
@@ -110,7 +132,8 @@ test "the timeline's truth is the sum of the laptops' histories" (seed: Int) {
   }
 
   end = outcome.timeline[outcome.timeline.size - 1]
-  expect end.server_mb + end.neighbor_mb == laptops.sum(laptop => laptop.downloaded_mb)
+  expect end.server_mb + end.neighbor_mb
+    == laptops.sum(laptop => laptop.downloaded_mb + laptop.rollback_mb)
 }
 
 fn is_under_way(laptop: History, hour: Int) -> Bool {
@@ -120,7 +143,8 @@ fn is_under_way(laptop: History, hour: Int) -> Bool {
 }
 
 test "an offer was open when it was heard, and a report was true when it was sent" (seed: Int) {
-  scenario = invented.scenario_for(seed, has_limit: each(false, true))
+  scenario =
+    invented.scenario_for(seed, has_limit: each(false, true), rolls_back: each(false, true))
   outcome = rollout.run(scenario)
   for laptop in outcome.laptops {
     heard = laptop.offer_heard_at else {
@@ -142,14 +166,18 @@ test "an offer was open when it was heard, and a report was true when it was sen
     expect scenario.report_delay.min
       <= report.arrives_at - report.sent_at
       <= scenario.report_delay.max
-    expect (report.status == :faulty) == is_by(laptop.failed_at, report.sent_at - 1)
+    has_rolled_back = is_by(laptop.rolled_back_at, report.sent_at - 1)
+    expect (report.status == :rolled_back) == has_rolled_back
+    expect (report.status == :faulty)
+      == (is_by(laptop.failed_at, report.sent_at - 1) and not has_rolled_back)
     soak_hours = if report.status == :healthy { scenario.policy.devices.soak_hours } else { 0 }
     expect is_by(laptop.installed_at, report.sent_at - 1 - soak_hours)
   }
 }
 
 test "a fault that hasn't struck changes nothing that the team sees" (seed: Int) {
-  var scenario = invented.scenario_for(seed, has_limit: each(false, true))
+  var scenario =
+    invented.scenario_for(seed, has_limit: each(false, true), rolls_back: each(false, true))
   scenario.update.fault.delay = HourRange { min: 1000, max: 1000 }
   hidden = rollout.run(scenario)
   scenario.update.fault = Fault {}
@@ -159,7 +187,8 @@ test "a fault that hasn't struck changes nothing that the team sees" (seed: Int)
 }
 
 test "every policy meets the same laptops" (seed: Int, other: Int) {
-  scenario = invented.scenario_for(seed, has_limit: each(false, true))
+  scenario =
+    invented.scenario_for(seed, has_limit: each(false, true), rolls_back: each(false, true))
   var rng = random.new(other)
   first = rollout.run(scenario)
   second = rollout.run(Scenario { ..scenario, policy: invented.policy(edit rng) })
@@ -167,6 +196,16 @@ test "every policy meets the same laptops" (seed: Int, other: Int) {
     == second.laptops.map(laptop => laptop.is_at_risk)
   expect first.timeline.map(hour => hour.truth.awake)
     == second.timeline.map(hour => hour.truth.awake)
+}
+
+test "rolling back changes nothing through the hour of the halt" (seed: Int) {
+  has_limit = each(false, true)
+  left = rollout.run(invented.scenario_for(seed, has_limit))
+  taken_back = rollout.run(invented.scenario_for(seed, has_limit, rolls_back: true))
+  last = left.halted_at else 239
+  expect taken_back.halted_at == left.halted_at
+  expect taken_back.timeline[..=last] == left.timeline[..=last]
+  expect left.laptops.all(laptop => laptop.rolled_back_at is none and laptop.rollback_mb == 0)
 }
 
 test "the invented scenarios reach the cases that matter" {
@@ -189,6 +228,24 @@ test "with a limit, the invented scenarios lapse, recover, and change the team's
       .filled_by(100, at => limited[at].timeline[239].ring - trusting[at].timeline[239].ring)
       .count(lead => lead < 0)
     >= 5
+}
+
+test "the invented rollbacks repair, save, get postponed, get cut off and overtake" {
+  outcomes =
+    List.filled_by(100, seed => rollout.run(invented.scenario_for(seed, false, rolls_back: true)))
+  laptops = outcomes.flat_map(outcome => outcome.laptops)
+  back = laptops.filter(laptop => laptop.rolled_back_at is not none)
+  expect back.count(laptop => laptop.failed_at is not none) >= 15
+  expect back.count(laptop => laptop.is_at_risk and laptop.failed_at is none) >= 5
+  expect back.count(laptop => laptop.rollback_postponements > 0) >= 15
+  expect laptops.count(laptop => laptop.is_cut_off and laptop.rollback_mb > 0) >= 1
+  expect outcomes.count(outcome => has_overtaking_rollback(outcome)) >= 3
+}
+
+fn has_overtaking_rollback(outcome: Outcome) -> Bool {
+  outcome.reports
+    .group_by(report => report.laptop)
+    .any((_, reports) => reports[..reports.size - 1].any(report => report.status == :rolled_back))
 }
 
 fn has_recovery(outcome: Outcome) -> Bool {

@@ -8,8 +8,9 @@ import /model/scenario {
 
 const names: List<Text> = ["a", "b", "c"]
 
-// It has from 12 to 36 laptops. `has_limit` only adds a limit on how long a healthy report counts.
-pub fn scenario_for(seed: Int, has_limit: Bool) -> Scenario {
+// It has from 12 to 36 laptops. `has_limit` only adds a limit on how long a healthy report counts,
+// and `rolls_back` only turns rolling back on.
+pub fn scenario_for(seed: Int, has_limit: Bool, rolls_back: Bool = false) -> Scenario {
   var rng = random.new(seed)
   fleet = Fleet {
     hardware: names.map(name => HardwareGroup {
@@ -35,7 +36,11 @@ pub fn scenario_for(seed: Int, has_limit: Bool) -> Scenario {
     report_delay: hours(0, 40, edit rng),
   }
 
-  if has_limit { scenario.policy.team.healthy_for_hours = rng.between(1, 72) }
+  limit = rng.between(1, 72)
+  if has_limit { scenario.policy.team.healthy_for_hours = limit }
+  scenario.update.rollback_mb = if rng.chance(0.2) { 0 } else { rng.between(1, 200) }
+  scenario.policy.devices.max_rollback_postponements = rng.below(4)
+  scenario.policy.rolls_back = rolls_back
   scenario
 }
 
