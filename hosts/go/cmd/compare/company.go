@@ -35,7 +35,7 @@ func company(hundreds int) rollout.Scenario {
 				{Name: "Manila", UTCOffset: 8, UplinkMBPerHour: 200 * hundreds, NeighborMBPerHour: 2000},
 			},
 		},
-		Update: rollout.Update{SizeMB: 3000, Fault: rollout.Fault{
+		Update: rollout.Update{SizeMB: 3000, RollbackMB: 500, Fault: rollout.Fault{
 			Risks:         []rollout.Risk{{Hardware: "old", Chance: 0.7}},
 			Delay:         rollout.HourRange{Min: 14, Max: 32},
 			SilenceChance: 0.33,
@@ -49,7 +49,8 @@ type namedPolicy struct {
 	rollout.Policy
 }
 
-// policies returns four policies, each more careful than the one before.
+// policies returns four policies, each more careful than the one before, and then the long soak again
+// with a rollback.
 func policies(hundreds int) []namedPolicy {
 	allAtOnce := rollout.Policy{
 		Team:            rollout.TeamRules{HaltFaults: 3, HaltPercent: 2},
@@ -70,10 +71,15 @@ func policies(hundreds int) []namedPolicy {
 	byHardware.Picking = rollout.EvenlyByHardware
 	byHardware.Team.JudgesEachGroup = true
 
+	rollsBack := longSoak
+	rollsBack.RollsBack = true
+	rollsBack.Devices.MaxRollbackPostponements = 1
+
 	return []namedPolicy{
 		{"all at once", allAtOnce},
 		{"quick rings", quickRings},
 		{"long soak", longSoak},
 		{"by hardware", byHardware},
+		{"rolls back", rollsBack},
 	}
 }

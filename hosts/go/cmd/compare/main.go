@@ -1,4 +1,4 @@
-// Compare tries four rollout policies on one invented company, and charts one of them.
+// Compare tries five rollout policies on one invented company, and charts one of them.
 package main
 
 import (
@@ -43,7 +43,7 @@ func compare(out io.Writer, o options) error {
 	scenario.Seed, scenario.Hours = o.seed, 24*o.days
 
 	table := tabwriter.NewWriter(out, 0, 0, 2, ' ', 0)
-	fmt.Fprintln(table, "policy\thalted\tfaults known then\texposed then\texposed in the end\tif sound, 90% by")
+	fmt.Fprintln(table, "policy\thalted\tfaults known then\texposed then\texposed in the end\tfailed in all\tstill failed\tif sound, 90% by")
 	var charted *rollout.Outcome
 	for _, policy := range policies(o.laptops / 100) {
 		scenario.Policy = policy.Policy
@@ -72,17 +72,22 @@ func compare(out io.Writer, o options) error {
 		return err
 	}
 
-	_, err := fmt.Fprintf(out, "\n%s:  # fault reported   x failed, unreported   . yet to fail\n%s", o.chart, chart(charted))
+	legend := "# fault reported   x failed, unreported   . yet to fail"
+	if charted.Timeline[len(charted.Timeline)-1].Truth.RolledBack > 0 {
+		legend += "   o rolled back"
+	}
+	_, err := fmt.Fprintf(out, "\n%s:  %s\n%s", o.chart, legend, chart(charted))
 	return err
 }
 
 func damage(outcome *rollout.Outcome) string {
-	end := outcome.Timeline[len(outcome.Timeline)-1]
+	end := outcome.Timeline[len(outcome.Timeline)-1].Truth
+	inTheEnd := fmt.Sprintf("%d\t%d\t%d", end.Exposed, end.Failed, end.StillFailed)
 	if outcome.HaltedAt == rollout.Never {
-		return fmt.Sprintf("never\t-\t-\t%d", end.Truth.Exposed)
+		return "never\t-\t-\t" + inTheEnd
 	}
 	halt := outcome.Timeline[outcome.HaltedAt]
-	return fmt.Sprintf("%s\t%d\t%d\t%d", when(outcome.HaltedAt), halt.Known.Faulty, halt.Truth.Exposed, end.Truth.Exposed)
+	return fmt.Sprintf("%s\t%d\t%d\t%s", when(outcome.HaltedAt), halt.Known.Faulty, halt.Truth.Exposed, inTheEnd)
 }
 
 func mostlyInstalledAt(outcome *rollout.Outcome) int {
@@ -111,8 +116,10 @@ func chart(outcome *rollout.Outcome) string {
 	lines.WriteString("day  ring  installed  known  exposed\n")
 	for hour := 23; hour < len(outcome.Timeline); hour += 24 {
 		s := outcome.Timeline[hour]
-		reported, failed, exposed := cells(s.Known.Faulty), cells(s.Truth.Failed), cells(s.Truth.Exposed)
-		bar := strings.Repeat("#", reported) + strings.Repeat("x", failed-reported) + strings.Repeat(".", exposed-failed)
+		reported, failed := cells(reportedAndUnrepaired(outcome, hour)), cells(s.Truth.StillFailed)
+		exposed, everExposed := cells(s.Truth.StillExposed), cells(s.Truth.Exposed)
+		bar := strings.Repeat("#", reported) + strings.Repeat("x", failed-reported) + strings.Repeat(".", exposed-failed) +
+			strings.Repeat("o", everExposed-exposed)
 		ring := fmt.Sprint(s.Ring)
 		if s.IsHalted {
 			ring = "halt"
@@ -121,4 +128,15 @@ func chart(outcome *rollout.Outcome) string {
 		lines.WriteString(strings.TrimRight(line, " ") + "\n")
 	}
 	return lines.String()
+}
+
+// reportedAndUnrepaired is Known.Faulty, less the laptops that have rolled back without the team's
+// knowing it yet.
+func reportedAndUnrepaired(outcome *rollout.Outcome, hour int) (laptops int) {
+	for _, report := range outcome.Reports {
+		if report.Status == rollout.Faulty && report.ArrivesAt <= hour && outcome.Laptops[report.Laptop].RolledBackAt > hour {
+			laptops++
+		}
+	}
+	return laptops
 }

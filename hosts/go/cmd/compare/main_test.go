@@ -14,21 +14,61 @@ func TestEachPolicyGetsARowAndEachDayALine(t *testing.T) {
 		t.Fatal(err)
 	}
 	table, days, _ := strings.Cut(strings.TrimSpace(out.String()), "\n\n")
-	if strings.Count(table, "\n") != 4 || strings.Count(days, "\n") != 1+14 || !strings.Contains(days, "halt") {
+	if strings.Count(table, "\n") != 5 || strings.Count(days, "\n") != 1+14 || !strings.Contains(days, "halt") {
 		t.Error(out.String())
 	}
 }
 
 func TestTheChartSeparatesReportedFromHiddenFaults(t *testing.T) {
-	outcome := rollout.Outcome{Timeline: make([]rollout.Snapshot, 24)}
+	outcome := rollout.Outcome{
+		Timeline: make([]rollout.Snapshot, 24),
+		Laptops:  []rollout.History{{RolledBackAt: rollout.Never}},
+		Reports:  []rollout.Report{{Status: rollout.Healthy}, {Status: rollout.Faulty, ArrivesAt: 23}},
+	}
 	outcome.Timeline[23] = rollout.Snapshot{
 		Ring:  1,
-		Truth: rollout.Truth{Installed: 9, Exposed: 6, Failed: 3},
+		Truth: rollout.Truth{Installed: 9, Exposed: 6, Failed: 3, StillExposed: 6, StillFailed: 3},
 		Known: rollout.Known{Installed: 7, Faulty: 1},
 	}
 	want := "day  ring  installed  known  exposed\n  1     1          9      7        6  #xx...\n"
 	if got := chart(&outcome); got != want {
 		t.Error(got)
+	}
+}
+
+// The team still counts two laptops as faulty. They're repaired, and a third is cut off.
+func TestTheChartShowsARollbackBeforeTheTeamKnowsOfIt(t *testing.T) {
+	outcome := rollout.Outcome{
+		Timeline: make([]rollout.Snapshot, 24),
+		Laptops:  []rollout.History{{RolledBackAt: 20}, {RolledBackAt: 23}},
+		Reports:  []rollout.Report{{Laptop: 0, Status: rollout.Faulty}, {Laptop: 1, Status: rollout.Faulty}},
+	}
+	outcome.Timeline[23] = rollout.Snapshot{
+		IsHalted: true,
+		Truth:    rollout.Truth{Installed: 9, Exposed: 6, Failed: 3, StillExposed: 2, StillFailed: 1},
+		Known:    rollout.Known{Installed: 7, Faulty: 2},
+	}
+	want := "day  ring  installed  known  exposed\n  1  halt          9      7        6  x.oooo\n"
+	if got := chart(&outcome); got != want {
+		t.Error(got)
+	}
+}
+
+func TestTheTableShowsWhatARollbackSavesAndRepairs(t *testing.T) {
+	var out strings.Builder
+	if err := compare(&out, options{seed: 2, laptops: 5000, days: 28, chart: "rolls back"}); err != nil {
+		t.Fatal(err)
+	}
+	words := strings.Join(strings.Fields(out.String()), " ")
+	for _, want := range []string{
+		"exposed in the end failed in all still failed",
+		"long soak day 10 3 46 46 45 45 day 16",
+		"rolls back day 10 3 46 46 29 14 day 16",
+		"o rolled back",
+	} {
+		if !strings.Contains(words, want) {
+			t.Errorf("no %q in\n%s", want, out.String())
+		}
 	}
 }
 
@@ -59,7 +99,7 @@ func TestALargeFleetFitsInModestMemory(t *testing.T) {
 	}
 }
 
-// A sound update, offered to all at once, brings the most reports of the four policies.
+// A sound update, offered to all at once, brings the most reports of all the policies.
 func TestALargeFleetsRepeatedReportsFitTheDefaultMemoryLimit(t *testing.T) {
 	scenario := company(1000)
 	scenario.Hours, scenario.Policy = 28*24, policies(1000)[0].Policy
