@@ -9,8 +9,9 @@ import ./updater { Order, Updater }
 
 pub type Laptop {
   pub readonly updater: Updater,
-  // Fetches and installs the rollback package. Its offer is the halt, and nothing halts it in turn.
-  pub readonly rollback: Updater,
+  // Fetches and installs the rollback package. It's none until the laptop starts to roll back, and
+  // is boxed because a large run's time depends on the size of a laptop.
+  pub readonly rollback: Box<Updater>? = none,
   pub readonly health: Health,
   pub readonly presence: Presence = :asleep,
   pub readonly routine: Routine,
@@ -33,17 +34,16 @@ pub type Laptop {
 
 pub fn Laptop.new(
   take updater: Updater,
-  take rollback: Updater,
   fate: Fate,
   take routine: Routine,
   take answers: random.Rng,
 ) -> Laptop {
-  Laptop { updater, rollback, health: Health.new(fate), routine, answers }
+  Laptop { updater, health: Health.new(fate), routine, answers }
 }
 
 // Lives through one hour, apart from any download in an office. `order` is what it would be told
 // if it checked in. Returns the status that it reports, if it checks in with something new, or is
-// healthy and `repeats_healthy` is set. `rolls_back` says whether a halt takes the update back.
+// healthy and `repeats_healthy` is set. `rollback_mb` is none unless a halt takes the update back.
 pub fn Laptop.live(
   edit self,
   now: Int,
@@ -51,7 +51,7 @@ pub fn Laptop.live(
   habit: Habit,
   rules: DeviceRules,
   repeats_healthy: Bool,
-  rolls_back: Bool,
+  rollback_mb: Int?,
 ) -> Status? {
   spec was = old @updater
   spec is_due = now >= old @next_check_in_at and not (old @health).is_cut_off()
@@ -86,7 +86,7 @@ pub fn Laptop.live(
 
   // Once it has installed, each check-in reports any change, whether or not there's been a halt.
   // Only good news is ever repeated.
-  spec status = if old @rollback.installed_at is not none {
+  spec status = if (old self).rolled_back_at() is not none {
     Status.rolled_back
   } else {
     (old @health).status(rules.soak_hours)
@@ -136,7 +136,7 @@ pub fn Laptop.live(
   // to but not including the one in which it rolls back.
   claim @health.hours_used
     == old @health.hours_used
-      + if @presence.is_awake and was.installed_at is not none and @rollback.installed_at is none {
+      + if @presence.is_awake and was.installed_at is not none and @rolled_back_at() is none {
         1
       } else {
         0
@@ -152,8 +152,8 @@ pub fn Laptop.live(
   }
 
   if @updater.installed_at is not none {
-    if rolls_back and @updater.halt_heard_at is not none { @ask_to_roll_back(now, habit, rules) }
-    if @rollback.installed_at is none { @health.use(now) }
+    if rollback_mb is some(size_mb) { @ask_to_roll_back(now, size_mb, habit, rules) }
+    if @rolled_back_at() is none { @health.use(now) }
   } else if @updater.is_prompt_due(now) {
     @updater.prompt(now, @answers.chance(habit.postpone_chance), rules.postpone_hours)
   }
@@ -193,26 +193,36 @@ pub fn Laptop.is_office_peer(self) -> Bool {
 
 // The same for the rollback package, which it goes on sharing after it has rolled back.
 pub fn Laptop.is_rollback_peer(self) -> Bool {
-  claim result == (@presence == :office and carries_on(@rollback) and not @health.is_cut_off())
+  claim result == (@presence == :office and @rollback is not none and not @health.is_cut_off())
 
-  @presence == :office and @is_connected() and @rollback.offer_heard_at is not none
+  @presence == :office and @is_connected() and @rollback is not none
 }
+
+pub fn Laptop.rolled_back_at(self) -> Int? { @rollback?.installed_at }
+
+// How much of the rollback package it has fetched.
+pub fn Laptop.rollback_mb(self) -> Int { @rollback?.downloaded_mb else 0 }
 
 // It never wants both downloads, since it fetches the package only once it has installed.
 pub fn Laptop.download(edit self, megabytes: Int) {
-  if @updater.installed_at is none {
+  if edit @rollback is some(rollback) {
+    if not @health.is_cut_off() { _ = rollback.download(megabytes) }
+  } else {
     _ = @updater.download(megabytes)
-  } else if not @health.is_cut_off() {
-    _ = @rollback.download(megabytes)
   }
 }
 
-// Starts the rollback if it hasn't started, and asks for its restart if that's due.
-fn Laptop.ask_to_roll_back(edit self, now: Int, habit: Habit, rules: DeviceRules) {
-  if @health.is_cut_off() { return }
-  @rollback.hear(:update, now)
-  if @rollback.is_prompt_due(now) {
-    @rollback.prompt(now, @answers.chance(habit.postpone_chance), rules.postpone_hours)
+// Starts the rollback once it has heard a halt, and asks for its restart if that's due.
+fn Laptop.ask_to_roll_back(edit self, now: Int, size_mb: Int, habit: Habit, rules: DeviceRules) {
+  if @updater.halt_heard_at is none or @health.is_cut_off() { return }
+  if @rollback is none {
+    var started = Updater.new(size_mb, rules.max_rollback_postponements)
+    started.hear(:update, now)
+    @rollback = Box.of(started)
+  }
+
+  if edit @rollback is some(rollback) and rollback.is_prompt_due(now) {
+    rollback.prompt(now, @answers.chance(habit.postpone_chance), rules.postpone_hours)
   }
 }
 
@@ -229,7 +239,7 @@ fn Laptop.check_in(
   @updater.hear(order, now)
   if @updater.installed_at is none { return none }
 
-  status: Status = if @rollback.installed_at is none {
+  status: Status = if @rolled_back_at() is none {
     @health.status(rules.soak_hours)
   } else {
     :rolled_back

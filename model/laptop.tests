@@ -22,10 +22,9 @@ fn home_worker() -> Habit {
 
 data Week { laptop: Laptop, sent: List<(Int, Status)> }
 
-fn new_laptop(habit: Habit, fate: Fate, rollback_mb: Int) -> Laptop {
+fn new_laptop(habit: Habit, fate: Fate) -> Laptop {
   updater = Updater.new(100, rules.max_postponements)
-  rollback = Updater.new(rollback_mb, rules.max_rollback_postponements)
-  Laptop.new(updater, rollback, fate, Routine.new(habit, 0, random.new(1)), random.new(2))
+  Laptop.new(updater, fate, Routine.new(habit, 0, random.new(1)), random.new(2))
 }
 
 // It rolls back only if it's given a `rollback_mb`.
@@ -37,11 +36,10 @@ fn week(
   repeats_healthy: Bool = false,
   rollback_mb: Int? = none,
 ) -> Week {
-  var laptop = new_laptop(habit, fate, rollback_mb else 0), sent = List<(Int, Status)>()
+  var laptop = new_laptop(habit, fate), sent = List<(Int, Status)>()
   for now in 0..168 {
     order: Order = if now >= halt_at { :halt } else if now >= offer_at { :update } else { :wait }
-    if laptop.live(now, order, habit, rules, repeats_healthy, rollback_mb is not none)
-        is some(status) {
+    if laptop.live(now, order, habit, rules, repeats_healthy, rollback_mb) is some(status) {
       sent.push((now, status))
     }
   }
@@ -111,11 +109,11 @@ fn trip(
 ) -> Week {
   trips = Absence { daily_chance: 1.0, mean_days: 1_000_000 }
   var habit = Habit { ..home_worker(), hours_per_day: 24, trips, trip_mb_per_hour }
-  var laptop = new_laptop(habit, fate, rollback_mb else 0), sent = List<(Int, Status)>()
+  var laptop = new_laptop(habit, fate), sent = List<(Int, Status)>()
   for now in 0..168 {
     habit.offline_chance = if online_hours.has(now) { 0.0 } else { 1.0 }
     order: Order = if now >= halt_at { :halt } else { :update }
-    if laptop.live(now, order, habit, rules, false, rollback_mb is not none) is some(status) {
+    if laptop.live(now, order, habit, rules, false, rollback_mb) is some(status) {
       sent.push((now, status))
     }
   }
@@ -146,14 +144,14 @@ test "a laptop doesn't share from a trip, from home or in its sleep" {
 test "a laptop rolls back once it has the package, says so once, and then never fails" {
   fate = each(Fate.sound, Fate.fails_loudly(12), Fate.fails_silently(12))
   found = week(home_worker(), fate, halt_at: 34, repeats_healthy: true, rollback_mb: 100)
-  expect found.laptop.updater.halt_heard_at == 37 and found.laptop.rollback.installed_at == 40
+  expect found.laptop.updater.halt_heard_at == 37 and found.laptop.rolled_back_at() == 40
   expect found.laptop.health.failed_at is none
   expect found.sent == [(13, :installed), (37, :healthy), (57, :rolled_back)]
 }
 
 test "a fault that a laptop hadn't reported when it rolled back goes unreported" {
   found = week(home_worker(), :fails_loudly(11), halt_at: 34, rollback_mb: 100)
-  expect found.laptop.health.failed_at == 39 and found.laptop.rollback.installed_at == 40
+  expect found.laptop.health.failed_at == 39 and found.laptop.rolled_back_at() == 40
   expect found.sent == [(13, :installed), (37, :healthy), (57, :rolled_back)]
 }
 
@@ -161,14 +159,14 @@ test "a laptop that hasn't installed never fetches the package, or rolls back" {
   habit = Habit { ..home_worker(), postpone_chance: 1.0 }
   found = week(habit, halt_at: 10, rollback_mb: each(0, 100))
   expect found.laptop.updater.downloaded_mb == 100 and found.sent.is_empty()
-  expect found.laptop.rollback.downloaded_mb == 0 and found.laptop.rollback.installed_at is none
+  expect found.laptop.rollback_mb() == 0 and found.laptop.rolled_back_at() is none
 }
 
 test "each restart has its own allowance of postponements" {
   habit = Habit { ..home_worker(), postpone_chance: 1.0 }
   laptop = week(habit, halt_at: 34, rollback_mb: 0).laptop
   expect laptop.updater.postponements == 2 and laptop.updater.halt_heard_at == 37
-  expect laptop.rollback.postponements == 1 and laptop.rollback.installed_at == 40
+  expect laptop.rollback?.postponements == 1 and laptop.rolled_back_at() == 40
 }
 
 test "a laptop that's cut off doesn't roll back, even with the whole package" {
@@ -176,13 +174,13 @@ test "a laptop that's cut off doesn't roll back, even with the whole package" {
   (delay, downloaded_mb, postponements) = each((4, 0, 0), (5, 40, 1), (6, 40, 1))
   habit = Habit { ..home_worker(), postpone_chance: 1.0 }
   laptop = week(habit, :fails_silently(delay), halt_at: 34, rollback_mb: 40).laptop
-  expect laptop.health.failed_at == 33 + delay and laptop.rollback.installed_at is none
-  expect laptop.rollback.downloaded_mb == downloaded_mb
-  expect laptop.rollback.postponements == postponements
+  expect laptop.health.failed_at == 33 + delay and laptop.rolled_back_at() is none
+  expect laptop.rollback_mb() == downloaded_mb
+  expect (laptop.rollback?.postponements else 0) == postponements
 }
 
 test "the package keeps its progress on a trip, and the laptop rolls back offline" {
   found = trip([0, 8, 20, 100], 100, halt_at: 5, rollback_mb: 150)
-  expect found.laptop.rollback.installed_at == 21
+  expect found.laptop.rolled_back_at() == 21
   expect found.sent == [(8, :healthy), (100, :rolled_back)]
 }

@@ -120,7 +120,7 @@ pub fn snapshot(laptops: [Laptop], team: Team, neighbor_mb: Int) -> Snapshot {
   var truth = Truth {}, known = Known {}, downloaded_mb = 0
   for laptop in laptops {
     truth.add(laptop)
-    downloaded_mb += laptop.updater.downloaded_mb + laptop.rollback.downloaded_mb
+    downloaded_mb += laptop.updater.downloaded_mb + laptop.rollback_mb()
   }
 
   for member in team.members {
@@ -140,20 +140,24 @@ pub fn snapshot(laptops: [Laptop], team: Team, neighbor_mb: Int) -> Snapshot {
 
 fn Truth.add(edit self, laptop: Laptop) {
   updater = laptop.updater
-  is_exposed = updater.installed_at is not none and laptop.health.fate != :sound
-  has_failed = laptop.health.failed_at is not none
-  has_rolled_back = laptop.rollback.installed_at is not none
   if laptop.presence.is_awake { @awake += 1 }
   if updater.wanted_mb() > 0 { @downloading += 1 }
   if updater.awaits_restart() { @awaiting_restart += 1 }
-  if updater.installed_at is not none { @installed += 1 }
-  if is_exposed { @exposed += 1 }
-  if has_failed { @failed += 1 }
   if updater.halt_heard_at is not none { @heard_halt += 1 }
+  if updater.installed_at is none { return }
+
+  @installed += 1
+  has_rolled_back = laptop.rolled_back_at() is not none
   if has_rolled_back { @rolled_back += 1 }
+  if laptop.health.fate == :sound { return }
+
+  @exposed += 1
+  if not has_rolled_back { @still_exposed += 1 }
+  if laptop.health.failed_at is none { return }
+
+  @failed += 1
+  if not has_rolled_back { @still_failed += 1 }
   if laptop.health.is_cut_off() { @cut_off += 1 }
-  if is_exposed and not has_rolled_back { @still_exposed += 1 }
-  if has_failed and not has_rolled_back { @still_failed += 1 }
 }
 
 fn Known.add(edit self, status: Status) {
@@ -178,9 +182,9 @@ pub fn history(laptop: Laptop, member: Member) -> History {
     installed_at: updater.installed_at,
     failed_at: laptop.health.failed_at,
     known: member.status,
-    rollback_mb: laptop.rollback.downloaded_mb,
-    rollback_postponements: laptop.rollback.postponements,
-    rolled_back_at: laptop.rollback.installed_at,
+    rollback_mb: laptop.rollback_mb(),
+    rollback_postponements: laptop.rollback?.postponements else 0,
+    rolled_back_at: laptop.rolled_back_at(),
     is_cut_off: laptop.health.is_cut_off(),
   }
 }

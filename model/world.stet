@@ -89,10 +89,8 @@ fn positions(names: [Text]) -> Map<Text, Size> {
 fn new_laptop(scenario: Scenario, chances: [F64], id: Int, placement: Placement) -> Laptop {
   fate = fate_of(scenario.seed, scenario.update.fault, chances, id, placement)
   routine = routine_of(scenario.seed, scenario.fleet, id, placement)
-  rules = scenario.policy.devices
-  updater = Updater.new(scenario.update.size_mb, rules.max_postponements)
-  rollback = Updater.new(scenario.update.rollback_mb, rules.max_rollback_postponements)
-  Laptop.new(updater, rollback, fate, routine, generator(scenario.seed, :answers, id))
+  updater = Updater.new(scenario.update.size_mb, scenario.policy.devices.max_postponements)
+  Laptop.new(updater, fate, routine, generator(scenario.seed, :answers, id))
 }
 
 // `chances` has each hardware group's chance of the fault.
@@ -142,11 +140,12 @@ fn World.run_laptops(edit self) {
 
   rules = @scenario.policy.devices
   repeats_healthy = @scenario.policy.team.healthy_for_hours > 0
-  rolls_back = @scenario.policy.rolls_back
+  rollback_mb = if @scenario.policy.rolls_back { some(@scenario.update.rollback_mb) } else { none }
   for id in 0..@laptops.size {
     habit = @scenario.fleet.habits[@placements[id].habit]
     order = @team.order_for(id)
-    status = @laptops[id].live(@now, order, habit, rules, repeats_healthy, rolls_back) else continue
+    status =
+      @laptops[id].live(@now, order, habit, rules, repeats_healthy, rollback_mb) else continue
     delay = @report_delays[id].between(@scenario.report_delay.min, @scenario.report_delay.max)
     @post.send(Report { laptop: id, status, sent_at: @now, arrives_at: @now + delay })
   }
@@ -252,7 +251,7 @@ fn World.run_team(edit self) {
 }
 
 fn as_peer(laptop: Laptop) -> Peer {
-  updater = if laptop.updater.halt_heard_at is none { laptop.updater } else { laptop.rollback }
+  updater = if laptop.rollback is some(rollback) { rollback.value } else { laptop.updater }
   Peer { held_mb: updater.downloaded_mb, wanted_mb: updater.wanted_mb() }
 }
 
