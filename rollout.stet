@@ -21,6 +21,7 @@ export fn run(scenario: Scenario) -> Outcome fails Problem uses nothing {
     every laptop in result.laptops {
       (laptop.installed_at is none or laptop.downloaded_mb == scenario.update.size_mb)
         and laptop.postponements <= scenario.policy.devices.max_postponements
+        and laptop.rollback_postponements <= scenario.policy.devices.max_rollback_postponements
     }
   }
 
@@ -31,6 +32,42 @@ export fn run(scenario: Scenario) -> Outcome fails Problem uses nothing {
         result.halted_at is some(halted)
           and halted < heard
           and (laptop.installed_at is not some(at) or at < heard)
+      }
+    }
+  }
+
+  // A laptop rolls back only after it has itself heard the halt, and only with the whole package.
+  // From then on it never fails, and never installs the update again.
+  claim if succeeds {
+    every laptop in result.laptops {
+      if laptop.rolled_back_at is some(at) {
+        scenario.policy.rolls_back
+          and laptop.halt_heard_at is some(heard)
+          and heard <= at
+          and laptop.rollback_mb == scenario.update.rollback_mb
+          and laptop.installed_at is some(installed)
+          and installed < at
+          and (laptop.failed_at is not some(failed) or failed < at)
+          and not laptop.is_cut_off
+      }
+    }
+  }
+
+  // No laptop fetches the package unless it has to roll back.
+  claim if succeeds {
+    every laptop in result.laptops {
+      laptop.rollback_mb == 0
+        or (scenario.policy.rolls_back
+          and laptop.installed_at is not none
+          and laptop.halt_heard_at is not none)
+    }
+  }
+
+  // A laptop reports a rollback only once it has happened.
+  claim if succeeds {
+    every report in result.reports {
+      if report.status == :rolled_back {
+        result.laptops.get(report.laptop)?.rolled_back_at is some(at) and at < report.sent_at
       }
     }
   }

@@ -31,6 +31,18 @@ pub type Laptop {
   // Only the team can find a laptop lapsed.
   claim every sent in @sent { sent.0 != :lapsed }
   claim every method { (old @sent).is_prefix_of(@sent) }
+  // Only a laptop that has installed, and has itself heard a halt, starts to roll back.
+  claim if @rollback is some(rollback) {
+    @updater.installed_at is not none
+      and @updater.halt_heard_at is not none
+      and carries_on(rollback.value)
+  }
+  // Once it has rolled back, it never fails. Once it's cut off, it gets no further with that.
+  claim every method {
+    if old @rollback?.installed_at is not none or (old @health).is_cut_off() {
+      @rollback == old @rollback and @health.failed_at == old @health.failed_at
+    }
+  }
 
 pub fn Laptop.new(
   take updater: Updater,
@@ -214,6 +226,8 @@ pub fn Laptop.download(edit self, megabytes: Int) {
 
 // Starts the rollback once it has heard a halt, and asks for its restart if that's due.
 fn Laptop.ask_to_roll_back(edit self, now: Int, size_mb: Int, habit: Habit, rules: DeviceRules) {
+  proved require @updater.installed_at is not none
+
   if @updater.halt_heard_at is none or @health.is_cut_off() { return }
   if @rollback is none {
     var started = Updater.new(size_mb, rules.max_rollback_postponements)

@@ -73,6 +73,17 @@ pub proof fn later_reports_are_ignored(
   }
 }
 
+// A halt stands from the end of the hour in which it's called.
+pub proof fn halt_is_final(hours: Int, later: Int, brief: Brief, reports: [Report]) {
+  require 0 <= hours <= later
+  decreases later
+  claim if standing_after(later, brief, reports).halted_at is some(halted) and halted < hours {
+    standing_after(hours, brief, reports).halted_at == halted
+  }
+
+  if hours < later { halt_is_final(hours, later - 1, brief, reports) }
+}
+
 // The rules ask for evidence, and each pilot has a laptop that could give it.
 pub spec fn Brief.needs_evidence(self) -> Bool {
   validation.needs_evidence(@rules) and every ring in 0..@rules.pilots.size {
@@ -156,12 +167,15 @@ pub spec fn goes_on_with_recent_news(hour: Int, brief: Brief, reports: [Report])
 
 pub proof fn old_news_decides_nothing(hour: Int, brief: Brief, reports: [Report]) {
   require hour >= 0 and brief.rules.healthy_for_hours > 0
+  require standing_after(hour, brief, reports).halted_at is not none
+    or every report in reports { report.status != :rolled_back or report.arrives_at > hour }
 
   spec before = standing_after(hour, brief, reports)
   spec after = standing_after(hour + 1, brief, reports)
   claim after.ring == before.ring or passes_on_recent_news(before.ring, hour, brief, reports)
   claim after.halted_at is not none or goes_on_with_recent_news(hour, brief, reports)
 
+  if before.halted_at is not none { return }
   limit = brief.rules.healthy_for_hours
   ids = range_list(0, brief.seats.size)
   members = records(brief, reports.filter(report => report.arrives_at <= hour), hour)

@@ -13,6 +13,7 @@ pub data Problem { field: Text, message: Text }
 pub fn validate(scenario: Scenario) fails Problem {
   claim if succeeds { scenario.report_delay.min >= 0 }
   claim if succeeds { needs_evidence(scenario.policy.team) }
+  claim if succeeds { scenario.policy.devices.max_rollback_postponements >= 0 }
 
   check_number("hours", scenario.hours, 0)
   check_hours("report_delay", scenario.report_delay, 0)

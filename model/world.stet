@@ -284,6 +284,11 @@ pub fn World.outcome(self) -> Outcome {
   claim if @scenario.policy.team.healthy_for_hours > 0 {
     policy.ignores_old_news(result.timeline, @brief(), result.reports)
   } by {
+    prove every report in @team.inbox {
+      report.status != :rolled_back
+        or (@team.halted_at is some(halted) and halted < report.arrives_at)
+    }
+
     prove every hour in 0..@now {
       before = policy.standing_after(hour, @brief(), @team.inbox)
       after = policy.standing_after(hour + 1, @brief(), @team.inbox)
@@ -292,6 +297,7 @@ pub fn World.outcome(self) -> Outcome {
         and (after.halted_at is not none
           or policy.goes_on_with_recent_news(hour, @brief(), @team.inbox))
     } by {
+      policy.halt_is_final(hour, @now, @brief(), @team.inbox)
       policy.old_news_decides_nothing(hour, @brief(), @team.inbox)
     }
   }
@@ -394,6 +400,7 @@ spec fn was_sent(report: Report, laptops: [Laptop], delay: HourRange) -> Bool {
 spec fn World.laptops_keep_rules(self, end: Int) -> Bool {
   every laptop in @laptops {
     updater_keeps_rules(laptop.updater, @scenario, @team.halted_at, end)
+      and rollback_keeps_rules(laptop, @scenario, end)
   }
 }
 
@@ -410,5 +417,28 @@ spec fn updater_keeps_rules(
     and (installed is not some(at) or at < end)
     and if updater.halt_heard_at is some(heard) {
       halted_at is some(halted) and halted < heard and (installed is not some(at) or at < heard)
+    }
+}
+
+spec fn rollback_keeps_rules(laptop: Laptop, scenario: Scenario, end: Int) -> Bool {
+  heard = laptop.updater.halt_heard_at
+  failed = laptop.health.failed_at
+  rolled_back = laptop.rollback?.installed_at
+  (heard is not some(at) or at < end)
+    and (failed is not some(at) or at < end)
+    and (if laptop.rollback is some(rollback) {
+      scenario.policy.rolls_back
+        and rollback.update_mb == scenario.update.rollback_mb
+        and rollback.max_postponements == scenario.policy.devices.max_rollback_postponements
+    })
+    and (if rolled_back is some(at) {
+      at < end
+        and heard is some(heard_at)
+        and heard_at <= at
+        and (failed is not some(failed_at) or failed_at < at)
+        and not laptop.health.is_cut_off()
+    })
+    and every sent in laptop.sent {
+      sent.0 != :rolled_back or (rolled_back is some(at) and at < sent.1)
     }
 }
