@@ -144,6 +144,39 @@ pub fn Laptop.live(
       was.next_prompt_at
     }
 
+  // It starts to roll back in the hour in which it hears the halt, if it has installed.
+  spec can_roll_back =
+    rollback_mb is not none and was.installed_at is not none and not (old @health).is_cut_off()
+  claim (@rollback is not none)
+    == (old @rollback is not none
+      or (can_roll_back and @presence.is_awake and @updater.halt_heard_at is not none))
+
+  // It downloads all of the package that its connection allows, but none from the hour in which
+  // it's cut off.
+  spec held_mb = old @rollback?.downloaded_mb else 0
+  claim if @rollback is some(rollback) {
+    speed = if @health.is_cut_off() { 0 } else { own_speed(@presence, habit) }
+    rollback.downloaded_mb == min(rollback.update_mb, held_mb + speed)
+  }
+
+  // It asks to roll back whenever that's due, even offline, and only a postponement puts that off.
+  spec postponed = old @rollback?.postponements else 0
+  spec due_at = old @rollback?.next_prompt_at else 0
+  spec rolled_back_at = old @rollback?.installed_at
+  claim if @rollback is some(rollback) {
+    (if can_roll_back
+        and @presence.is_awake
+        and held_mb == rollback.update_mb
+        and rolled_back_at is none
+        and now >= due_at {
+      rollback.installed_at == now or rollback.postponements == postponed + 1
+    } else {
+      rollback.installed_at == rolled_back_at and rollback.postponements == postponed
+    })
+      and rollback.next_prompt_at
+        == if rollback.postponements > postponed { now + rules.postpone_hours } else { due_at }
+  }
+
   // Each waking hour after it has installed counts toward the soak and the fault, even offline, up
   // to but not including the one in which it rolls back.
   claim @health.hours_used
