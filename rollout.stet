@@ -1,7 +1,7 @@
 // Rolls an update across invented laptops, and shows how far a hidden fault spreads before enough
 // reports come back.
 
-import ./model/outcome { Outcome, ring_before, seats_of }
+import ./model/outcome { Outcome, reported_rollbacks, ring_before, seats_of }
 import ./model/policy { Brief }
 import ./model/scenario { Scenario }
 import ./model/team
@@ -69,6 +69,13 @@ export fn run(scenario: Scenario) -> Outcome fails Problem uses nothing {
       if report.status == :rolled_back {
         result.laptops.get(report.laptop)?.rolled_back_at is some(at) and at < report.sent_at
       }
+    }
+  }
+
+  // In no hour does the team count more laptops as rolled back than have told it so.
+  claim if succeeds {
+    every hour, snapshot in result.timeline {
+      snapshot.known.rolled_back <= reported_rollbacks(result.reports, result.laptops.size, hour)
     }
   }
 

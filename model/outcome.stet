@@ -111,12 +111,25 @@ pub spec fn is_recently_healthy(reports: [Report], laptop: Int, hour: Int, limit
   }
 }
 
+// How many laptops had a report of their own rollback arrive by an hour.
+pub spec fn reported_rollbacks(reports: [Report], laptops: Int, hour: Int) -> Int {
+  range_list(0, laptops).count(id => has_reported_rollback(reports, id, hour))
+}
+
+pub spec fn has_reported_rollback(reports: [Report], laptop: Int, hour: Int) -> Bool {
+  any report in reports {
+    report.laptop == laptop and report.status == :rolled_back and report.arrives_at <= hour
+  }
+}
+
 // The newest ring that was open when an hour began.
 pub spec fn ring_before(timeline: [Snapshot], hour: Int) -> Int {
   timeline.get(hour - 1)?.ring else 0
 }
 
 pub fn snapshot(laptops: [Laptop], team: Team, neighbor_mb: Int) -> Snapshot {
+  claim result.known.rolled_back <= team.members.count(member => member.status == :rolled_back)
+
   var truth = Truth {}, known = Known {}, downloaded_mb = 0
   for laptop in laptops {
     truth.add(laptop)

@@ -125,6 +125,13 @@ pub fn World.advance(edit self) {
   @run_laptops()
   @run_offices()
   @run_team()
+  prove @team.members.count(member => member.status == :rolled_back)
+    == outcome.reported_rollbacks(@team.inbox, @laptops.size, @now)
+  prove every hour in 0..@now {
+    outcome.reported_rollbacks(old @team.inbox, @laptops.size, hour)
+      <= outcome.reported_rollbacks(@team.inbox, @laptops.size, hour)
+  }
+
   @timeline.push(outcome.snapshot(@laptops, @team, @neighbor_mb))
   @now += 1
 }
@@ -320,6 +327,13 @@ pub spec fn World.keeps_rules(self) -> Bool {
     and @team.is_current(@scenario.policy.team, @now - 1)
     and @team_follows_policy(@now)
     and policy.was_followed(@timeline, @brief(), @team.inbox)
+    and @counted_only_reported_rollbacks()
+}
+
+spec fn World.counted_only_reported_rollbacks(self) -> Bool {
+  every hour, snapshot in @timeline {
+    snapshot.known.rolled_back <= outcome.reported_rollbacks(@team.inbox, @laptops.size, hour)
+  }
 }
 
 // Each laptop has its fault still, and its routine has moved on by an hour that no policy goes
