@@ -99,6 +99,20 @@ func TestALargeFleetFitsInModestMemory(t *testing.T) {
 	}
 }
 
+// An update that's offered to all at once leaves the most laptops to roll back.
+func TestALargeFleetRollsBackInModestMemory(t *testing.T) {
+	scenario := company(1000)
+	scenario.Hours, scenario.Policy = 28*24, policies(1000)[0].Policy
+	scenario.Policy.RollsBack = true
+	outcome, err := rollout.RunWithin(scenario, 128<<20)
+	if err != nil {
+		t.Fatal(err)
+	}
+	if end := outcome.Timeline[scenario.Hours-1].Truth; end.RolledBack < 80_000 || end.StillFailed > end.Failed/2 {
+		t.Errorf("it ended with %+v", end)
+	}
+}
+
 // A sound update, offered to all at once, brings the most reports of all the policies.
 func TestALargeFleetsRepeatedReportsFitTheDefaultMemoryLimit(t *testing.T) {
 	scenario := company(1000)
