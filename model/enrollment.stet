@@ -32,6 +32,7 @@ pub fn assign_rings(
       rings[laptop] = ring
     }
 
+    // The first laptop that it picked shows that this pilot isn't empty.
     prove if pilot.laptops >= 1 { rings[queue[picked]] == ring }
     picked += pilot.laptops
   }
