@@ -12,17 +12,18 @@ You need Stet, Go 1.22 or later, and a C compiler.
     cd hosts/go
     go run ./cmd/compare -seed 2
 
-That tries four policies on 5,000 laptops, and then charts one of them day by day:
+That tries five policies on 5,000 laptops, and then charts one of them day by day:
 
-    policy       halted  faults known then  exposed then  exposed in the end  if sound, 90% by
-    all at once  day 5   88                 281           281                 day 5
-    quick rings  day 12  87                 279           279                 day 11
-    long soak    day 10  3                  46            46                  day 16
-    by hardware  day 4   3                  12            12                  day 22
+    policy       halted  faults known then  exposed then  exposed in the end  failed in all  still failed  if sound, 90% by
+    all at once  day 5   88                 281           281                 281            281           day 5
+    quick rings  day 12  87                 279           279                 277            277           day 11
+    long soak    day 10  3                  46            46                  45             45            day 16
+    by hardware  day 4   3                  12            12                  12             12            day 22
+    rolls back   day 10  3                  46            46                  29             14            day 16
 
 A laptop is *exposed* once it has installed and has the fault, whether or not that has struck yet.
 The last column is what caution costs: when 90% would have had a good update. Small pilots depend on
-luck, so compare policies over many seeds. With `-seed 1`, the last policy exposes 120.
+luck, so compare policies over many seeds. With `-seed 1`, "by hardware" exposes 120.
 
 ## Call it
 In your module, point the import path `rollout` at hosts/go:
@@ -38,11 +39,11 @@ has the finer rules. Four weeks of 100,000 laptops take about 2.5 seconds and 60
 Any number of neighbors may copy an update at once, which flatters sharing in a large office.
 
 ## Letting good news lapse
-By default a healthy report counts until a fault report replaces it. So a pilot that reports healthy
-and is then cut off by the fault still passes, and the whole fleet can fail while the team sees only
-good news. To defend against that, set `Policy.Team.HealthyForHours`. A healthy laptop then says so
-at every check-in, and each report counts for that many hours after it was sent. A laptop with only
-older ones is `Lapsed`. It doesn't help its ring to pass, and doesn't dilute `HaltPercent`.
+By default a healthy report counts until a fault or a rollback is reported. So a pilot that reports
+healthy and is then cut off by the fault still passes, and the whole fleet can fail while the team
+sees only good news. To defend against that, set `Policy.Team.HealthyForHours`. A healthy laptop then
+says so at every check-in, and each report counts for that many hours after it was sent. A laptop
+with only older ones is `Lapsed`. It doesn't help its ring to pass, and doesn't dilute `HaltPercent`.
 
 **A limit shorter than a weekend can hold a ring back or bring a halt on,** since sound laptops lapse
 in their sleep. Leave room for the time between check-ins, and for the reports' delay, too.
@@ -50,6 +51,24 @@ in their sleep. Leave room for the time between check-ins, and for the reports' 
 Every repeat is listed in the outcome. With a limit of 96 hours, four weeks of the example company
 at 100,000 laptops have up to 3.3 million reports, and take about 3 seconds and 230 MB. More frequent
 check-ins take more memory, and delays of weeks take more time.
+
+## Rolling back
+By default a halt leaves the update on every laptop that has it. With `Policy.RollsBack`, each of
+those starts to restore the old version when it hears the halt, even if it's sound. It downloads a
+package of `Update.RollbackMB` as it would the update, but with first call on its office's uplink.
+Then it asks for a restart, which its user may postpone up to
+`Policy.Devices.MaxRollbackPostponements` times. The fault can strike until that restart, which
+repairs a laptop that has failed. **A laptop that the fault has cut off can't roll back,** and needs
+a technician.
+
+`Truth.Installed`, `Exposed` and `Failed` keep the laptops that have rolled back, while
+`StillExposed` and `StillFailed` leave them out. `Truth.CutOff` counts those that are out of reach.
+The team learns of a rollback only from the laptop's last report, so `Known.RolledBack` lags behind
+`Truth.RolledBack`. Each history has its own `RolledBackAt`.
+
+In the table, "rolls back" is the long soak with a package of 500 MB and one postponement. It saves
+16 of the 45 laptops that would have failed, and repairs 15 more. Add `-chart "rolls back"` to see
+how soon. Rolling back nearly all of 100,000 laptops adds about half a second and 10 MB to a run.
 
 ## What's proved
 These hold for every call of the library's `run` that returns an outcome. It refuses just the
@@ -63,27 +82,37 @@ scenarios that `validate` does.
   laptops in it.
 - **With a limit, old good news decides nothing.** No ring opens, and no halt is held off, on the
   word of a healthy report that was sent longer ago than the limit. A history ends as `Lapsed` just
-  if a healthy report has arrived, none counts in the last hour, and no fault report has arrived. No
-  report has that status.
+  if a healthy report has arrived, none counts in the last hour, and no fault or rollback report
+  has arrived. No report has that status.
 - **Reports are real, and none is lost.** Each one that a laptop sends reaches the team within the
   scenario's range of delays, unless the run ends first, and no other does. A laptop that has
   installed reports any change at its next check-in, even after a halt. If its rules say to repeat
   that it's healthy, it does at every check-in, and it repeats nothing else. It says healthy only once
-  its soak is over, and faulty once it has failed, unless the fault has cut it off. Every waking hour
-  after it has installed counts toward the soak and the fault's delay, even offline.
+  its soak is over, and faulty once it has failed, unless the fault has cut it off. Once it has rolled
+  back, it says so once, and nothing else. Every waking hour between installing and rolling back
+  counts toward the soak and the fault's delay, even offline.
 - **A halt is obeyed once it's heard.** A laptop hears it at its first check-in after the team has
-  called it, and in no other way. From that hour on it never downloads or installs. Until then, one
-  that has heard an offer downloads at its full speed at home or on a trip, and asks for a restart
-  whenever it's awake and one is due. It downloads nothing while asleep or offline.
-- **No laptop installs an incomplete download,** or gets more postponements than the policy allows.
-  Only a counted postponement puts a restart off, and for just the hours that its rules give.
+  called it, and in no other way. From that hour on it never downloads or installs the update. Until
+  then, one that has heard an offer downloads at its full speed at home or on a trip, and asks for a
+  restart whenever it's awake and one is due. It downloads nothing while asleep or offline.
+- **A laptop rolls back only after it has itself heard the halt, and only with the whole package.**
+  From then on it never fails, and never installs the update again. None fetches the package unless
+  it has installed and the policy rolls back, and none that's cut off rolls back. Otherwise it starts
+  in the hour in which it hears the halt, and downloads and asks for a restart as for the update.
+- **The team counts a rollback only once that laptop's own report of it has arrived.** Such a report
+  is sent only after the rollback. A history ends as `RolledBack` just if one has arrived, and no
+  hour's `Known.RolledBack` is more than the number of laptops whose report had arrived by then. That
+  it's no fewer is only tested.
+- **No laptop installs an incomplete download,** or gets more postponements of either restart than
+  the policy allows for it. Only a counted postponement puts a restart off, and for just the hours
+  that its rules give.
 - **No policy changes a laptop's days or its fault.** Both are drawn by functions that aren't given
   the policy. Each hour then keeps the fault, and moves the routine on without the policy.
 
-When a laptop reports, how fast it downloads and when it asks for a restart are proved of one hour
-of its own (`Laptop.live`), given its habit, rules and orders, and whether it's awake, online or cut
-off. That a run gives it the right ones, and does nothing more to it than an office's download, is
-only tested.
+When a laptop reports or starts to roll back, how fast it downloads and when it asks for a restart
+are proved of one hour of its own (`Laptop.live`), given its habit, rules and orders, and whether it's
+awake, online or cut off. That a run gives it the right ones, and does nothing more to it than an
+office's download, is only tested.
 
 ## What's only tested
 - That each laptop gets its own habit, time zone and hardware's risk, and the policy's intervals,
@@ -91,10 +120,13 @@ only tested.
   ring is open. Random runs are lived again by a plain model of the laptops, which has to give the
   same histories, true counts and reports, each just once.
 - Sleep, trips and leave, the chances of a fault or a postponement, and when a laptop is cut off.
-- How an office's bandwidth is split and shared, and picking the rings, beyond that no pilot is
-  empty. That includes that picking evenly is even in every pilot.
-- The hourly counts, including `Healthy` and `Lapsed`, and that a laptop's history is copied out
-  correctly, beyond the rules above.
+- That a run starts rollbacks whenever the policy has `RollsBack`, and that this changes nothing
+  through the hour of the halt.
+- How an office's bandwidth is split and shared, including that the package goes first.
+- Picking the rings, beyond that no pilot is empty. That includes that picking evenly is even in
+  every pilot.
+- The hourly counts, including `Healthy`, `Lapsed` and `StillFailed`, and that a laptop's history is
+  copied out correctly, beyond the rules above.
 - That good scenarios are accepted and run without a panic, and that bad ones are refused. The
   proofs cover only the refusals that the rules above need, such as an empty pilot or a share of 0%.
 - The Go package, including each field in both directions, and calls from several goroutines.
