@@ -209,6 +209,7 @@ fn World.run_offices(edit self) {
 
 // Runs an office's hour for the peers of one download, and returns how much of the uplink it took.
 fn World.serve(edit self, office: Int, ids: [Int], used_mb: Int) -> Int {
+  if ids.is_empty() { return 0 }
   peers = ids.map(id => as_peer(@laptops[id]))
   shares = @scenario.policy.shares_downloads
   transfers = network.plan_hour(@scenario.fleet.offices[office], peers, shares, used_mb)
