@@ -1,11 +1,16 @@
 # Notes
 
 ## Open questions about the spec
-None.
+- Should a pilot pass once its patience has run out, if every one of its laptops is silent? Leaving
+  them all out would ask for a share of nobody, and open the next ring on silence alone, against
+  rule 2. So it waits until one of them is heard from. When each hardware group is judged, a group
+  whose laptops in the pilot are all silent holds it back too, since the update may have cut off
+  that whole model. The cost is that a group with only spares in a pilot holds it for good.
 
 ## Rules that must always hold
 1. The team decides only from reports that have arrived, and never halts without fault reports.
-2. Silence never counts as success. A laptop needs a healthy report of its own to count as one.
+2. Silence never counts as success. A laptop needs a healthy report of its own to count as one, and
+   no pilot passes without such a laptop, in each judged hardware group that has laptops in it.
 3. A laptop carries on until it hears the halt, and after that it never downloads or installs the
    update.
 4. No laptop installs an incomplete download.
@@ -18,6 +23,9 @@ None.
 8. A laptop rolls back only after it has itself heard the halt, and only with the whole package. From
    then on it never fails, and never installs the update again.
 9. The team counts a laptop as rolled back only once that laptop's own report of it has arrived.
+10. A laptop is left out of its pilot's share only if no report of its own has arrived, and only once
+    that pilot's patience has run out.
+11. With `PatienceHours` at 0 in every pilot, no laptop is left out, and the setting changes no outcome.
 
 ## Other rules
 - In each hour, laptops check in, then restart, run or download, then reports arrive, then old ones
@@ -27,6 +35,11 @@ None.
 - Only the newest ring's laptops count toward widening. Every ring's count toward a halt, which can
   come even after the last ring has opened.
 - A report that a laptop has installed isn't a success. Only a healthy one is.
+- `PatienceHours` is from 0 to a billion. Above 0, a pilot's patience runs out that many hours after
+  the hour in which it opened, as `MinHours` does. From that hour on, `HealthyPercent` is a share of
+  its laptops that aren't silent, and so it is in each hardware group that's judged.
+- A laptop that was left out counts again from the hour in which its first report arrives. It keeps
+  its offer throughout, and stays under `Offered` and `Silent` in the known counts until then.
 - `HealthyForHours` is from 0 to a billion. At 0, no report lapses or is repeated. Above 0, a healthy
   report counts from the hour in which it arrives until that many hours after the one in which it was
   sent, including both. One that arrives later never counts, and the one that was sent last decides.
