@@ -75,8 +75,11 @@ pub data Ring {
   laptops: Int,
   // The least time that it stays the newest ring.
   min_hours: Int,
-  // The share of all its laptops, heard from or not, that have to count as healthy, from 1 to 100.
+  // The share of its laptops that have to count as healthy, from 1 to 100.
   healthy_percent: Int,
+  // Once it has been the newest ring for this long, its silent laptops are left out of that share,
+  // unless all are silent. At 0, none is ever left out.
+  patience_hours: Int = 0,
 }
 
 // What the team does with the reports that it has.

@@ -106,6 +106,7 @@ fn check_policy(policy: Policy, laptops: Int) {
     check_number("{field}.laptops", pilot.laptops, 1)
     check_number("{field}.healthy_percent", pilot.healthy_percent, 1, 100)
     check_number("{field}.min_hours", pilot.min_hours, 0)
+    check_number("{field}.patience_hours", pilot.patience_hours, 0)
     if pilot.laptops > unassigned {
       message = "is {pilot.laptops}, but the fleet has only {unassigned} left for this ring"
       fail Problem { field: "{field}.laptops", message }

@@ -142,6 +142,7 @@ test "each number of an update or a policy has its range" {
   expect_range(1, 28, (edit s, n) => s.policy.team.pilots[1].laptops = n)
   expect_range(0, billion, (edit s, n) => s.policy.team.pilots[1].min_hours = n)
   expect_range(1, 100, (edit s, n) => s.policy.team.pilots[1].healthy_percent = n)
+  expect_range(0, billion, (edit s, n) => s.policy.team.pilots[1].patience_hours = n)
   expect_range(1, billion, (edit s, n) => s.policy.team.halt_faults = n)
   expect_range(0, 100, (edit s, n) => s.policy.team.halt_percent = n)
   expect_range(0, billion, (edit s, n) => s.policy.team.healthy_for_hours = n)
@@ -150,6 +151,12 @@ test "each number of an update or a policy has its range" {
   expect_range(0, billion, (edit s, n) => s.policy.devices.max_postponements = n)
   expect_range(0, billion, (edit s, n) => s.policy.devices.max_rollback_postponements = n)
   expect_range(1, billion, (edit s, n) => s.policy.devices.postpone_hours = n)
+}
+
+test "a patience that's out of range is refused, and its pilot is named" {
+  hours = each(-1, billion + 1)
+  expect refused_field((edit s) => s.policy.team.pilots[1].patience_hours = hours)
+    == "policy.team.pilots[1].patience_hours"
 }
 
 test "the whole fleet may have a billion laptops, but no more" {

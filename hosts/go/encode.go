@@ -134,5 +134,6 @@ func (e *encoder) ring(r Ring) C.rollout_Ring {
 		laptops:         C.int64_t(r.Laptops),
 		min_hours:       C.int64_t(r.MinHours),
 		healthy_percent: C.int64_t(r.HealthyPercent),
+		patience_hours:  C.int64_t(r.PatienceHours),
 	}
 }

@@ -104,6 +104,20 @@ func TestHealthyForHoursIsFromZeroToABillion(t *testing.T) {
 	mustRun(t, s)
 }
 
+func TestPatienceHoursIsFromZeroToABillion(t *testing.T) {
+	s := tenDesks()
+	s.Policy.Team.Pilots = append(s.Policy.Team.Pilots, s.Policy.Team.Pilots[0])
+	second := &s.Policy.Team.Pilots[1]
+	for _, second.PatienceHours = range []int{-1, 1_000_000_001} {
+		var problem *Problem
+		if err := Validate(s); !errors.As(err, &problem) || problem.Field != "policy.team.pilots[1].patience_hours" {
+			t.Errorf("got %v", err)
+		}
+	}
+	second.PatienceHours = 1_000_000_000
+	mustRun(t, s)
+}
+
 func TestANameInLatin1IsAProblem(t *testing.T) {
 	s := tenDesks()
 	s.Fleet.Hardware[0].Cohorts[0].Office = "Troms\xf8"
