@@ -2,7 +2,7 @@
 // see a laptop, the fault or the post.
 
 import ./reports { Report, Status }
-import ./scenario { TeamRules }
+import ./scenario { Ring, TeamRules }
 import ./updater { Order }
 
 // A laptop's place in the rollout. `group` is the position of its hardware group.
@@ -151,20 +151,29 @@ pub fn Team.decide(edit self, rules: TeamRules, now: Int) {
   }
 
   pilot = rules.pilots.get(@ring) else return
-  if now - @ring_opened_at < pilot.min_hours { return }
-  if fleet.clears(pilot.healthy_percent)
-      and groups.all(group => group.clears(pilot.healthy_percent)) {
+  hours_open = now - @ring_opened_at
+  if hours_open < pilot.min_hours { return }
+  is_out_of_patience = 0 < pilot.patience_hours <= hours_open
+  if fleet.clears(pilot.healthy_percent, is_out_of_patience)
+      and groups.all(group => group.clears(pilot.healthy_percent, is_out_of_patience)) {
     @ring += 1
     @ring_opened_at = now
   }
 }
 
 // Counts of the team's records, for the whole fleet or for one hardware group.
-data Evidence { in_ring: Int = 0, healthy_in_ring: Int = 0, healthy: Int = 0, faulty: Int = 0 }
+data Evidence {
+  in_ring: Int = 0,
+  healthy_in_ring: Int = 0,
+  silent_in_ring: Int = 0,
+  healthy: Int = 0,
+  faulty: Int = 0,
+}
 
 fn Evidence.add(edit self, member: Member, ring: Int) {
   if member.ring == ring { @in_ring += 1 }
   if member.ring == ring and member.status == :healthy { @healthy_in_ring += 1 }
+  if member.ring == ring and member.status == :silent { @silent_in_ring += 1 }
   if member.status == :healthy { @healthy += 1 }
   if member.status == :faulty { @faulty += 1 }
 }
@@ -176,8 +185,10 @@ fn Evidence.is_alarming(self, rules: TeamRules) -> Bool {
 }
 
 // Only the newest ring counts, or earlier rings' good news could make up for its silence.
-fn Evidence.clears(self, healthy_percent: Int) -> Bool {
-  @healthy_in_ring * 100 >= healthy_percent * @in_ring
+fn Evidence.clears(self, healthy_percent: Int, is_out_of_patience: Bool) -> Bool {
+  // If all are silent, all stay in, since a share of nobody would be met on silence alone.
+  left_out = if is_out_of_patience and @silent_in_ring < @in_ring { @silent_in_ring } else { 0 }
+  @healthy_in_ring * 100 >= healthy_percent * (@in_ring - left_out)
 }
 
 fn weigh(members: [Member], ring: Int) -> Evidence {
@@ -285,19 +296,33 @@ pub spec fn has_passed(
 ) -> Bool {
   pilot = rules.pilots.get(ring) else return false
   hours_open >= pilot.min_hours
-    and has_enough_healthy(members, ring, pilot.healthy_percent, none)
+    and has_enough_healthy(members, ring, pilot, hours_open, none)
     and (not rules.judges_each_group or every group in 0..group_count {
-      has_enough_healthy(members, ring, pilot.healthy_percent, group)
+      has_enough_healthy(members, ring, pilot, hours_open, group)
     })
 }
 
-spec fn has_enough_healthy(members: [Member], ring: Int, percent: Int, group: Int?) -> Bool {
-  ring_healthy(members, ring, group) * 100 >= percent * ring_size(members, ring, group)
+spec fn has_enough_healthy(
+  members: [Member],
+  ring: Int,
+  pilot: Ring,
+  hours_open: Int,
+  group: Int?,
+) -> Bool {
+  heard_from = ring_heard_from(members, ring, group)
+  judged = if pilot.patience_hours > 0 and hours_open >= pilot.patience_hours and heard_from > 0 {
+    heard_from
+  } else {
+    ring_size(members, ring, group)
+  }
+
+  ring_healthy(members, ring, group) * 100 >= pilot.healthy_percent * judged
 }
 
 spec fn counts(evidence: Evidence, members: [Member], ring: Int, group: Int?) -> Bool {
   evidence.in_ring == ring_size(members, ring, group)
     and evidence.healthy_in_ring == ring_healthy(members, ring, group)
+    and evidence.in_ring - evidence.silent_in_ring == ring_heard_from(members, ring, group)
     and evidence.healthy == reporting(members, :healthy, group)
     and evidence.faulty == reporting(members, :faulty, group)
 }
@@ -310,6 +335,10 @@ spec fn ring_healthy(members: [Member], ring: Int, group: Int?) -> Int {
   members.count(
     member => is_in(member, group) and member.ring == ring and member.status == :healthy
   )
+}
+
+spec fn ring_heard_from(members: [Member], ring: Int, group: Int?) -> Int {
+  members.count(member => is_in(member, group) and member.ring == ring and member.status != :silent)
 }
 
 spec fn reporting(members: [Member], status: Status, group: Int?) -> Int {

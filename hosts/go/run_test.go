@@ -94,6 +94,20 @@ func TestAPilotThatIsCutOffLapses(t *testing.T) {
 	expect(t, outcome.Laptops[outcome.Reports[0].Laptop].Known, Lapsed)
 }
 
+func TestAPilotStopsWaitingForSpares(t *testing.T) {
+	s := tenDesks()
+	s.Update.Fault = Fault{}
+	s.Fleet.Habits = append(s.Fleet.Habits, Habit{Name: "spare"})
+	s.Fleet.Hardware[0].Cohorts = []Cohort{{8, "desk", "Tromsø"}, {2, "spare", "Tromsø"}}
+	s.Policy.Team.Pilots = []Ring{{Laptops: 10, HealthyPercent: 90}}
+	expect(t, mustRun(t, s).Timeline[47].Ring, 0)
+
+	s.Policy.Team.Pilots[0].PatienceHours = 24
+	timeline := mustRun(t, s).Timeline
+	expect(t, [2]int{timeline[23].Ring, timeline[24].Ring}, [2]int{0, 1})
+	expect(t, timeline[47].Known, Known{Offered: 10, Silent: 2, Installed: 8, Healthy: 8})
+}
+
 func TestAPilotRollsBack(t *testing.T) {
 	s := tenDesks()
 	s.Fleet.Habits[0].HomeChance, s.Fleet.Habits[0].HomeMBPerHour, s.Fleet.Habits[0].PostponeChance = 1, 100, 1

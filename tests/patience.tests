@@ -1,0 +1,175 @@
+// Whole runs in which a pilot stops waiting for its silent laptops.
+
+import /model/outcome { Known, Outcome }
+import /model/reports { Status }
+import /model/samples
+import /model/scenario {
+  Cohort, Fault, Habit, HardwareGroup, HourRange, Ring, Risk, Scenario, TeamRules,
+}
+import /rollout
+
+const mondays = [true, false, false, false, false, false, false]
+
+fn at_home(name: Str, workdays: [Bool; 7], start_hour: Int, hours_per_day: Int) -> Habit {
+  Habit { name, workdays, start_hour, hours_per_day, home_chance: 1.0, home_mb_per_hour: 100 }
+}
+
+// Each hardware group is a list of how many laptops have which habit. One pilot has them all. A
+// busy laptop reports that it has installed at hour 2, and that it's healthy at 4.
+fn one_pilot(
+  groups: [List<(Int, Text)>],
+  patience_hours: Int,
+  healthy_percent: Int = 90,
+) -> Scenario {
+  var scenario = Scenario { ..samples.ten_desks(), report_delay: HourRange { min: 0, max: 0 } }
+  scenario.fleet.habits = [
+    at_home("busy", [true; 7], 0, 24),
+    at_home("spare", [false; 7], 0, 0),
+    at_home("slow", [true; 7], 0, 3),
+    at_home("late", mondays, 21, 8),
+    at_home("brief", mondays, 0, 6),
+  ]
+
+  scenario.fleet.hardware = List.filled_by(groups.size, at => HardwareGroup {
+    name: "group {at}",
+    cohorts: groups[at].map(((laptops, habit)) => Cohort { laptops, habit, office: "Oslo" }),
+  })
+
+  laptops = groups.sum(cohorts => cohorts.sum(cohort => cohort.0))
+  pilot = Ring { laptops, min_hours: 0, healthy_percent, patience_hours }
+  scenario.policy.team = TeamRules { pilots: [pilot], halt_faults: 3 }
+  scenario.policy.devices.soak_hours = 2
+  scenario
+}
+
+// Every laptop of the second hardware group fails, this many hours after it installs at hour 1.
+fn second_group_fails(hours: Int, silence_chance: F64 = 0.0) -> Fault {
+  risks: List<Risk> = [Risk { hardware: "group 1", chance: 1.0 }]
+  Fault { risks, delay: HourRange { min: hours, max: hours }, silence_chance }
+}
+
+fn passed_at(scenario: Scenario, pilot: Int = 0) -> Int? {
+  rollout.run(scenario).timeline.find_where(hour => hour.ring > pilot)
+}
+
+fn sent_by(outcome: Outcome, laptop: Int) -> List<(Status, Int)> {
+  outcome.reports
+    .filter(report => report.laptop == laptop)
+    .map(report => (report.status, report.sent_at))
+}
+
+fn two_spares(patience_hours: Int, healthy_percent: Int = 90) -> Scenario {
+  one_pilot([[(8, "busy"), (2, "spare")]], patience_hours, healthy_percent)
+}
+
+test "two spares hold a pilot until its patience runs out, and stay offered and silent" {
+  expect passed_at(two_spares(0)) is none
+  expect passed_at(two_spares(1_000_000_000)) is none
+  expect passed_at(two_spares(24)) == 24
+  expect rollout.run(two_spares(24)).timeline[47].known
+    == Known { offered: 10, silent: 2, installed: 8, healthy: 8 }
+}
+
+test "a pilot that's out of patience still needs its healthy reports and its least time" {
+  expect passed_at(two_spares(3)) == 4
+  var scenario = two_spares(24)
+  scenario.policy.team.pilots[0].min_hours = 30
+  expect passed_at(scenario) == 30
+}
+
+test "a pilot may pass before its patience runs out" { expect passed_at(two_spares(24, 80)) == 4 }
+
+test "a laptop that's still soaking stays in" {
+  (healthy_percent, hour) = each((90, 25), (88, 12))
+  scenario = one_pilot([[(8, "busy"), (1, "spare"), (1, "slow")]], 12, healthy_percent)
+  expect sent_by(rollout.run(scenario), 9) == [(:installed, 2), (:healthy, 25)]
+  expect passed_at(scenario) == hour
+}
+
+test "a laptop keeps its offer, and counts again from the hour in which its first report arrives" {
+  (patience_hours, delay, hour) = each((22, 0, 22), (23, 0, 25), (23, 1, 23))
+  var scenario = one_pilot([[(8, "busy"), (1, "spare"), (1, "late")]], patience_hours)
+  scenario.report_delay = HourRange { min: delay, max: delay }
+  expect sent_by(rollout.run(scenario), 9) == [(:installed, 23), (:healthy, 25)]
+  expect passed_at(scenario) == hour
+}
+
+test "a laptop that was left out can hold back a pilot that was waiting for its least time" {
+  var scenario = one_pilot([[(8, "busy"), (1, "spare"), (1, "late")]], 12)
+  scenario.policy.team.pilots[0].min_hours = 23
+  expect passed_at(scenario) == 25
+}
+
+test "a lapsed laptop stays in" {
+  (patience_hours, hour) = each<(Int, Int?)>((11, 11), (12, none))
+  var scenario = one_pilot([[(8, "busy"), (1, "spare"), (1, "brief")]], patience_hours, 95)
+  scenario.policy.team.healthy_for_hours = 6
+  expect passed_at(scenario) == hour
+}
+
+test "a faulty laptop stays in" {
+  var scenario = one_pilot([[(8, "busy"), (1, "spare")], [(1, "busy")]], 24, 95)
+  scenario.update.fault = second_group_fails(5)
+  outcome = rollout.run(scenario)
+  expect sent_by(outcome, 9).last() == (:faulty, 7)
+  expect passed_at(scenario) is none and outcome.halted_at is none
+}
+
+test "each hardware group that's judged leaves out its own silent laptops" {
+  (patience_hours, judges_each_group, hour) =
+    each<(Int, Bool, Int?)>((12, false, 12), (12, true, 25), (0, true, none))
+  var scenario =
+    one_pilot([[(17, "busy")], [(1, "busy"), (1, "spare"), (1, "slow")]], patience_hours, 94)
+  scenario.policy.team.judges_each_group = judges_each_group
+  expect passed_at(scenario) == hour
+}
+
+test "each pilot's patience is its own, and runs from the hour in which it opened" {
+  var scenario = one_pilot([[(20, "busy")], [(20, "spare")]], 0)
+  scenario.policy.picking = :evenly_by_hardware
+  scenario.policy.team.pilots = [24, 10].map(patience_hours => Ring {
+    laptops: 10,
+    min_hours: 0,
+    healthy_percent: 90,
+    patience_hours,
+  })
+
+  expect passed_at(scenario) == 24 and passed_at(scenario, pilot: 1) == 34
+}
+
+test "a pilot in which all are silent waits for a healthy report, whatever its patience" {
+  expect passed_at(one_pilot([[(10, "spare")]], 1, 1)) is none
+  expect passed_at(one_pilot([[(9, "spare"), (1, "late")]], 1)) == 25
+}
+
+// The fault cuts the second group off at hour 2, and its first report was due at 4.
+fn with_group_cut_off(patience_hours: Int) -> Scenario {
+  var scenario = one_pilot([[(1, "busy")], [(9, "busy")]], patience_hours)
+  scenario.update.fault = second_group_fails(1, silence_chance: 1.0)
+  scenario.policy.devices.check_in_hours = 4
+  scenario
+}
+
+test "a judged group in which all are silent holds its pilot, but one with no laptops doesn't" {
+  var cut_off = with_group_cut_off(12), empty = one_pilot([[(8, "busy"), (2, "spare")], []], 12)
+  cut_off.policy.team.judges_each_group = true
+  empty.policy.team.judges_each_group = true
+  expect rollout.run(cut_off).timeline[47].known.silent == 9
+  expect passed_at(cut_off) is none and passed_at(empty) == 12
+}
+
+// This shows a weakness of the setting, which README.md warns of.
+test "laptops that are cut off before their first report are taken for spares" {
+  expect passed_at(with_group_cut_off(0)) is none
+  end = rollout.run(with_group_cut_off(12)).timeline[12]
+  expect end.ring == 1 and end.truth.cut_off == 9
+  expect end.known == Known { offered: 10, silent: 9, installed: 1, healthy: 1 }
+}
+
+test "a halt wins in the hour in which patience runs out" {
+  var scenario = one_pilot([[(8, "busy"), (9, "spare")], [(3, "busy")]], 7, 70)
+  scenario.update.fault = second_group_fails(5)
+  expect rollout.run(scenario).halted_at == 7 and passed_at(scenario) is none
+  scenario.policy.team.halt_faults = 4
+  expect passed_at(scenario) == 7
+}
