@@ -49,8 +49,9 @@ fn entries_at(outcome: Outcome, hour: Int, limit: Int) -> List<Entry> {
 }
 
 test "every decision can be made again from the reports that had arrived" (seed: Int) {
-  scenario =
+  var scenario =
     invented.scenario_for(seed, has_limit: each(false, true), rolls_back: each(false, true))
+  if each(false, true) { scenario = invented.with_spares(scenario) }
   outcome = rollout.run(scenario)
   rules = scenario.policy.team
 
@@ -70,8 +71,13 @@ test "every decision can be made again from the reports that had arrived" (seed:
     if halted_at is none
         and rules.pilots.get(ring) is some(pilot)
         and hour >= opened_at + pilot.min_hours {
+      is_patient = pilot.patience_hours == 0 or hour < opened_at + pilot.patience_hours
       if panels.all(
-        panel => is_good(panel.filter(entry => entry.ring == ring), pilot.healthy_percent)
+        panel => is_good(
+          panel.filter(entry => entry.ring == ring),
+          pilot.healthy_percent,
+          is_patient,
+        )
       ) {
         ring += 1
         opened_at = hour
@@ -99,8 +105,10 @@ fn is_bad(entries: [Entry], least: Int, percent: Int) -> Bool {
     and faults * 100 / entries.count(entry => entry.is_faulty or entry.is_healthy) >= percent
 }
 
-fn is_good(entries: [Entry], percent: Int) -> Bool {
-  entries.is_empty() or entries.count(entry => entry.is_healthy) * 100 / entries.size >= percent
+fn is_good(entries: [Entry], percent: Int, is_patient: Bool) -> Bool {
+  healthy = entries.count(entry => entry.is_healthy)
+  judged = entries.count(entry => is_patient or entry.has_spoken)
+  entries.is_empty() or (healthy > 0 and healthy * 100 / judged >= percent)
 }
 
 fn is_by(event: Int?, hour: Int) -> Bool { event is some(at) and at <= hour }
@@ -208,6 +216,16 @@ test "rolling back changes nothing through the hour of the halt" (seed: Int) {
   expect left.laptops.all(laptop => laptop.rolled_back_at is none and laptop.rollback_mb == 0)
 }
 
+fn with_patience(take scenario: Scenario, hours: Int) -> Scenario {
+  for edit pilot in scenario.policy.team.pilots { pilot.patience_hours = hours }
+  scenario
+}
+
+test "a patience that outlasts the run gives the same outcome as none" (seed: Int) {
+  scenario = invented.with_spares(invented.scenario_for(seed, has_limit: each(false, true)))
+  expect rollout.run(with_patience(scenario, 240)) == rollout.run(with_patience(scenario, 0))
+}
+
 test "the invented scenarios reach the cases that matter" {
   outcomes = List.filled_by(100, seed => rollout.run(invented.scenario_for(seed, has_limit: false)))
   expect outcomes.count(outcome => outcome.halted_at is not none) >= 15
@@ -240,6 +258,26 @@ test "the invented rollbacks repair, save, get postponed, get cut off and overta
   expect back.count(laptop => laptop.rollback_postponements > 0) >= 15
   expect laptops.count(laptop => laptop.is_cut_off and laptop.rollback_mb > 0) >= 1
   expect outcomes.count(outcome => has_overtaking_rollback(outcome)) >= 3
+}
+
+test "with spares, patience frees some invented pilots, and silence holds others" {
+  scenarios = List.filled_by(100, seed => invented.with_spares(invented.scenario_for(seed, false)))
+  freed = scenarios.filter(scenario => last_ring(scenario) > last_ring(with_patience(scenario, 0)))
+  expect freed.size >= 15
+  expect freed.count(scenario => scenario.policy.team.judges_each_group) >= 5
+  expect freed.count(scenario => last_ring(scenario) >= 2) >= 5
+  expect scenarios.count(scenario => ends_at_silent_pilot(scenario)) >= 3
+}
+
+fn last_ring(scenario: Scenario) -> Int { rollout.run(scenario).timeline[239].ring }
+
+fn ends_at_silent_pilot(scenario: Scenario) -> Bool {
+  outcome = rollout.run(scenario)
+  end = outcome.timeline[239]
+  scenario.policy.team.pilots.get(end.ring) is some(pilot)
+    and pilot.patience_hours > 0
+    and not end.is_halted
+    and outcome.laptops.all(laptop => laptop.ring != end.ring or laptop.known == :silent)
 }
 
 fn has_overtaking_rollback(outcome: Outcome) -> Bool {

@@ -44,6 +44,32 @@ pub fn scenario_for(seed: Int, has_limit: Bool, rolls_back: Bool = false) -> Sce
   scenario
 }
 
+// Makes some of a scenario's laptops spares that never wake, and gives most of its pilots a
+// patience.
+pub fn with_spares(take scenario: Scenario) -> Scenario {
+  var rng = random.stream(scenario.seed, 1)
+  scenario.fleet.habits.push(Habit {
+    name: "spare",
+    workdays: [false; 7],
+    start_hour: 0,
+    hours_per_day: 0,
+  })
+
+  for edit group in scenario.fleet.hardware {
+    group.cohorts.push(Cohort { laptops: rng.between(1, 4), habit: "spare", office: "a" })
+  }
+
+  // A small pilot may be all silent, and a large one has several laptops of each hardware group.
+  laptops = scenario.fleet.hardware.sum(group => group.cohorts.sum(cohort => cohort.laptops))
+  pilots = scenario.policy.team.pilots.size
+  for edit pilot in scenario.policy.team.pilots {
+    if rng.chance(0.6) { pilot.laptops = laptops / pilots }
+    pilot.patience_hours = if rng.chance(0.2) { 0 } else { rng.between(1, 72) }
+  }
+
+  scenario
+}
+
 pub fn policy(edit rng: random.Rng) -> Policy {
   pilots = List.filled_by(rng.below(4), _ => Ring {
     laptops: rng.between(1, 4),
