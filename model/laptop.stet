@@ -28,8 +28,8 @@ pub type Laptop {
     if old @updater.halt_heard_at is not none { @updater == old @updater }
   }
   claim every method { @health.fate == old @health.fate }
-  // Only the team can find a laptop lapsed.
-  claim every sent in @sent { sent.0 != :lapsed }
+  // Only the team can find a laptop silent or lapsed.
+  claim every sent in @sent { sent.0 != :silent and sent.0 != :lapsed }
   claim every method { (old @sent).is_prefix_of(@sent) }
   // Only a laptop that has installed, and has itself heard a halt, starts to roll back.
   claim if @rollback is some(rollback) {

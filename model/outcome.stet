@@ -93,6 +93,11 @@ pub spec fn Outcome.has_good_news_of(self, ring: Int, hour: Int) -> Bool {
   }
 }
 
+// Whether any report of a laptop's own had arrived by an hour.
+pub spec fn is_heard_from(reports: [Report], laptop: Int, hour: Int) -> Bool {
+  any report in reports { report.laptop == laptop and report.arrives_at <= hour }
+}
+
 // Whether a laptop's fault report had arrived by an hour.
 pub spec fn is_known_faulty(reports: [Report], laptop: Int, hour: Int) -> Bool {
   any report in reports {

@@ -1,7 +1,7 @@
 // The team's decisions over a whole run, worked out from nothing but its list of laptops and its
 // reports. Only claims use this.
 
-import ./outcome { Snapshot, is_known_faulty, is_recently_healthy, ring_before }
+import ./outcome { Snapshot, is_heard_from, is_known_faulty, is_recently_healthy, ring_before }
 import ./reports { Report }
 import ./scenario { TeamRules }
 import ./team { Member, Seat }
@@ -136,6 +136,19 @@ pub proof fn decisions_have_evidence(hours: Int, brief: Brief, reports: [Report]
   }
 }
 
+// Whether the newest ring is a pilot whose patience has run out by an hour.
+pub spec fn is_out_of_patience(hour: Int, brief: Brief, reports: [Report]) -> Bool {
+  before = standing_after(hour, brief, reports)
+  brief.rules.pilots.get(before.ring) is some(pilot)
+    and pilot.patience_hours > 0
+    and hour >= before.opened_at + pilot.patience_hours
+}
+
+// Whether the team may stop waiting for a laptop of its newest ring in an hour.
+pub spec fn may_leave_out(laptop: Int, hour: Int, brief: Brief, reports: [Report]) -> Bool {
+  is_out_of_patience(hour, brief, reports) and not is_heard_from(reports, laptop, hour)
+}
+
 // Each ring that was left, and each hour without a halt, can be justified without any healthy
 // report that was older than the limit.
 pub spec fn ignores_old_news(timeline: [Snapshot], brief: Brief, reports: [Report]) -> Bool {
@@ -150,7 +163,8 @@ pub spec fn ignores_old_news(timeline: [Snapshot], brief: Brief, reports: [Repor
 pub spec fn passes_on_recent_news(ring: Int, hour: Int, brief: Brief, reports: [Report]) -> Bool {
   limit = brief.rules.healthy_for_hours
   ids = range_list(0, brief.seats.size)
-  size = ids.count(id => brief.seats[id].ring == ring)
+  size =
+    ids.count(id => brief.seats[id].ring == ring and not may_leave_out(id, hour, brief, reports))
   healthy =
     ids.count(id => brief.seats[id].ring == ring and is_recently_healthy(reports, id, hour, limit))
   brief.rules.pilots.get(ring) is some(pilot) and healthy * 100 >= pilot.healthy_percent * size
@@ -166,7 +180,8 @@ pub spec fn goes_on_with_recent_news(hour: Int, brief: Brief, reports: [Report])
 }
 
 pub proof fn old_news_decides_nothing(hour: Int, brief: Brief, reports: [Report]) {
-  require hour >= 0 and brief.rules.healthy_for_hours > 0
+  require hour >= 0 and brief.rules.healthy_for_hours > 0 and brief.needs_evidence()
+  require every report in reports { report.status is not :silent | :lapsed }
   require standing_after(hour, brief, reports).halted_at is not none
     or every report in reports { report.status != :rolled_back or report.arrives_at > hour }
 
@@ -180,7 +195,8 @@ pub proof fn old_news_decides_nothing(hour: Int, brief: Brief, reports: [Report]
   ids = range_list(0, brief.seats.size)
   members = records(brief, reports.filter(report => report.arrives_at <= hour), hour)
   prove every id, member in members {
-    (member.status == :faulty) == is_known_faulty(reports, id, hour)
+    (member.status != :silent) == is_heard_from(reports, id, hour)
+      and (member.status == :faulty) == is_known_faulty(reports, id, hour)
       and (member.status == :healthy) == is_recently_healthy(reports, id, hour, limit)
   }
 
@@ -188,8 +204,16 @@ pub proof fn old_news_decides_nothing(hour: Int, brief: Brief, reports: [Report]
     == ids.count(id => is_known_faulty(reports, id, hour))
   prove members.count(member => member.status == :healthy)
     == ids.count(id => is_recently_healthy(reports, id, hour, limit))
-  prove members.count(member => member.ring == before.ring)
-    == ids.count(id => brief.seats[id].ring == before.ring)
+  waited_for = ids.count(
+    id => brief.seats[id].ring == before.ring and not may_leave_out(id, hour, brief, reports)
+  )
+  if is_out_of_patience(hour, brief, reports) {
+    prove waited_for
+      == members.count(member => member.ring == before.ring and member.status != :silent)
+  } else {
+    prove waited_for == members.count(member => member.ring == before.ring)
+  }
+
   prove members.count(member => member.ring == before.ring and member.status == :healthy)
     == ids.count(
       id => brief.seats[id].ring == before.ring and is_recently_healthy(reports, id, hour, limit)

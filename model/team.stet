@@ -156,6 +156,7 @@ pub fn Team.decide(edit self, rules: TeamRules, now: Int) {
   is_out_of_patience = 0 < pilot.patience_hours <= hours_open
   if fleet.clears(pilot.healthy_percent, is_out_of_patience)
       and groups.all(group => group.clears(pilot.healthy_percent, is_out_of_patience)) {
+    prove if pilot.healthy_percent >= 1 and fleet.in_ring > 0 { fleet.healthy_in_ring > 0 }
     @ring += 1
     @ring_opened_at = now
   }
