@@ -123,6 +123,19 @@ export fn run(scenario: Scenario) -> Outcome fails Problem uses nothing {
     }
   }
 
+  // A laptop is left out of its pilot's share only if no report of its own has arrived, and only
+  // once that pilot's patience has run out. Even then, no pilot or judged group passes on silence
+  // alone.
+  claim if succeeds {
+    brief = Brief {
+      seats: seats_of(result.laptops),
+      group_count: scenario.fleet.hardware.size,
+      rules: scenario.policy.team,
+    }
+
+    policy.waits_for_all_it_must(result.timeline, brief, result.reports)
+  }
+
   // With a limit, no ring opens and no halt is held off on the word of a report that's older.
   claim if succeeds and scenario.policy.team.healthy_for_hours > 0 {
     brief = Brief {

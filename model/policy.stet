@@ -149,6 +149,105 @@ pub spec fn may_leave_out(laptop: Int, hour: Int, brief: Brief, reports: [Report
   is_out_of_patience(hour, brief, reports) and not is_heard_from(reports, laptop, hour)
 }
 
+// Each ring that was left had its share of healthy laptops, and so did each group that's judged.
+pub spec fn waits_for_all_it_must(timeline: [Snapshot], brief: Brief, reports: [Report]) -> Bool {
+  every hour, snapshot in timeline {
+    snapshot.ring == ring_before(timeline, hour) or has_every_share(hour, brief, reports)
+  }
+}
+
+pub spec fn has_every_share(hour: Int, brief: Brief, reports: [Report]) -> Bool {
+  has_its_share(none, hour, brief, reports)
+    and (not brief.rules.judges_each_group
+      or every group in 0..brief.group_count { has_its_share(group, hour, brief, reports) })
+}
+
+// Enough of a group's laptops in the newest ring are healthy, out of all that may not be left out.
+// If it has any laptops there, at least one is. A `group` of none stands for the whole fleet.
+spec fn has_its_share(group: Int?, hour: Int, brief: Brief, reports: [Report]) -> Bool {
+  ring = standing_after(hour, brief, reports).ring
+  arrived = reports.filter(report => report.arrives_at <= hour)
+  ids = range_list(0, brief.seats.size)
+  size = ids.count(id => sits_in(brief.seats[id], ring, group))
+  waited_for = ids.count(
+    id => sits_in(brief.seats[id], ring, group) and not may_leave_out(id, hour, brief, reports)
+  )
+  healthy = ids.count(
+    id => sits_in(brief.seats[id], ring, group)
+      and team.status_at(arrived, id, brief.rules, hour) == :healthy
+  )
+  brief.rules.pilots.get(ring) is some(pilot)
+    and healthy * 100 >= pilot.healthy_percent * waited_for
+    and (healthy > 0 or size == 0)
+}
+
+spec fn sits_in(seat: Seat, ring: Int, group: Int?) -> Bool {
+  seat.ring == ring and (group is none or group == seat.group)
+}
+
+pub proof fn only_the_silent_are_left_out(hour: Int, brief: Brief, reports: [Report]) {
+  require hour >= 0 and brief.needs_evidence()
+  require every report in reports { report.status is not :silent | :lapsed }
+  claim standing_after(hour + 1, brief, reports).ring == standing_after(hour, brief, reports).ring
+    or has_every_share(hour, brief, reports)
+
+  before = standing_after(hour, brief, reports)
+  if standing_after(hour + 1, brief, reports).ring == before.ring { return }
+  members = records(brief, reports.filter(report => report.arrives_at <= hour), hour)
+  prove team.has_passed(
+    members,
+    brief.group_count,
+    brief.rules,
+    before.ring,
+    hour - before.opened_at,
+  )
+  group_has_its_share(none, hour, brief, reports)
+  if brief.rules.judges_each_group {
+    prove every group in 0..brief.group_count { has_its_share(group, hour, brief, reports) } by {
+      group_has_its_share(group, hour, brief, reports)
+    }
+  }
+}
+
+proof fn group_has_its_share(group: Int?, hour: Int, brief: Brief, reports: [Report]) {
+  spec before = standing_after(hour, brief, reports)
+  spec ring = before.ring
+  spec arrived = reports.filter(report => report.arrives_at <= hour)
+  spec members = records(brief, arrived, hour)
+
+  require brief.needs_evidence()
+  require every report in reports { report.status is not :silent | :lapsed }
+  require brief.rules.pilots.get(ring) is some(pilot)
+    and team.has_enough_healthy(members, ring, pilot, hour - before.opened_at, group)
+
+  claim has_its_share(group, hour, brief, reports)
+
+  ids = range_list(0, brief.seats.size)
+  prove every id, member in members {
+    (member.status != :silent) == is_heard_from(reports, id, hour)
+  }
+
+  prove team.ring_size(members, ring, group)
+    == ids.count(id => sits_in(brief.seats[id], ring, group))
+  prove team.ring_healthy(members, ring, group) == ids.count(
+    id => sits_in(brief.seats[id], ring, group)
+      and team.status_at(arrived, id, brief.rules, hour) == :healthy
+  )
+  waited_for = ids.count(
+    id => sits_in(brief.seats[id], ring, group) and not may_leave_out(id, hour, brief, reports)
+  )
+  if is_out_of_patience(hour, brief, reports) {
+    prove waited_for == team.ring_heard_from(members, ring, group)
+  } else {
+    prove waited_for == team.ring_size(members, ring, group)
+  }
+
+  percent = brief.rules.pilots[ring].healthy_percent
+  prove percent >= 1
+  prove team.ring_healthy(members, ring, group) * 100 >= percent * waited_for
+  prove team.ring_healthy(members, ring, group) > 0 or team.ring_size(members, ring, group) == 0
+}
+
 // Each ring that was left, and each hour without a halt, can be justified without any healthy
 // report that was older than the limit.
 pub spec fn ignores_old_news(timeline: [Snapshot], brief: Brief, reports: [Report]) -> Bool {

@@ -303,7 +303,7 @@ pub spec fn has_passed(
     })
 }
 
-spec fn has_enough_healthy(
+pub spec fn has_enough_healthy(
   members: [Member],
   ring: Int,
   pilot: Ring,
@@ -328,17 +328,17 @@ spec fn counts(evidence: Evidence, members: [Member], ring: Int, group: Int?) ->
     and evidence.faulty == reporting(members, :faulty, group)
 }
 
-spec fn ring_size(members: [Member], ring: Int, group: Int?) -> Int {
+pub spec fn ring_size(members: [Member], ring: Int, group: Int?) -> Int {
   members.count(member => is_in(member, group) and member.ring == ring)
 }
 
-spec fn ring_healthy(members: [Member], ring: Int, group: Int?) -> Int {
+pub spec fn ring_healthy(members: [Member], ring: Int, group: Int?) -> Int {
   members.count(
     member => is_in(member, group) and member.ring == ring and member.status == :healthy
   )
 }
 
-spec fn ring_heard_from(members: [Member], ring: Int, group: Int?) -> Int {
+pub spec fn ring_heard_from(members: [Member], ring: Int, group: Int?) -> Int {
   members.count(member => is_in(member, group) and member.ring == ring and member.status != :silent)
 }
 

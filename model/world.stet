@@ -289,6 +289,16 @@ pub fn World.outcome(self) -> Outcome {
     policy.decisions_have_evidence(@now, @brief(), @team.inbox)
   }
 
+  claim policy.waits_for_all_it_must(result.timeline, @brief(), result.reports) by {
+    prove every hour in 0..@now {
+      policy.standing_after(hour + 1, @brief(), @team.inbox).ring
+          == policy.standing_after(hour, @brief(), @team.inbox).ring
+        or policy.has_every_share(hour, @brief(), @team.inbox)
+    } by {
+      policy.only_the_silent_are_left_out(hour, @brief(), @team.inbox)
+    }
+  }
+
   claim if @scenario.policy.team.healthy_for_hours > 0 {
     policy.ignores_old_news(result.timeline, @brief(), result.reports)
   } by {
