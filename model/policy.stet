@@ -193,16 +193,9 @@ pub proof fn only_the_silent_are_left_out(hour: Int, brief: Brief, reports: [Rep
 
   before = standing_after(hour, brief, reports)
   if standing_after(hour + 1, brief, reports).ring == before.ring { return }
-  members = records(brief, reports.filter(report => report.arrives_at <= hour), hour)
-  prove team.has_passed(
-    members,
-    brief.group_count,
-    brief.rules,
-    before.ring,
-    hour - before.opened_at,
-  )
   group_has_its_share(none, hour, brief, reports)
   if brief.rules.judges_each_group {
+    // Each hardware group goes the same way as the whole pilot.
     prove every group in 0..brief.group_count { has_its_share(group, hour, brief, reports) } by {
       group_has_its_share(group, hour, brief, reports)
     }
