@@ -52,6 +52,26 @@ Every repeat is listed in the outcome. With a limit of 96 hours, four weeks of t
 at 100,000 laptops have up to 3.3 million reports, and take about 3 seconds and 230 MB. More frequent
 check-ins take more memory, and delays of weeks take more time.
 
+## Not waiting for laptops in drawers
+By default a pilot's `HealthyPercent` is a share of all its laptops, so spares and people on long
+leave can hold it back for good. To stop waiting for them, set that pilot's `PatienceHours`. Once it
+has been the newest ring for that long, its `Silent` laptops are left out, and the share is of the
+others. So it is in each hardware group, if those are judged. The pilot still waits for `MinHours`,
+and may pass before its patience runs out.
+
+A laptop that's `Installed`, `Faulty` or `Lapsed` stays in, and isn't healthy. One that's left out
+keeps its offer, stays under `Known.Offered` and `Known.Silent`, and counts again from the hour in
+which its first report arrives.
+
+**The team can't tell a spare from a laptop that the update cut off before its first report.** Both
+are left out, so a pilot can pass on its survivors, even on one, and `HealthyForHours` is no defense.
+A short patience also leaves out laptops that are only slow, so the update is tried on fewer kinds of
+people. Leave room for a weekend, the download, postponements, a check-in and the reports' delay.
+
+Silence alone still passes nothing. A pilot in which every laptop is silent keeps waiting, and so
+does one in which all of a judged hardware group's laptops are, even if they're only spares. Without
+`JudgesEachGroup`, a model that has gone wholly silent is left out, and the next ring gets the update.
+
 ## Rolling back
 By default a halt leaves the update on every laptop that has it. With `Policy.RollsBack`, each of
 those starts to restore the old version when it hears the halt, even if it's sound. It downloads a
@@ -80,6 +100,9 @@ scenarios that `validate` does.
   of its own laptops, and no laptop downloads or installs before its ring has opened. But with no
   limit, that report may be of any age. And a ring doesn't wait for a hardware group that has no
   laptops in it.
+- **A laptop is left out of its pilot's share only if no report of its own has arrived, and only once
+  that pilot's patience has run out.** So with `PatienceHours` at 0, none is. Whatever the patience, a
+  pilot passes only with a healthy laptop in each judged hardware group that has laptops in it.
 - **With a limit, old good news decides nothing.** No ring opens, and no halt is held off, on the
   word of a healthy report that was sent longer ago than the limit. A history ends as `Lapsed` just
   if a healthy report has arrived, none counts in the last hour, and no fault or rollback report
@@ -122,6 +145,8 @@ office's download, is only tested.
 - Sleep, trips and leave, the chances of a fault or a postponement, and when a laptop is cut off.
 - That a run starts rollbacks whenever the policy has `RollsBack`, and that this changes nothing
   through the hour of the halt.
+- That a laptop that's left out of its pilot's share keeps its offer and its place in the known
+  counts, and that a patience that never runs out changes nothing in the outcome.
 - How an office's bandwidth is split and shared, including that the package goes first.
 - Picking the rings, beyond that no pilot is empty. That includes that picking evenly is even in
   every pilot.
