@@ -91,65 +91,69 @@ In the table, "rolls back" is the long soak with a package of 500 MB and one pos
 how soon. Rolling back nearly all of 100,000 laptops adds about half a second and 10 MB to a run.
 
 ## What's proved
-These hold for every call of the library's `run` that returns an outcome. It refuses just the
-scenarios that `validate` does.
+These rules are about runs that return an outcome. The library's `run` refuses just the scenarios
+that its `validate` does.
+
+### The team
+These are proved of the whole run, with each laptop in the ring and the hardware group that its
+history gives. That those are the right ring and group is only tested.
 - **Decisions use only reports that have arrived.** Each hour's ring, and the halt, are exactly what
   the policy makes of the reports that had arrived by then. There's no halt without a fault report,
   and late good news never hides one.
-- **Silence never counts as success.** No ring is left until a healthy report has arrived from one
-  of its own laptops, and no laptop downloads or installs before its ring has opened. But with no
-  limit, that report may be of any age. And a ring doesn't wait for a hardware group that has no
-  laptops in it.
-- **A laptop is left out of its pilot's share only if no report of its own has arrived, and only once
-  that pilot's patience has run out.** So with `PatienceHours` at 0, none is. Whatever the patience, a
-  pilot passes only with a healthy laptop in each judged hardware group that has laptops in it.
-- **With a limit, old good news decides nothing.** No ring opens, and no halt is held off, on the
-  word of a healthy report that was sent longer ago than the limit. A history ends as `Lapsed` just
-  if a healthy report has arrived, none counts in the last hour, and no fault or rollback report
-  has arrived. No report has that status.
-- **Reports are real, and none is lost.** Each one that a laptop sends reaches the team within the
-  scenario's range of delays, unless the run ends first, and no other does. A laptop that has
-  installed reports any change at its next check-in, even after a halt. If its rules say to repeat
-  that it's healthy, it does at every check-in, and it repeats nothing else. It says healthy only once
-  its soak is over, and faulty once it has failed, unless the fault has cut it off. Once it has rolled
-  back, it says so once, and nothing else. Every waking hour between installing and rolling back
-  counts toward the soak and the fault's delay, even offline.
-- **A halt is obeyed once it's heard.** A laptop hears it at its first check-in after the team has
-  called it, and in no other way. From that hour on it never downloads or installs the update. Until
-  then, one that has heard an offer downloads at its full speed at home or on a trip, and asks for a
-  restart whenever it's awake and one is due. It downloads nothing while asleep or offline.
-- **A laptop rolls back only after it has itself heard the halt, and only with the whole package.**
-  From then on it never fails, and never installs the update again. None fetches the package unless
-  it has installed and the policy rolls back, and none that's cut off rolls back. Otherwise it starts
-  in the hour in which it hears the halt, and downloads and asks for a restart as for the update.
+- **Silence never counts as success.** A pilot passes only when `HealthyPercent` of the laptops that
+  it waits for, and at least one, count as healthy by their own reports. So it is in each judged
+  hardware group that has laptops in the pilot. A group with none there isn't waited for.
+- **A laptop is left out of that share only if no report of its own has arrived, and only once its
+  pilot's patience has run out.** So with `PatienceHours` at 0, none is. Above 0, one healthy laptop
+  can be enough, however many the fault has silenced.
+- **With `HealthyForHours` above 0, old good news decides nothing.** A healthy report that was sent
+  longer ago than that neither opens a ring nor holds off a halt. At 0, one of any age can. A history
+  ends as `Lapsed` just if healthy reports have arrived, all are too old in the last hour, and no
+  fault or rollback report has arrived. No report has that status.
 - **The team counts a rollback only once that laptop's own report of it has arrived.** Such a report
-  is sent only after the rollback. A history ends as `RolledBack` just if one has arrived, and no
-  hour's `Known.RolledBack` is more than the number of laptops whose report had arrived by then. That
-  it's no fewer is only tested.
-- **No laptop installs an incomplete download,** or gets more postponements of either restart than
-  the policy allows for it. Only a counted postponement puts a restart off, and for just the hours
-  that its rules give.
-- **No policy changes a laptop's days or its fault.** Both are drawn by functions that aren't given
-  the policy. Each hour then keeps the fault, and moves the routine on without the policy.
+  is sent only after the rollback. A history ends as `RolledBack` just if one has arrived.
+  `Known.RolledBack` never gets ahead of those reports, but that it keeps up is only tested.
 
-When a laptop reports or starts to roll back, how fast it downloads and when it asks for a restart
-are proved of one hour of its own (`Laptop.live`), given its habit, rules and orders, and whether it's
-awake, online or cut off. That a run gives it the right ones, and does nothing more to it than an
-office's download, is only tested.
+### The laptops
+When a laptop checks in, reports, asks for a restart or starts to roll back, and how fast it
+downloads, are proved an hour at a time, for whatever habit, settings and orders it's given
+(`Laptop.live`). That a run gives it the right ones, and does nothing more to it than an office's
+download, is only tested.
+- **No laptop downloads or installs before its ring has opened.** Once it has heard the offer, and
+  until it hears a halt, it downloads at its full speed at home or on a trip. It asks for a restart
+  whenever it's awake and one is due. It downloads nothing while asleep or offline.
+- **No laptop installs an incomplete download,** or gets more postponements of either restart than
+  the policy allows for it. Only a counted postponement puts a restart off, for `PostponeHours`.
+- **Reports tell the truth.** A laptop that has installed reports any change at its next check-in,
+  even after a halt, unless the fault has cut it off. It says healthy only once its soak is over,
+  faulty once it has failed, and nothing more after it has reported a rollback. It repeats only that
+  it's healthy, at every check-in, and only with `HealthyForHours` above 0. Every waking hour between
+  installing and rolling back counts toward the soak and the fault's delay, even offline.
+- **No report is lost or made up.** Each one that a laptop sends reaches the team within
+  `ReportDelay`, unless the run ends first. That it's listed just once is only tested.
+- **A halt is obeyed once it's heard.** A laptop hears it at its first check-in after the team has
+  called it, and in no other way. From that hour on it never downloads or installs the update.
+- **A laptop rolls back only after it has itself heard the halt, and only with the whole package.**
+  From then on it never fails, and never installs the update again. It starts in the hour in which it
+  hears the halt, and only if it has installed and the policy has `RollsBack`. It then downloads and
+  asks for a restart as for the update. One that's cut off never rolls back.
+- **No policy changes a laptop's days or its fault.** With the same seed, it's awake in the same
+  hours and places under every policy, and has the same fault waiting for it, if any.
 
 ## What's only tested
-- That each laptop gets its own habit, time zone and hardware's risk, and the policy's intervals,
-  repeats its healthy reports just when there's a limit, and is offered the update as soon as its
-  ring is open. Random runs are lived again by a plain model of the laptops, which has to give the
-  same histories, true counts and reports, each just once.
-- Sleep, trips and leave, the chances of a fault or a postponement, and when a laptop is cut off.
+- That each laptop gets its own habit, time zone, hardware group and risk, and the policy's
+  intervals, repeats its healthy reports just when `HealthyForHours` is above 0, and is offered the
+  update at its first check-in after its ring opens. Random runs are lived again by a plain model of
+  the laptops, which has to give the same histories, true counts and reports, each just once.
+- Sleep, trips and leave, the chances of a fault or a postponement, the drawing of a fault's delay,
+  and when a laptop is cut off.
 - That a run starts rollbacks whenever the policy has `RollsBack`, and that this changes nothing
   through the hour of the halt.
 - That a laptop that's left out of its pilot's share keeps its offer and its place in the known
   counts, and that a patience that never runs out changes nothing in the outcome.
 - How an office's bandwidth is split and shared, including that the package goes first.
-- Picking the rings, beyond that no pilot is empty. That includes that picking evenly is even in
-  every pilot.
+- That each pilot has the number of laptops asked for, and that picking evenly is even in every
+  pilot. It's proved only that no pilot is empty.
 - The hourly counts, including `Healthy`, `Lapsed` and `StillFailed`, and that a laptop's history is
   copied out correctly, beyond the rules above.
 - That good scenarios are accepted and run without a panic, and that bad ones are refused. The
