@@ -46,3 +46,52 @@ otherwise. There's one pilot of 20, which asks for 90%.
 Also seen: 100,000 busy laptops that repeat their healthy report every hour for four weeks give
 `ErrOutOfMemory` at the default limit. And a caller can't use `go mod vendor`, which leaves out
 lib/rollout.h. README.md doesn't promise either.
+
+## 2027-01-09, at 2864db6: no bug found
+
+A second review, of what the first left out. Tried through the Go package, on the released library:
+- Trips and leave over time: their mean lengths, that they begin and end with a shift in far time
+  zones, and the share of people who are away at hour 0 and a week later.
+- That faults, postponements, delays, leave and picking are unrelated to each other, between
+  neighboring laptops and across 17 seeds, including negative and extreme ones. Over 30,000 seeds,
+  picking favors no laptop within its group.
+- Each of the example's 51 whole-number fields out of range, which was always refused by name. Then
+  every pair of them at 0, 1 and a billion, in runs of up to 300 hours. None panicked, and `Run`
+  refused just what `Validate` did.
+- Builds with cgocheck2, checkptr, the address sanitizer, PIE, static linking and other C flags, and
+  a 256 KB stack. In each, 16 goroutines shared their scenarios and mixed good, refused and
+  out-of-memory calls, under the CPU profiler and constant garbage collection. All gave the same
+  outcomes, and left the scenarios unchanged. A call that runs out of memory gives it back.
+- 100,000 laptops with a habit each, with a pilot each, or queued for one uplink in six patterns,
+  and 20,000 with names of 1 MB. Each took under 4 seconds. Four weeks of a million laptops take
+  about a minute, and 100,000 with hourly repeats and delays of up to four weeks take 32 seconds.
+- Listing the hardware groups in another order, which matters only as in 11 below.
+- README.md's memory figures, and the two laptops that are slow to roll back in the chart for seed 2.
+  Both are on leave.
+
+### For the owner to decide
+These follow from rules in NOTES.md, so none is counted as a bug. The six above still stand, and the
+defaults are the same. There are 1,000 laptops, and all have the fault, unless a case says otherwise.
+
+7. **The last ring can open though the whole first pilot has reported a fault.** Only the newest ring
+   counts toward widening, and its fresh healthy reports dilute `HaltPercent`. Take a fault that
+   strikes after 20 hours, a `HaltPercent` of 20, and pilots of 20 and 100 that each ask for 100% and
+   a `MinHours` of 12. The last ring opens at hour 24, when the team knows that 20 of the first 20 are
+   faulty, and all 1,000 fail. Judging groups and a `HealthyForHours` of 6 don't help. With a
+   `HaltPercent` of 0, 120 fail. Should each ring be judged for a halt, as each group can be?
+8. **`HealthyForHours` guards only the newest pilot.** Set it to 6, with a fault that cuts laptops off
+   after 20 hours. Pilots of 20 and 50 ask for 100%, and a `MinHours` of 12 and 18. The last ring opens
+   at hour 30, when all of the first pilot are `Lapsed`, and by hour 72 all 1,000 have failed.
+   README.md offers the setting as the defense against such a fault. Should earlier pilots have to
+   stay healthy?
+9. **No number of lapses brings a halt, or so a rollback.** Take the fault and the limit from 8, with
+   the usual pilot and `RollsBack`. The team ends with 1,000 lapsed of 1,000, and has never halted.
+10. **A rollback can hide nearly every failure from the team.** Take check-ins every 6 hours, a fault
+    that strikes after 12, and `RollsBack` with a package of 300 MB. All 1,000 fail, but only 20 fault
+    reports are ever sent, since the rest roll back before their next check-in.
+11. **On a starved uplink, the order of `Fleet.Hardware` changes the outcome.** The odd megabytes go to
+    those that need least, and in a tie to the lowest-numbered laptops, which NOTES.md doesn't say.
+    Put two groups of 100 in one office with 100 MB an hour, no sharing and no pilot, for two weeks.
+    One group has a fault that strikes after 5 hours. Listed first, it brings the halt at hour 106,
+    with 100 installed. Listed second, it's hour 206 and 200. It takes an uplink of only a few MB an
+    hour for each laptop. In the example company, the order made no difference over 200 seeds.
