@@ -136,48 +136,53 @@ pub proof fn decisions_have_evidence(hours: Int, brief: Brief, reports: [Report]
   }
 }
 
-// Whether the newest ring is a pilot whose patience has run out by an hour.
-pub spec fn is_out_of_patience(hour: Int, brief: Brief, reports: [Report]) -> Bool {
-  before = standing_after(hour, brief, reports)
-  brief.rules.pilots.get(before.ring) is some(pilot)
-    and pilot.patience_hours > 0
-    and hour >= before.opened_at + pilot.patience_hours
+// Whether a ring is a pilot that had already opened its own `patience_hours` before an hour.
+spec fn is_out_of_patience(ring: Int, hour: Int, brief: Brief, reports: [Report]) -> Bool {
+  brief.rules.pilots.get(ring) is some(pilot)
+    and 0 < pilot.patience_hours <= hour
+    and standing_after(hour - pilot.patience_hours + 1, brief, reports).ring >= ring
 }
 
-// Whether the team may stop waiting for a laptop of its newest ring in an hour.
-pub spec fn may_leave_out(laptop: Int, hour: Int, brief: Brief, reports: [Report]) -> Bool {
-  is_out_of_patience(hour, brief, reports) and not is_heard_from(reports, laptop, hour)
+// How many of a group's laptops in a pilot the team has to wait for in an hour. A `group` of none
+// stands for the whole fleet.
+spec fn waited_for(ring: Int, group: Int?, hour: Int, brief: Brief, reports: [Report]) -> Int {
+  ids = range_list(0, brief.seats.size)
+  size = ids.count(id => sits_in(brief.seats[id], ring, group))
+  heard_from =
+    ids.count(id => sits_in(brief.seats[id], ring, group) and is_heard_from(reports, id, hour))
+  if is_out_of_patience(ring, hour, brief, reports) { heard_from } else { size }
 }
 
-// Each ring that was left had its share of healthy laptops, and so did each group that's judged.
+// In each hour in which a ring opened, every pilot before it had its share of healthy laptops, and
+// so did each of their groups that's judged.
 pub spec fn waits_for_all_it_must(timeline: [Snapshot], brief: Brief, reports: [Report]) -> Bool {
   every hour, snapshot in timeline {
-    snapshot.ring == ring_before(timeline, hour) or has_every_share(hour, brief, reports)
+    snapshot.ring == ring_before(timeline, hour) or may_open(snapshot.ring, hour, brief, reports)
   }
 }
 
-pub spec fn has_every_share(hour: Int, brief: Brief, reports: [Report]) -> Bool {
-  has_its_share(none, hour, brief, reports)
-    and (not brief.rules.judges_each_group
-      or every group in 0..brief.group_count { has_its_share(group, hour, brief, reports) })
+pub spec fn may_open(next: Int, hour: Int, brief: Brief, reports: [Report]) -> Bool {
+  every ring in 0..next { has_every_share(ring, hour, brief, reports) }
 }
 
-// Enough of a group's laptops in the newest ring are healthy, out of all that may not be left out.
-// If it has any laptops there, at least one is. A `group` of none stands for the whole fleet.
-spec fn has_its_share(group: Int?, hour: Int, brief: Brief, reports: [Report]) -> Bool {
-  ring = standing_after(hour, brief, reports).ring
+spec fn has_every_share(ring: Int, hour: Int, brief: Brief, reports: [Report]) -> Bool {
+  has_its_share(ring, none, hour, brief, reports)
+    and (not brief.rules.judges_each_group
+      or every group in 0..brief.group_count { has_its_share(ring, group, hour, brief, reports) })
+}
+
+// Enough of a group's laptops in a pilot are healthy, out of all that may not be left out. If it
+// has any laptops there, at least one is.
+spec fn has_its_share(ring: Int, group: Int?, hour: Int, brief: Brief, reports: [Report]) -> Bool {
   arrived = reports.filter(report => report.arrives_at <= hour)
   ids = range_list(0, brief.seats.size)
   size = ids.count(id => sits_in(brief.seats[id], ring, group))
-  waited_for = ids.count(
-    id => sits_in(brief.seats[id], ring, group) and not may_leave_out(id, hour, brief, reports)
-  )
   healthy = ids.count(
     id => sits_in(brief.seats[id], ring, group)
       and team.status_at(arrived, id, brief.rules, hour) == :healthy
   )
   brief.rules.pilots.get(ring) is some(pilot)
-    and healthy * 100 >= pilot.healthy_percent * waited_for
+    and healthy * 100 >= pilot.healthy_percent * waited_for(ring, group, hour, brief, reports)
     and (healthy > 0 or size == 0)
 }
 
@@ -185,35 +190,41 @@ spec fn sits_in(seat: Seat, ring: Int, group: Int?) -> Bool {
   seat.ring == ring and (group is none or group == seat.group)
 }
 
-pub proof fn only_the_silent_are_left_out(hour: Int, brief: Brief, reports: [Report]) {
+pub proof fn every_pilot_has_its_share(hour: Int, brief: Brief, reports: [Report]) {
+  spec before = standing_after(hour, brief, reports)
+  spec after = standing_after(hour + 1, brief, reports)
+
   require hour >= 0 and brief.needs_evidence()
   require every report in reports { report.status is not :silent | :lapsed }
-  claim standing_after(hour + 1, brief, reports).ring == standing_after(hour, brief, reports).ring
-    or has_every_share(hour, brief, reports)
 
-  before = standing_after(hour, brief, reports)
-  if standing_after(hour + 1, brief, reports).ring == before.ring { return }
-  group_has_its_share(none, hour, brief, reports)
-  if brief.rules.judges_each_group {
-    // Each hardware group goes the same way as the whole pilot.
-    prove every group in 0..brief.group_count { has_its_share(group, hour, brief, reports) } by {
-      group_has_its_share(group, hour, brief, reports)
+  claim after.ring == before.ring or may_open(after.ring, hour, brief, reports)
+
+  if after.ring == before.ring { return }
+  prove every ring in 0..after.ring { has_every_share(ring, hour, brief, reports) } by {
+    group_has_its_share(ring, none, hour, brief, reports)
+    if brief.rules.judges_each_group {
+      // Each hardware group goes the same way as the whole pilot.
+      prove every group in 0..brief.group_count {
+        has_its_share(ring, group, hour, brief, reports)
+      } by {
+        group_has_its_share(ring, group, hour, brief, reports)
+      }
     }
   }
 }
 
-proof fn group_has_its_share(group: Int?, hour: Int, brief: Brief, reports: [Report]) {
+proof fn group_has_its_share(ring: Int, group: Int?, hour: Int, brief: Brief, reports: [Report]) {
   spec before = standing_after(hour, brief, reports)
-  spec ring = before.ring
   spec arrived = reports.filter(report => report.arrives_at <= hour)
   spec members = records(brief, arrived, hour)
 
-  require brief.needs_evidence()
+  require hour >= 0 and brief.needs_evidence()
   require every report in reports { report.status is not :silent | :lapsed }
+  require 0 <= ring <= before.ring
   require brief.rules.pilots.get(ring) is some(pilot)
     and team.has_enough_healthy(members, ring, pilot, hour - before.opened_at, group)
 
-  claim has_its_share(group, hour, brief, reports)
+  claim has_its_share(ring, group, hour, brief, reports)
 
   ids = range_list(0, brief.seats.size)
   prove every id, member in members {
@@ -226,40 +237,38 @@ proof fn group_has_its_share(group: Int?, hour: Int, brief: Brief, reports: [Rep
     id => sits_in(brief.seats[id], ring, group)
       and team.status_at(arrived, id, brief.rules, hour) == :healthy
   )
-  waited_for = ids.count(
-    id => sits_in(brief.seats[id], ring, group) and not may_leave_out(id, hour, brief, reports)
-  )
-  if is_out_of_patience(hour, brief, reports) {
-    prove waited_for == team.ring_heard_from(members, ring, group)
-  } else {
-    prove waited_for == team.ring_size(members, ring, group)
-  }
+  prove team.ring_heard_from(members, ring, group)
+    == ids.count(id => sits_in(brief.seats[id], ring, group) and is_heard_from(reports, id, hour))
 
   percent = brief.rules.pilots[ring].healthy_percent
   prove percent >= 1
-  prove team.ring_healthy(members, ring, group) * 100 >= percent * waited_for
+  prove team.ring_healthy(members, ring, group) * 100
+    >= percent * waited_for(ring, group, hour, brief, reports)
   prove team.ring_healthy(members, ring, group) > 0 or team.ring_size(members, ring, group) == 0
 }
 
-// Each ring that was left, and each hour without a halt, can be justified without any healthy
-// report that was older than the limit.
+// Each ring that opened, and each hour without a halt, can be justified without any healthy report
+// that was older than the limit.
 pub spec fn ignores_old_news(timeline: [Snapshot], brief: Brief, reports: [Report]) -> Bool {
   every hour, snapshot in timeline {
-    ring = ring_before(timeline, hour)
-    (snapshot.ring == ring or passes_on_recent_news(ring, hour, brief, reports))
+    (snapshot.ring == ring_before(timeline, hour)
+        or opens_on_recent_news(snapshot.ring, hour, brief, reports))
       and (snapshot.is_halted or goes_on_with_recent_news(hour, brief, reports))
   }
 }
 
+pub spec fn opens_on_recent_news(next: Int, hour: Int, brief: Brief, reports: [Report]) -> Bool {
+  every ring in 0..next { passes_on_recent_news(ring, hour, brief, reports) }
+}
+
 // Recent good news alone is enough for a pilot's share of healthy laptops.
-pub spec fn passes_on_recent_news(ring: Int, hour: Int, brief: Brief, reports: [Report]) -> Bool {
+spec fn passes_on_recent_news(ring: Int, hour: Int, brief: Brief, reports: [Report]) -> Bool {
   limit = brief.rules.healthy_for_hours
   ids = range_list(0, brief.seats.size)
-  size =
-    ids.count(id => brief.seats[id].ring == ring and not may_leave_out(id, hour, brief, reports))
   healthy =
     ids.count(id => brief.seats[id].ring == ring and is_recently_healthy(reports, id, hour, limit))
-  brief.rules.pilots.get(ring) is some(pilot) and healthy * 100 >= pilot.healthy_percent * size
+  brief.rules.pilots.get(ring) is some(pilot)
+    and healthy * 100 >= pilot.healthy_percent * waited_for(ring, none, hour, brief, reports)
 }
 
 // The fleet's faults are too few for a halt, or recent good news alone outweighs them.
@@ -279,7 +288,7 @@ pub proof fn old_news_decides_nothing(hour: Int, brief: Brief, reports: [Report]
 
   spec before = standing_after(hour, brief, reports)
   spec after = standing_after(hour + 1, brief, reports)
-  claim after.ring == before.ring or passes_on_recent_news(before.ring, hour, brief, reports)
+  claim after.ring == before.ring or opens_on_recent_news(after.ring, hour, brief, reports)
   claim after.halted_at is not none or goes_on_with_recent_news(hour, brief, reports)
 
   if before.halted_at is not none { return }
@@ -296,18 +305,18 @@ pub proof fn old_news_decides_nothing(hour: Int, brief: Brief, reports: [Report]
     == ids.count(id => is_known_faulty(reports, id, hour))
   prove members.count(member => member.status == :healthy)
     == ids.count(id => is_recently_healthy(reports, id, hour, limit))
-  waited_for = ids.count(
-    id => brief.seats[id].ring == before.ring and not may_leave_out(id, hour, brief, reports)
-  )
-  if is_out_of_patience(hour, brief, reports) {
-    prove waited_for
-      == members.count(member => member.ring == before.ring and member.status != :silent)
-  } else {
-    prove waited_for == members.count(member => member.ring == before.ring)
-  }
 
-  prove members.count(member => member.ring == before.ring and member.status == :healthy)
-    == ids.count(
-      id => brief.seats[id].ring == before.ring and is_recently_healthy(reports, id, hour, limit)
+  if after.ring == before.ring { return }
+  every_pilot_has_its_share(hour, brief, reports)
+  arrived = reports.filter(report => report.arrives_at <= hour)
+  prove every ring in 0..after.ring { passes_on_recent_news(ring, hour, brief, reports) } by {
+    prove has_its_share(ring, none, hour, brief, reports)
+    prove ids.count(
+      id => sits_in(brief.seats[id], ring, none)
+        and team.status_at(arrived, id, brief.rules, hour) == :healthy
     )
+      == ids.count(
+        id => brief.seats[id].ring == ring and is_recently_healthy(reports, id, hour, limit)
+      )
+  }
 }

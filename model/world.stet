@@ -291,11 +291,11 @@ pub fn World.outcome(self) -> Outcome {
 
   claim policy.waits_for_all_it_must(result.timeline, @brief(), result.reports) by {
     prove every hour in 0..@now {
-      policy.standing_after(hour + 1, @brief(), @team.inbox).ring
-          == policy.standing_after(hour, @brief(), @team.inbox).ring
-        or policy.has_every_share(hour, @brief(), @team.inbox)
+      before = policy.standing_after(hour, @brief(), @team.inbox)
+      after = policy.standing_after(hour + 1, @brief(), @team.inbox)
+      after.ring == before.ring or policy.may_open(after.ring, hour, @brief(), @team.inbox)
     } by {
-      policy.only_the_silent_are_left_out(hour, @brief(), @team.inbox)
+      policy.every_pilot_has_its_share(hour, @brief(), @team.inbox)
     }
   }
 
@@ -311,7 +311,7 @@ pub fn World.outcome(self) -> Outcome {
       before = policy.standing_after(hour, @brief(), @team.inbox)
       after = policy.standing_after(hour + 1, @brief(), @team.inbox)
       (after.ring == before.ring
-          or policy.passes_on_recent_news(before.ring, hour, @brief(), @team.inbox))
+          or policy.opens_on_recent_news(after.ring, hour, @brief(), @team.inbox))
         and (after.halted_at is not none
           or policy.goes_on_with_recent_news(hour, @brief(), @team.inbox))
     } by {

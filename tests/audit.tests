@@ -55,7 +55,7 @@ test "every decision can be made again from the reports that had arrived" (seed:
   outcome = rollout.run(scenario)
   rules = scenario.policy.team
 
-  var ring = 0, opened_at = 0, halted_at: Int? = none
+  var ring = 0, opened_at: List<Int> = [0], halted_at: Int? = none
   for hour, snapshot in outcome.timeline {
     entries = entries_at(outcome, hour, rules.healthy_for_hours)
     var panels: List<List<Entry>> = [entries]
@@ -69,18 +69,20 @@ test "every decision can be made again from the reports that had arrived" (seed:
     }
 
     if halted_at is none
-        and rules.pilots.get(ring) is some(pilot)
-        and hour >= opened_at + pilot.min_hours {
-      is_patient = pilot.patience_hours == 0 or hour < opened_at + pilot.patience_hours
-      if panels.all(
-        panel => is_good(
-          panel.filter(entry => entry.ring == ring),
-          pilot.healthy_percent,
-          is_patient,
-        )
-      ) {
+        and rules.pilots.get(ring) is some(newest)
+        and hour >= opened_at[ring] + newest.min_hours {
+      var all_are_good = true
+      for tried, pilot in rules.pilots[..=ring] {
+        is_patient = pilot.patience_hours == 0 or hour < opened_at[tried] + pilot.patience_hours
+        for panel in panels {
+          own = panel.filter(entry => entry.ring == tried)
+          if not is_good(own, pilot.healthy_percent, is_patient) { all_are_good = false }
+        }
+      }
+
+      if all_are_good {
         ring += 1
-        opened_at = hour
+        opened_at.push(hour)
       }
     }
 
