@@ -26,14 +26,18 @@
 10. A laptop is left out of its pilot's share only if no report of its own has arrived, and only once
     that pilot's patience has run out.
 11. With `PatienceHours` at 0 in every pilot, no laptop is left out, and the setting changes no outcome.
+12. No ring opens in an hour in which any pilot before it falls short of its own share.
 
 ## Other rules
 - In each hour, laptops check in, then restart, run or download, then reports arrive, then old ones
   lapse, and then the team decides. So a decision is heard in the next hour at the earliest.
 - The first ring is open from hour 0, and the team widens by at most one ring in an hour. If the
   reports call for both a halt and widening, it halts.
-- Only the newest ring's laptops count toward widening. Every ring's count toward a halt, which can
-  come even after the last ring has opened.
+- A ring opens only in an hour in which every pilot before it meets its own `HealthyPercent`, in each
+  hardware group too if those are judged. Each pilot is judged on its own laptops, as the team knows
+  them in that hour, and with its own patience. Only the newest waits for its `MinHours`.
+- An earlier pilot that has slipped holds the rollout back only until it meets its share again.
+- Every ring's laptops count toward a halt, which can come even after the last ring has opened.
 - A report that a laptop has installed isn't a success. Only a healthy one is.
 - `PatienceHours` is from 0 to a billion. Above 0, a pilot's patience runs out that many hours after
   the hour in which it opened, as `MinHours` does. From that hour on, `HealthyPercent` is a share of

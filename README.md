@@ -36,6 +36,10 @@ Start from [the example](hosts/go/example_test.go). Every field is described in
 [scenario.go](hosts/go/scenario.go) and [outcome.go](hosts/go/outcome.go), and [NOTES.md](NOTES.md)
 has the finer rules. Four weeks of 100,000 laptops take about 2.5 seconds and 60 MB.
 
+A ring opens only in an hour in which every pilot before it meets its own `HealthyPercent`, and does
+so in each hardware group if those are judged. So an earlier pilot whose laptops have since failed
+or lapsed holds the rollout back, until it meets its share again. A ring that has opened stays open.
+
 Any number of neighbors may copy an update at once, which flatters sharing in a large office.
 
 ## Letting good news lapse
@@ -43,7 +47,7 @@ By default a healthy report counts until a fault or a rollback is reported. So a
 healthy and is then cut off by the fault still passes, and the whole fleet can fail while the team
 sees only good news. To defend against that, set `Policy.Team.HealthyForHours`. A healthy laptop then
 says so at every check-in, and each report counts for that many hours after it was sent. A laptop
-with only older ones is `Lapsed`. It doesn't help its ring to pass, and doesn't dilute `HaltPercent`.
+with only older ones is `Lapsed`. It doesn't help its pilot's share, and doesn't dilute `HaltPercent`.
 
 **A limit shorter than a weekend can hold a ring back or bring a halt on,** since sound laptops lapse
 in their sleep. Leave room for the time between check-ins, and for the reports' delay, too.
@@ -55,7 +59,7 @@ check-ins take more memory, and delays of weeks take more time.
 ## Not waiting for laptops in drawers
 By default a pilot's `HealthyPercent` is a share of all its laptops, so spares and people on long
 leave can hold it back for good. To stop waiting for them, set that pilot's `PatienceHours`. Once it
-has been the newest ring for that long, its `Silent` laptops are left out, and the share is of the
+has been open for that long, its `Silent` laptops are left out, and the share is of the
 others. So it is in each hardware group, if those are judged. The pilot still waits for `MinHours`,
 and may pass before its patience runs out.
 
@@ -100,9 +104,10 @@ history gives. That those are the right ring and group is only tested.
 - **Decisions use only reports that have arrived.** Each hour's ring, and the halt, are exactly what
   the policy makes of the reports that had arrived by then. There's no halt without a fault report,
   and late good news never hides one.
-- **Silence never counts as success.** A pilot passes only when `HealthyPercent` of the laptops that
-  it waits for, and at least one, count as healthy by their own reports. So it is in each judged
-  hardware group that has laptops in the pilot. A group with none there isn't waited for.
+- **No ring opens in an hour in which any pilot before it falls short of its own share, and silence
+  never counts as success.** In that hour, each pilot's `HealthyPercent` of the laptops that it waits
+  for, and at least one, count as healthy by their own reports. So it is in each judged hardware
+  group that has laptops in the pilot. A group with none there isn't waited for.
 - **A laptop is left out of that share only if no report of its own has arrived, and only once its
   pilot's patience has run out.** So with `PatienceHours` at 0, none is. Above 0, one healthy laptop
   can be enough, however many the fault has silenced.

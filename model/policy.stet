@@ -7,8 +7,9 @@ import ./scenario { TeamRules }
 import ./team { Member, Seat }
 import ./validation
 
-// Where a rollout stands between one hour and the next.
-pub spec data Standing { ring: Int, opened_at: Int, halted_at: Int? }
+// Where a rollout stands between one hour and the next. `opened_at` has the hour in which each ring
+// opened, up to the newest.
+pub spec data Standing { ring: Int, opened_at: List<Int>, halted_at: Int? }
 
 // All that the team knows before any report comes.
 pub spec data Brief { seats: List<Seat>, group_count: Int, rules: TeamRules }
@@ -16,7 +17,9 @@ pub spec data Brief { seats: List<Seat>, group_count: Int, rules: TeamRules }
 // Where the policy leaves a rollout after its first `hours` hours. Each decision is made from the
 // reports that had arrived by then.
 pub spec fn standing_after(hours: Int, brief: Brief, reports: [Report]) -> Standing {
-  if hours <= 0 { return Standing { ring: 0, opened_at: 0, halted_at: none } }
+  claim result.ring >= 0 and result.opened_at.size == result.ring + 1
+
+  if hours <= 0 { return Standing { ring: 0, opened_at: [0], halted_at: none } }
 
   now = hours - 1
   before = standing_after(now, brief, reports)
@@ -25,14 +28,8 @@ pub spec fn standing_after(hours: Int, brief: Brief, reports: [Report]) -> Stand
     before
   } else if team.calls_for_halt(members, brief.group_count, brief.rules) {
     Standing { ..before, halted_at: now }
-  } else if team.has_passed(
-    members,
-    brief.group_count,
-    brief.rules,
-    before.ring,
-    now - before.opened_at,
-  ) {
-    Standing { ..before, ring: before.ring + 1, opened_at: now }
+  } else if team.has_passed(members, brief.group_count, brief.rules, before.opened_at, now) {
+    Standing { ..before, ring: before.ring + 1, opened_at: before.opened_at + [now] }
   } else {
     before
   }
@@ -84,6 +81,21 @@ pub proof fn halt_is_final(hours: Int, later: Int, brief: Brief, reports: [Repor
   if hours < later { halt_is_final(hours, later - 1, brief, reports) }
 }
 
+// A ring's `opened_at` is the first hour by whose end it was open.
+proof fn opened_at_is_right(ring: Int, hour: Int, hours: Int, brief: Brief, reports: [Report]) {
+  spec standing = standing_after(hours, brief, reports)
+
+  require 0 <= ring and hour < hours
+  decreases max(hours, 0)
+
+  claim (ring <= standing.ring and standing.opened_at[ring] <= hour)
+    == (hour >= 0 and ring <= standing_after(hour + 1, brief, reports).ring)
+
+  if hours > 0 {
+    opened_at_is_right(ring, min(hour, hours - 2), hours - 1, brief, reports)
+  }
+}
+
 // The rules ask for evidence, and each pilot has a laptop that could give it.
 pub spec fn Brief.needs_evidence(self) -> Bool {
   validation.needs_evidence(@rules) and every ring in 0..@rules.pilots.size {
@@ -120,13 +132,7 @@ pub proof fn decisions_have_evidence(hours: Int, brief: Brief, reports: [Report]
       prove any report in arrived { report.status == :faulty }
     }
 
-    if team.has_passed(
-      members,
-      brief.group_count,
-      brief.rules,
-      before.ring,
-      hours - 1 - before.opened_at,
-    ) {
+    if team.has_passed(members, brief.group_count, brief.rules, before.opened_at, hours - 1) {
       prove any member in members { member.ring == before.ring }
       prove any member in members { member.ring == before.ring and member.status == :healthy }
       prove any report in arrived {
@@ -222,7 +228,7 @@ proof fn group_has_its_share(ring: Int, group: Int?, hour: Int, brief: Brief, re
   require every report in reports { report.status is not :silent | :lapsed }
   require 0 <= ring <= before.ring
   require brief.rules.pilots.get(ring) is some(pilot)
-    and team.has_enough_healthy(members, ring, pilot, hour - before.opened_at, group)
+    and team.has_enough_healthy(members, ring, pilot, hour - before.opened_at[ring], group)
 
   claim has_its_share(ring, group, hour, brief, reports)
 
@@ -239,6 +245,11 @@ proof fn group_has_its_share(ring: Int, group: Int?, hour: Int, brief: Brief, re
   )
   prove team.ring_heard_from(members, ring, group)
     == ids.count(id => sits_in(brief.seats[id], ring, group) and is_heard_from(reports, id, hour))
+
+  patience = brief.rules.pilots[ring].patience_hours
+  if patience > 0 {
+    opened_at_is_right(ring, hour - patience, hour, brief, reports)
+  }
 
   percent = brief.rules.pilots[ring].healthy_percent
   prove percent >= 1

@@ -75,9 +75,10 @@ pub data Ring {
   laptops: Int,
   // The least time that it stays the newest ring.
   min_hours: Int,
-  // The share of its laptops that have to count as healthy, from 1 to 100.
+  // The share of its laptops that have to count as healthy, from 1 to 100, whenever a later ring
+  // opens.
   healthy_percent: Int,
-  // Once it has been the newest ring for this long, its silent laptops are left out of that share,
+  // Once it has been open for this long, its silent laptops are left out of that share,
   // unless all are silent. At 0, none is ever left out.
   patience_hours: Int = 0,
 }

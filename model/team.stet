@@ -1,6 +1,7 @@
 // The device team. It has a list of its laptops and the reports that have reached it, and it can't
 // see a laptop, the fault or the post.
 
+import ./panels { Panels }
 import ./reports { Report, Status }
 import ./scenario { Ring, TeamRules }
 import ./updater { Order }
@@ -20,13 +21,18 @@ pub data Member {
 pub type Team {
   pub readonly members: List<Member>,
   pub readonly group_count: Size,
+  panels: Panels,
   // Every report so far, in the order in which they arrived.
   pub readonly inbox: List<Report> = [],
   // The newest ring that has been offered the update.
   pub readonly ring: Size = 0,
-  pub readonly ring_opened_at: Int = 0,
+  // The hour in which each ring opened, up to the newest.
+  pub readonly opened_at: List<Int> = [0],
   pub readonly halted_at: Int? = none,
 }
+  claim @opened_at.size == @ring + 1
+  claim lists_everyone(@panels, @members)
+  claim every seat in @panels.seats { seat.group < @group_count }
   // A laptop is silent on the team's list until a report of its own says otherwise.
   claim every laptop, member in @members {
     member.status == :silent or any report in @inbox {
@@ -52,13 +58,15 @@ pub type Team {
     if old @halted_at is not none { @halted_at == old @halted_at and @ring == old @ring }
   }
   claim every method except [decide] {
-    @halted_at == old @halted_at and @ring == old @ring and @ring_opened_at == old @ring_opened_at
+    @halted_at == old @halted_at and @ring == old @ring and @opened_at == old @opened_at
   }
 
 pub fn Team.new(seats: [Seat], group_count: Size) -> Team {
+  require seats.all(seat => seat.group < group_count)
   claim result.seats() == seats
 
-  Team { members: seats.map(seat => Member { group: seat.group, ring: seat.ring }), group_count }
+  members = seats.map(seat => Member { group: seat.group, ring: seat.ring })
+  Team { members, group_count, panels: Panels.new(seats) }
 }
 
 pub spec fn Team.seats(self) -> [Seat] {
@@ -122,14 +130,14 @@ pub fn Team.decide(edit self, rules: TeamRules, now: Int) {
   spec halts = calls_for_halt(old @members, old @group_count, rules)
   spec widens = old @halted_at is none
     and not halts
-    and has_passed(old @members, old @group_count, rules, old @ring, now - old @ring_opened_at)
+    and has_passed(old @members, old @group_count, rules, old @opened_at, now)
 
   claim if old @halted_at is none {
     @halted_at == if halts { some(now) } else { none }
   }
 
   claim @ring == old @ring + if widens { 1 } else { 0 }
-  claim @ring_opened_at == if widens { now } else { old @ring_opened_at }
+  claim @opened_at == if widens { old @opened_at + [now] } else { old @opened_at }
   claim @members == old @members and @inbox == old @inbox
 
   // Silence never counts as success: a ring isn't left unless one of its own laptops has spoken up.
@@ -143,76 +151,144 @@ pub fn Team.decide(edit self, rules: TeamRules, now: Int) {
 
   if @halted_at is not none { return }
 
-  fleet = weigh(@members, @ring)
-  groups = if rules.judges_each_group { weigh_groups(@members, @ring, @group_count) } else { [] }
-  if fleet.is_alarming(rules) or groups.any(group => group.is_alarming(rules)) {
+  groups = if rules.judges_each_group { weigh_groups(@members, @group_count) } else { [] }
+  if weigh(@members).is_alarming(rules) or groups.any(group => group.is_alarming(rules)) {
     @halted_at = now
     return
   }
 
-  pilot = rules.pilots.get(@ring) else return
-  hours_open = now - @ring_opened_at
-  if hours_open < pilot.min_hours { return }
-  is_out_of_patience = 0 < pilot.patience_hours <= hours_open
-  if fleet.clears(pilot.healthy_percent, is_out_of_patience)
-      and groups.all(group => group.clears(pilot.healthy_percent, is_out_of_patience)) {
-    prove if pilot.healthy_percent >= 1 and fleet.in_ring > 0 { fleet.healthy_in_ring > 0 }
+  newest = rules.pilots.get(@ring) else return
+  if now - @opened_at[@ring] < newest.min_hours { return }
+  if @every_pilot_clears(rules, now)
+      and (not rules.judges_each_group or @every_panel_clears(rules, now)) {
     @ring += 1
-    @ring_opened_at = now
+    @opened_at.push(now)
   }
 }
 
-// Counts of the team's records, for the whole fleet or for one hardware group.
-data Evidence {
-  in_ring: Int = 0,
-  healthy_in_ring: Int = 0,
-  silent_in_ring: Int = 0,
-  healthy: Int = 0,
-  faulty: Int = 0,
+// The laptops that have given a verdict, in the whole fleet or in one hardware group. Those that
+// haven't, or have lapsed, are left out so that they can't dilute the faults.
+data Verdicts { healthy: Int = 0, faulty: Int = 0 }
+
+fn Verdicts.add(edit self, status: Status) {
+  if status == :healthy { @healthy += 1 }
+  if status == :faulty { @faulty += 1 }
 }
 
-fn Evidence.add(edit self, member: Member, ring: Int) {
-  if member.ring == ring { @in_ring += 1 }
-  if member.ring == ring and member.status == :healthy { @healthy_in_ring += 1 }
-  if member.ring == ring and member.status == :silent { @silent_in_ring += 1 }
-  if member.status == :healthy { @healthy += 1 }
-  if member.status == :faulty { @faulty += 1 }
-}
-
-// Laptops that have given no verdict, or have lapsed, are left out so that they can't dilute the
-// faults.
-fn Evidence.is_alarming(self, rules: TeamRules) -> Bool {
+fn Verdicts.is_alarming(self, rules: TeamRules) -> Bool {
   @faulty >= rules.halt_faults and @faulty * 100 >= rules.halt_percent * (@healthy + @faulty)
 }
 
-// Only the newest ring counts, or earlier rings' good news could make up for its silence.
-fn Evidence.clears(self, healthy_percent: Int, is_out_of_patience: Bool) -> Bool {
-  // If all are silent, all stay in, since a share of nobody would be met on silence alone.
-  left_out = if is_out_of_patience and @silent_in_ring < @in_ring { @silent_in_ring } else { 0 }
-  @healthy_in_ring * 100 >= healthy_percent * (@in_ring - left_out)
+fn weigh(members: [Member]) -> Verdicts {
+  claim weighs(result, members, none)
+
+  var verdicts = Verdicts {}
+  for member in members { verdicts.add(member.status) }
+
+  verdicts
 }
 
-fn weigh(members: [Member], ring: Int) -> Evidence {
-  claim counts(result, members, ring, none)
-
-  var evidence = Evidence {}
-  for member in members { evidence.add(member, ring) }
-
-  evidence
-}
-
-fn weigh_groups(members: [Member], ring: Int, group_count: Size) -> List<Evidence> {
+fn weigh_groups(members: [Member], group_count: Size) -> List<Verdicts> {
   claim result.size == group_count
-  claim every group in 0..group_count { counts(result[group], members, ring, group) }
+  claim every group in 0..group_count { weighs(result[group], members, group) }
 
-  var groups = List.filled(group_count, Evidence {})
+  var groups = List.filled(group_count, Verdicts {})
   for at, member in members {
-    invariant every group in 0..group_count { counts(groups[group], members[..at], ring, group) }
+    invariant every group in 0..group_count { weighs(groups[group], members[..at], group) }
 
-    groups[member.group].add(member, ring)
+    groups[member.group].add(member.status)
   }
 
   groups
+}
+
+// The laptops of one pilot, or of one hardware group in it. Each pilot is judged by itself, or
+// one's good news could make up for another's faults or silence.
+data Tally { laptops: Int = 0, healthy: Int = 0, silent: Int = 0 }
+
+fn Tally.add(edit self, status: Status) {
+  @laptops += 1
+  if status == :healthy { @healthy += 1 }
+  if status == :silent { @silent += 1 }
+}
+
+fn Tally.clears(self, pilot: Ring, hours_open: Int) -> Bool {
+  is_out_of_patience = 0 < pilot.patience_hours <= hours_open
+
+  // If all are silent, all stay in, since a share of nobody would be met on silence alone.
+  left_out = if is_out_of_patience and @silent < @laptops { @silent } else { 0 }
+  @healthy * 100 >= pilot.healthy_percent * (@laptops - left_out)
+}
+
+// Whether each pilot that has opened has its share of healthy laptops.
+fn Team.every_pilot_clears(self, rules: TeamRules, now: Int) -> Bool {
+  proved require @ring < rules.pilots.size
+  claim result == every ring, opened in @opened_at {
+    has_enough_healthy(@members, ring, rules.pilots[ring], now - opened, none)
+  }
+
+  var tallies = List.filled(@ring + 1, Tally {})
+  for at, member in @members {
+    invariant tallies.size == @ring + 1
+      and every ring, tally in tallies { counts(tally, @members[..at], ring, none) }
+
+    if member.ring <= @ring { tallies[member.ring].add(member.status) }
+  }
+
+  for ring, tally in tallies {
+    if not tally.clears(rules.pilots[ring], now - @opened_at[ring]) { return false }
+  }
+
+  true
+}
+
+// The same, for each hardware group in each of those pilots.
+fn Team.every_panel_clears(self, rules: TeamRules, now: Int) -> Bool {
+  proved require @ring < rules.pilots.size
+  claim result == every ring, opened in @opened_at {
+    each_group_has_enough(@members, @group_count, ring, rules.pilots[ring], now - opened)
+  }
+
+  var tallies = List.filled(@panels.seats.size, Tally {})
+  for id, member in @members {
+    invariant tallies.size == @panels.seats.size and every panel, seat in @panels.seats {
+      counts(tallies[panel], @members[..id], seat.ring, seat.group)
+    }
+
+    tallies[@panels.of_laptop[id]].add(member.status)
+  }
+
+  for panel, seat in @panels.seats {
+    invariant every done in @panels.seats[..panel] {
+      done.ring > @ring
+        or (done.ring >= 0
+          and has_enough_healthy(
+            @members,
+            done.ring,
+            rules.pilots[done.ring],
+            now - @opened_at[done.ring],
+            done.group,
+          ))
+    }
+
+    if seat.ring > @ring { continue }
+    pilot = rules.pilots[seat.ring]
+    hours_open = now - @opened_at[seat.ring]
+    if not tallies[panel].clears(pilot, hours_open) {
+      proof one_group_holds_its_pilot(
+        @members, @group_count, seat.ring, pilot, hours_open, seat.group,
+      )
+      return false
+    }
+  }
+
+  prove every ring, opened in @opened_at {
+    each_group_has_enough(@members, @group_count, ring, rules.pilots[ring], now - opened)
+  } by {
+    empty_groups_hold_nothing(@members, @group_count, ring, rules.pilots[ring], now - opened)
+  }
+
+  true
 }
 
 // The policy, as the claims state it. A `group` of none stands for the whole fleet.
@@ -288,19 +364,64 @@ spec fn has_too_many_faults(members: [Member], rules: TeamRules, group: Int?) ->
     and faulty * 100 >= rules.halt_percent * (reporting(members, :healthy, group) + faulty)
 }
 
+// `opened_at` has the hour in which each ring opened, up to the newest.
 pub spec fn has_passed(
   members: [Member],
   group_count: Int,
   rules: TeamRules,
+  opened_at: [Int],
+  now: Int,
+) -> Bool {
+  0 < opened_at.size <= rules.pilots.size
+    and now - opened_at[opened_at.size - 1] >= rules.pilots[opened_at.size - 1].min_hours
+    and every ring, opened in opened_at {
+      has_enough_healthy(members, ring, rules.pilots[ring], now - opened, none)
+        and (not rules.judges_each_group
+          or each_group_has_enough(members, group_count, ring, rules.pilots[ring], now - opened))
+    }
+}
+
+spec fn each_group_has_enough(
+  members: [Member],
+  group_count: Int,
   ring: Int,
+  pilot: Ring,
   hours_open: Int,
 ) -> Bool {
-  pilot = rules.pilots.get(ring) else return false
-  hours_open >= pilot.min_hours
-    and has_enough_healthy(members, ring, pilot, hours_open, none)
-    and (not rules.judges_each_group or every group in 0..group_count {
-      has_enough_healthy(members, ring, pilot, hours_open, group)
-    })
+  every group in 0..group_count { has_enough_healthy(members, ring, pilot, hours_open, group) }
+}
+
+proof fn one_group_holds_its_pilot(
+  members: [Member],
+  group_count: Int,
+  ring: Int,
+  pilot: Ring,
+  hours_open: Int,
+  group: Int,
+) {
+  require 0 <= group < group_count
+    and not has_enough_healthy(members, ring, pilot, hours_open, group)
+  claim not each_group_has_enough(members, group_count, ring, pilot, hours_open)
+}
+
+proof fn empty_groups_hold_nothing(
+  members: [Member],
+  group_count: Int,
+  ring: Int,
+  pilot: Ring,
+  hours_open: Int,
+) {
+  require every member in members {
+    member.ring != ring or has_enough_healthy(members, ring, pilot, hours_open, member.group)
+  }
+
+  claim each_group_has_enough(members, group_count, ring, pilot, hours_open)
+
+  prove every group in 0..group_count {
+    has_enough_healthy(members, ring, pilot, hours_open, group)
+  } by {
+    cases members.any(member => member.ring == ring and member.group == group)
+  }
 }
 
 pub spec fn has_enough_healthy(
@@ -320,12 +441,21 @@ pub spec fn has_enough_healthy(
   ring_healthy(members, ring, group) * 100 >= pilot.healthy_percent * judged
 }
 
-spec fn counts(evidence: Evidence, members: [Member], ring: Int, group: Int?) -> Bool {
-  evidence.in_ring == ring_size(members, ring, group)
-    and evidence.healthy_in_ring == ring_healthy(members, ring, group)
-    and evidence.in_ring - evidence.silent_in_ring == ring_heard_from(members, ring, group)
-    and evidence.healthy == reporting(members, :healthy, group)
-    and evidence.faulty == reporting(members, :faulty, group)
+spec fn lists_everyone(panels: Panels, members: [Member]) -> Bool {
+  panels.of_laptop.size == members.size and every id, member in members {
+    panels.seats.get(panels.of_laptop[id]) == Seat { group: member.group, ring: member.ring }
+  }
+}
+
+spec fn weighs(verdicts: Verdicts, members: [Member], group: Int?) -> Bool {
+  verdicts.healthy == reporting(members, :healthy, group)
+    and verdicts.faulty == reporting(members, :faulty, group)
+}
+
+spec fn counts(tally: Tally, members: [Member], ring: Int, group: Int?) -> Bool {
+  tally.laptops == ring_size(members, ring, group)
+    and tally.healthy == ring_healthy(members, ring, group)
+    and tally.laptops - tally.silent == ring_heard_from(members, ring, group)
 }
 
 pub spec fn ring_size(members: [Member], ring: Int, group: Int?) -> Int {

@@ -390,7 +390,7 @@ spec fn World.brief(self) -> Brief {
 
 spec fn World.team_follows_policy(self, hours: Int) -> Bool {
   policy.standing_after(hours, @brief(), @team.inbox)
-    == Standing { ring: @team.ring, opened_at: @team.ring_opened_at, halted_at: @team.halted_at }
+    == Standing { ring: @team.ring, opened_at: @team.opened_at, halted_at: @team.halted_at }
 }
 
 // The team has the reports that arrived before `end`, and the post has all the others that were

@@ -69,3 +69,27 @@ func TestAnyListMayBeAsLongAsTheFleet(t *testing.T) {
 		})
 	}
 }
+
+// Every pilot that has opened is judged again, in each hardware group, whenever a ring may open.
+func TestManyPilotsAndGroupsAddLittleToARun(t *testing.T) {
+	const laptops, pilots = 10_000, 200
+	s := tenDesks()
+	s.Hours, s.ReportDelay, s.Update.Fault = 4*pilots, HourRange{}, Fault{}
+	s.Policy.Devices.SoakHours, s.Policy.Team.Pilots = 0, nil
+	s.Fleet.Offices[0].UplinkMBPerHour = laptops * s.Update.SizeMB
+	s.Fleet.Hardware = nil
+	for i := range laptops {
+		s.Fleet.Hardware = append(s.Fleet.Hardware, HardwareGroup{fmt.Sprint(i), []Cohort{{1, "desk", "Tromsø"}}})
+	}
+	run := func() error { _, err := Run(s); return err }
+	plain := timeOf(t, run)
+
+	s.Policy.Team.JudgesEachGroup = true
+	for range pilots {
+		s.Policy.Team.Pilots = append(s.Policy.Team.Pilots, Ring{Laptops: laptops / pilots, HealthyPercent: 100})
+	}
+	expect(t, mustRun(t, s).Timeline[s.Hours-1].Ring, pilots)
+	if judged := timeOf(t, run); judged > 4*plain {
+		t.Errorf("it took %v with pilots, and only %v without", judged, plain)
+	}
+}

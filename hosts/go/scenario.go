@@ -119,8 +119,8 @@ type TeamRules struct {
 type Ring struct {
 	Laptops        int
 	MinHours       int // the least time that it stays the newest ring
-	HealthyPercent int // the share of its laptops that have to count as healthy
-	// Once it has been the newest ring for this long, its Silent laptops are left out of that share,
+	HealthyPercent int // the share of its laptops that have to count as healthy whenever a later ring opens
+	// Once it has been open for this long, its Silent laptops are left out of that share,
 	// unless all are Silent. At 0, none is ever left out.
 	PatienceHours int
 }
