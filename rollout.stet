@@ -125,7 +125,8 @@ export fn run(scenario: Scenario) -> Outcome fails Problem uses nothing {
 
   // No ring opens in an hour in which any pilot before it falls short of its own share. A laptop is
   // left out of that share only if no report of its own has arrived, and only once that pilot's
-  // patience has run out. Even then, no pilot or judged group passes on silence alone.
+  // patience has run out. Even then, no more than half of a pilot or of a judged group is left out,
+  // so none passes on silence alone.
   claim if succeeds {
     brief = Brief {
       seats: seats_of(result.laptops),

@@ -156,7 +156,8 @@ spec fn waited_for(ring: Int, group: Int?, hour: Int, brief: Brief, reports: [Re
   size = ids.count(id => sits_in(brief.seats[id], ring, group))
   heard_from =
     ids.count(id => sits_in(brief.seats[id], ring, group) and is_heard_from(reports, id, hour))
-  if is_out_of_patience(ring, hour, brief, reports) { heard_from } else { size }
+  may_leave_out = is_out_of_patience(ring, hour, brief, reports) and heard_from * 2 >= size
+  if may_leave_out { heard_from } else { size }
 }
 
 // In each hour in which a ring opened, every pilot before it had its share of healthy laptops, and
@@ -178,7 +179,7 @@ spec fn has_every_share(ring: Int, hour: Int, brief: Brief, reports: [Report]) -
 }
 
 // Enough of a group's laptops in a pilot are healthy, out of all that may not be left out. If it
-// has any laptops there, at least one is.
+// has any laptops there, at least one is, and they're never a share of less than half of them.
 spec fn has_its_share(ring: Int, group: Int?, hour: Int, brief: Brief, reports: [Report]) -> Bool {
   arrived = reports.filter(report => report.arrives_at <= hour)
   ids = range_list(0, brief.seats.size)
@@ -190,6 +191,7 @@ spec fn has_its_share(ring: Int, group: Int?, hour: Int, brief: Brief, reports: 
   brief.rules.pilots.get(ring) is some(pilot)
     and healthy * 100 >= pilot.healthy_percent * waited_for(ring, group, hour, brief, reports)
     and (healthy > 0 or size == 0)
+    and healthy * 200 >= pilot.healthy_percent * size
 }
 
 spec fn sits_in(seat: Seat, ring: Int, group: Int?) -> Bool {

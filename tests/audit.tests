@@ -109,7 +109,8 @@ fn is_bad(entries: [Entry], least: Int, percent: Int) -> Bool {
 
 fn is_good(entries: [Entry], percent: Int, is_patient: Bool) -> Bool {
   healthy = entries.count(entry => entry.is_healthy)
-  judged = entries.count(entry => is_patient or entry.has_spoken)
+  is_mostly_silent = entries.count(entry => not entry.has_spoken) > entries.size / 2
+  judged = entries.count(entry => is_patient or is_mostly_silent or entry.has_spoken)
   entries.is_empty() or (healthy > 0 and healthy * 100 / judged >= percent)
 }
 
