@@ -1,11 +1,7 @@
 # Notes
 
 ## Open questions about the spec
-- Should a pilot pass once its patience has run out, if every one of its laptops is silent? Leaving
-  them all out would ask for a share of nobody, and open the next ring on silence alone, against
-  rule 2. So it waits until one of them is heard from. When each hardware group is judged, a group
-  whose laptops in the pilot are all silent holds it back too, since the update may have cut off
-  that whole model. The cost is that a group with only spares in a pilot holds it for good.
+None.
 
 ## Rules that must always hold
 1. The team decides only from reports that have arrived, and never halts without fault reports.
@@ -27,6 +23,7 @@
     that pilot's patience has run out.
 11. With `PatienceHours` at 0 in every pilot, no laptop is left out, and the setting changes no outcome.
 12. No ring opens in an hour in which any pilot before it falls short of its own share.
+13. No more than half of a pilot, or of a judged group in it, is ever left out of its share.
 
 ## Other rules
 - In each hour, laptops check in, then restart, run or download, then reports arrive, then old ones
@@ -41,7 +38,9 @@
 - A report that a laptop has installed isn't a success. Only a healthy one is.
 - `PatienceHours` is from 0 to a billion. Above 0, a pilot's patience runs out that many hours after
   the hour in which it opened, as `MinHours` does. From that hour on, `HealthyPercent` is a share of
-  its laptops that aren't silent, and so it is in each hardware group that's judged.
+  its laptops that aren't silent, in any hour in which at most half are. If more are, none is left
+  out. Each judged hardware group has the same limit, applied by itself to its own laptops there.
+- A pilot or a judged group that's wholly silent goes on waiting, even if it has only spares.
 - A laptop that was left out counts again from the hour in which its first report arrives. It keeps
   its offer throughout, and stays under `Offered` and `Silent` in the known counts until then.
 - `HealthyForHours` is from 0 to a billion. At 0, no report lapses or is repeated. Above 0, a healthy

@@ -63,18 +63,24 @@ has been open for that long, its `Silent` laptops are left out, and the share is
 others. So it is in each hardware group, if those are judged. The pilot still waits for `MinHours`,
 and may pass before its patience runs out.
 
+Silent laptops are left out only in an hour in which they're **at most half of that pilot.** If
+they're more, none is left out. Each judged hardware group has the same limit, applied by itself to
+its own laptops in that pilot.
+
 A laptop that's `Installed`, `Faulty` or `Lapsed` stays in, and isn't healthy. One that's left out
 keeps its offer, stays under `Known.Offered` and `Known.Silent`, and counts again from the hour in
 which its first report arrives.
 
 **The team can't tell a spare from a laptop that the update cut off before its first report.** Both
-are left out, so a pilot can pass on its survivors, even on one, and `HealthyForHours` is no defense.
-A short patience also leaves out laptops that are only slow, so the update is tried on fewer kinds of
-people. Leave room for a weekend, the download, postponements, a check-in and the reports' delay.
+are left out, so a fault that silences half of a pilot or less can still get through, and
+`HealthyForHours` is no defense. A short patience also leaves out laptops that are only slow, so the
+update is tried on fewer kinds of people. Leave room for a weekend, the download, postponements, a
+check-in and the reports' delay.
 
 Silence alone still passes nothing. A pilot in which every laptop is silent keeps waiting, and so
 does one in which all of a judged hardware group's laptops are, even if they're only spares. Without
-`JudgesEachGroup`, a model that has gone wholly silent is left out, and the next ring gets the update.
+`JudgesEachGroup`, a model that has gone wholly silent is left out if the pilot is within the limit,
+and the next ring gets the update.
 
 ## Rolling back
 By default a halt leaves the update on every laptop that has it. With `Policy.RollsBack`, each of
@@ -109,8 +115,9 @@ history gives. That those are the right ring and group is only tested.
   for, and at least one, count as healthy by their own reports. So it is in each judged hardware
   group that has laptops in the pilot. A group with none there isn't waited for.
 - **A laptop is left out of that share only if no report of its own has arrived, and only once its
-  pilot's patience has run out.** So with `PatienceHours` at 0, none is. Above 0, one healthy laptop
-  can be enough, however many the fault has silenced.
+  pilot's patience has run out.** So with `PatienceHours` at 0, none is.
+- **No more than half of a pilot, or of a judged group in it, is ever left out of its share.** In an
+  hour in which more are silent, none is.
 - **With `HealthyForHours` above 0, old good news decides nothing.** A healthy report that was sent
   longer ago than that neither opens a ring nor holds off a halt. At 0, one of any age can. A history
   ends as `Lapsed` just if healthy reports have arrived, all are too old in the last hour, and no

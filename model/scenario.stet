@@ -79,7 +79,7 @@ pub data Ring {
   // opens.
   healthy_percent: Int,
   // Once it has been open for this long, its silent laptops are left out of that share,
-  // unless all are silent. At 0, none is ever left out.
+  // unless more than half are silent. At 0, none is ever left out.
   patience_hours: Int = 0,
 }
 

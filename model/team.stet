@@ -215,8 +215,8 @@ fn Tally.add(edit self, status: Status) {
 fn Tally.clears(self, pilot: Ring, hours_open: Int) -> Bool {
   is_out_of_patience = 0 < pilot.patience_hours <= hours_open
 
-  // If all are silent, all stay in, since a share of nobody would be met on silence alone.
-  left_out = if is_out_of_patience and @silent < @laptops { @silent } else { 0 }
+  // If most are silent, all stay in, since the update may be what has cut them off.
+  left_out = if is_out_of_patience and @silent * 2 <= @laptops { @silent } else { 0 }
   @healthy * 100 >= pilot.healthy_percent * (@laptops - left_out)
 }
 
@@ -431,13 +431,10 @@ pub spec fn has_enough_healthy(
   hours_open: Int,
   group: Int?,
 ) -> Bool {
+  size = ring_size(members, ring, group)
   heard_from = ring_heard_from(members, ring, group)
-  judged = if pilot.patience_hours > 0 and hours_open >= pilot.patience_hours and heard_from > 0 {
-    heard_from
-  } else {
-    ring_size(members, ring, group)
-  }
-
+  is_out_of_patience = pilot.patience_hours > 0 and hours_open >= pilot.patience_hours
+  judged = if is_out_of_patience and heard_from * 2 >= size { heard_from } else { size }
   ring_healthy(members, ring, group) * 100 >= pilot.healthy_percent * judged
 }
 

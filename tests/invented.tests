@@ -67,6 +67,11 @@ pub fn with_spares(take scenario: Scenario) -> Scenario {
     pilot.patience_hours = if rng.chance(0.2) { 0 } else { rng.between(1, 72) }
   }
 
+  // At most half are ever left out, which matters most to a pilot that asks for a high share.
+  for edit pilot in scenario.policy.team.pilots {
+    if rng.chance(0.5) { pilot.healthy_percent = rng.between(60, 100) }
+  }
+
   scenario
 }
 

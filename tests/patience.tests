@@ -86,31 +86,40 @@ test "each pilot's patience is its own, and runs from the hour in which it opene
 
 test "a pilot in which all are silent waits for a healthy report, whatever its patience" {
   expect passed_at(one_pilot([[(10, "spare")]], 1, 1)) is none
-  expect passed_at(one_pilot([[(9, "spare"), (1, "late")]], 1)) == 25
+  expect passed_at(one_pilot([[(9, "spare"), (1, "late")]], 1, 10)) == 25
+  expect passed_at(one_pilot([[(9, "spare"), (1, "late")]], 1)) is none
 }
 
 // The fault cuts the second group off at hour 2, and its first report was due at 4.
-fn with_group_cut_off(patience_hours: Int) -> Scenario {
-  var scenario = one_pilot([[(1, "busy")], [(9, "busy")]], patience_hours)
+fn with_group_cut_off(patience_hours: Int, sound_laptops: Int) -> Scenario {
+  var scenario = one_pilot([[(sound_laptops, "busy")], [(9, "busy")]], patience_hours)
   scenario.update.fault = second_group_fails(1, silence_chance: 1.0)
   scenario.policy.devices.check_in_hours = 4
   scenario
 }
 
 test "a judged group in which all are silent holds its pilot, but one with no laptops doesn't" {
-  var cut_off = with_group_cut_off(12), empty = one_pilot([[(8, "busy"), (2, "spare")], []], 12)
+  var cut_off = with_group_cut_off(12, sound_laptops: each(1, 9))
+  var empty = one_pilot([[(8, "busy"), (2, "spare")], []], 12)
   cut_off.policy.team.judges_each_group = true
   empty.policy.team.judges_each_group = true
   expect rollout.run(cut_off).timeline[47].known.silent == 9
   expect passed_at(cut_off) is none and passed_at(empty) == 12
 }
 
+test "a judged group that has only spares holds its pilot" {
+  var scenario = one_pilot([[(19, "busy")], [(1, "spare")]], 24)
+  scenario.policy.team.judges_each_group = true
+  expect passed_at(scenario) is none
+}
+
 // This shows a weakness of the setting, which README.md warns of.
-test "laptops that are cut off before their first report are taken for spares" {
-  expect passed_at(with_group_cut_off(0)) is none
-  end = rollout.run(with_group_cut_off(12)).timeline[12]
+test "laptops that are cut off before their first report are taken for spares, up to half" {
+  expect passed_at(with_group_cut_off(0, sound_laptops: 9)) is none
+  expect passed_at(with_group_cut_off(12, sound_laptops: each(1, 8))) is none
+  end = rollout.run(with_group_cut_off(12, sound_laptops: 9)).timeline[12]
   expect end.ring == 1 and end.truth.cut_off == 9
-  expect end.known == Known { offered: 10, silent: 9, installed: 1, healthy: 1 }
+  expect end.known == Known { offered: 18, silent: 9, installed: 9, healthy: 9 }
 }
 
 test "a halt wins in the hour in which patience runs out" {

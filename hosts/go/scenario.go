@@ -121,7 +121,7 @@ type Ring struct {
 	MinHours       int // the least time that it stays the newest ring
 	HealthyPercent int // the share of its laptops that have to count as healthy whenever a later ring opens
 	// Once it has been open for this long, its Silent laptops are left out of that share,
-	// unless all are Silent. At 0, none is ever left out.
+	// unless more than half are Silent. At 0, none is ever left out.
 	PatienceHours int
 }
 
