@@ -14,6 +14,20 @@ pub fn plan_hour(
   shares_downloads: Bool,
   used_mb: Int = 0,
 ) -> List<Transfer> {
+  require used_mb <= office.uplink_mb_per_hour
+  claim result.size == peers.size
+
+  // Without sharing, no laptop falls more than 1 MB behind another, unless it was further behind
+  // already, and then it loses no more ground.
+  claim if not shares_downloads {
+    every at, peer in peers {
+      every other_at, other in peers {
+        still_wanted(peer, result[at]) - still_wanted(other, result[other_at])
+          <= max(1, peer.wanted_mb - other.wanted_mb)
+      }
+    }
+  }
+
   var transfers = List.filled(peers.size, Transfer {})
   var uplink_mb = office.uplink_mb_per_hour - used_mb
 
@@ -51,4 +65,8 @@ fn split_uplink(uplink_mb: Int, peers: [Peer], edit transfers: [Transfer]) {
     transfers[at].server_mb += share_mb
     left_mb -= share_mb
   }
+}
+
+spec fn still_wanted(peer: Peer, transfer: Transfer) -> Int {
+  peer.wanted_mb - transfer.server_mb - transfer.neighbor_mb
 }

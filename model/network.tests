@@ -63,3 +63,38 @@ test "no limit is passed, nothing is copied that no neighbor has, and no uplink 
     expect shares_downloads and has_source
   }
 }
+
+// Goes round the laptops with a megabyte at a time, in the order of what they needed at the start.
+fn deal(uplink_mb: Int, needs: [Int]) -> List<Int> {
+  turns = List.filled_by(needs.size, at => Int(at)).sorted_by(at => (-needs[at], at))
+  var dealt = List.filled(needs.size, 0)
+  for _ in 0..uplink_mb {
+    at = turns.filter(at => dealt[at] < needs[at]).min_by(at => dealt[at]) else break
+    dealt[at] += 1
+  }
+
+  dealt
+}
+
+type FewMegabytes = Int where 0 <= it <= 12
+
+test "what's left of the uplink is split as if it were dealt out a megabyte at a time" (
+  laptops: List<(FewMegabytes, FewMegabytes)>,
+  uplink: u8,
+  copying: FewMegabytes,
+  shares_downloads: Bool,
+) {
+  peers = laptops.map(((held_mb, wanted_mb)) => Peer { held_mb, wanted_mb })
+  transfers = plan_hour(office(uplink, copying), peers, shares_downloads)
+  var first_call = List.filled(peers.size, 0)
+  if shares_downloads and copying > 0 and peers.find_max_by(peer => peer.held_mb) is some(leader) {
+    first_call[leader] = min(uplink, peers[leader].wanted_mb)
+  }
+
+  needs = List.filled_by(
+    peers.size,
+    at => peers[at].wanted_mb - transfers[at].neighbor_mb - first_call[at],
+  )
+  dealt = deal(uplink - first_call.sum(), needs)
+  for at, got in transfers { expect got.server_mb == first_call[at] + dealt[at] }
+}

@@ -252,6 +252,33 @@ test "every laptop's hours and reports match a plain model" (seed: Int) {
   )
 }
 
+// Which download a laptop is taking part in at its office, and how much of it it has.
+fn office_download(laptop: Laptop) -> (Bool, Int)? {
+  if laptop.is_rollback_peer() { return (true, laptop.rollback_mb()) }
+  if laptop.is_office_peer() { (false, laptop.updater.downloaded_mb) } else { none }
+}
+
+test "without sharing, laptops that download together in an office stay within 1 MB" (seed: Int) {
+  var scenario = invented.scenario_for(seed, has_limit: false, rolls_back: true)
+  scenario.policy.shares_downloads = false
+  var world = World.new(scenario)
+  for _ in 0..scenario.hours {
+    before = world.laptops.map(laptop => [laptop.updater.downloaded_mb, laptop.rollback_mb()])
+    world.advance()
+    for id, laptop in world.laptops {
+      (is_package, held_mb) = office_download(laptop) else continue
+      for other in 0..id {
+        (also_package, other_mb) = office_download(world.laptops[other]) else continue
+        if also_package == is_package
+            and world.placements[other].office == world.placements[id].office
+            and (before[id][Int(is_package)] - before[other][Int(is_package)]).abs() <= 1 {
+          expect (held_mb - other_mb).abs() <= 1
+        }
+      }
+    }
+  }
+}
+
 test "no two laptops, purposes or seeds share a generator" {
   var firsts = Set<u64>()
   for seed in [1, 2] {
