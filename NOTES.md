@@ -24,6 +24,8 @@ None.
 11. With `PatienceHours` at 0 in every pilot, no laptop is left out, and the setting changes no outcome.
 12. No ring opens in an hour in which any pilot before it falls short of its own share.
 13. No more than half of a pilot, or of a judged group in it, is ever left out of its share.
+14. Without sharing, laptops that start a download together in one office stay within 1 MB while they
+    go on downloading there.
 
 ## Other rules
 - In each hour, laptops check in, then restart, run or download, then reports arrive, then old ones
@@ -75,8 +77,10 @@ None.
   partial download can be shared.
 - A laptop shares only while it's awake in its own office, and not once it has been cut off. It
   stops sharing the update when it hears a halt. The one that's furthest along gets first call on the
-  uplink, the others copy from it, and the rest of the uplink is split evenly, with any odd megabytes
-  for those that need least. There's no limit on how many copy at once.
+  uplink, the others copy from it, and the rest of the uplink is split evenly. There's no limit on how
+  many copy at once.
+- What one laptop doesn't need of its even share of an uplink goes to the others. The odd megabytes
+  go, one each, to the laptops that still need most, and in a tie to the lowest-numbered.
 - Some people are already on a trip or on leave at hour 0. Travelers keep their office's hours.
   Leave begins only if a trip doesn't, and there's at least one ordinary day between two absences.
 - A laptop that has failed keeps its routine, and still counts as awake.

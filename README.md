@@ -152,6 +152,11 @@ download, is only tested.
 - **No policy changes a laptop's days or its fault.** With the same seed, it's awake in the same
   hours and places under every policy, and has the same fault waiting for it, if any.
 
+### The offices
+- **Without sharing, an hour's split of an uplink keeps laptops that were within 1 MB of each other
+  within 1 MB,** and widens no larger gap (`plan_hour`). That a run gives it the right laptops, and
+  so keeps those that start a download together within 1 MB, is only tested.
+
 ## What's only tested
 - That each laptop gets its own habit, time zone, hardware group and risk, and the policy's
   intervals, repeats its healthy reports just when `HealthyForHours` is above 0, and is offered the
@@ -163,7 +168,8 @@ download, is only tested.
   through the hour of the halt.
 - That a laptop that's left out of its pilot's share keeps its offer and its place in the known
   counts, and that a patience that never runs out changes nothing in the outcome.
-- How an office's bandwidth is split and shared, including that the package goes first.
+- The rest of how an office's bandwidth is split and shared, including that none is wasted, who gets
+  the odd megabytes, and that the package goes first.
 - That each pilot has the number of laptops asked for, and that picking evenly is even in every
   pilot. It's proved only that no pilot is empty.
 - The hourly counts, including `Healthy`, `Lapsed` and `StillFailed`, and that a laptop's history is

@@ -51,22 +51,89 @@ pub fn plan_hour(
   transfers
 }
 
-// Those that need least go first, so that what they leave of their share goes to the others.
+// A peer's position, and how much more it could take in this hour.
+data Need { at: Int, missing_mb: Int }
+
 fn split_uplink(uplink_mb: Int, peers: [Peer], edit transfers: [Transfer]) {
-  var queue = List<(Int, Int)>(), left_mb = uplink_mb
-  for at, peer in peers {
-    missing_mb = peer.wanted_mb - transfers[at].server_mb - transfers[at].neighbor_mb
-    if missing_mb > 0 { queue.push((missing_mb, at)) }
+  spec was = old transfers
+  require uplink_mb >= 0 and transfers.size == peers.size
+  claim every at, peer in peers {
+    every other_at, other in peers {
+      still_wanted(peer, transfers[at]) - still_wanted(other, transfers[other_at])
+        <= max(1, still_wanted(peer, was[at]) - still_wanted(other, was[other_at]))
+    }
   }
 
-  queue.sort()
-  for served, (missing_mb, at) in queue {
-    share_mb = min(missing_mb, left_mb.ceil_div(queue.size - served))
-    transfers[at].server_mb += share_mb
+  var queue = List<Need>(), left_mb = uplink_mb
+  for at, peer in peers {
+    invariant lists_each_need(queue, peers[..at], was)
+
+    missing_mb = peer.wanted_mb - transfers[at].server_mb - transfers[at].neighbor_mb
+    if missing_mb > 0 { queue.push(Need { at, missing_mb }) }
+  }
+
+  // The queue has those that need most at its front, and ties in the peers' order. It's served from
+  // the back, so what's left of a share, and the odd megabytes, end up with those at the front.
+  queue.sort_by_int(need => -need.missing_mb)
+  prove lists_each_need(queue, peers, was)
+  for ahead, need in reverse queue {
+    invariant left_mb >= 0 and transfers.size == was.size
+    invariant every at, peer in peers {
+      transfers[at].neighbor_mb == was[at].neighbor_mb
+        and (still_wanted(peer, was[at]) > 0 or transfers[at] == was[at])
+    }
+
+    invariant every place in 0..ahead { transfers[queue[place].at] == was[queue[place].at] }
+    invariant is_even_from(ahead, queue, left_mb, was, transfers)
+
+    share_mb = min(need.missing_mb, left_mb / (ahead + 1))
+    transfers[need.at].server_mb += share_mb
     left_mb -= share_mb
   }
 }
 
 spec fn still_wanted(peer: Peer, transfer: Transfer) -> Int {
   peer.wanted_mb - transfer.server_mb - transfer.neighbor_mb
+}
+
+// Each peer that wants more is in the queue just once.
+spec fn lists_each_need(queue: [Need], peers: [Peer], transfers: [Transfer]) -> Bool {
+  peers.size <= transfers.size
+    and (every need in queue {
+      0 <= need.at < peers.size
+        and 0 < need.missing_mb
+        and need.missing_mb == still_wanted(peers[need.at], transfers[need.at])
+    })
+    and (every later in 0..queue.size {
+      every place in 0..later { queue[place].at != queue[later].at }
+    })
+    and every at, peer in peers {
+      still_wanted(peer, transfers[at]) <= 0 or queue.any(need => need.at == at)
+    }
+}
+
+// Each that has been served got no more than those ahead of it have got or will get, and at most
+// 1 MB less unless that was all it needed. The first `ahead` are still to share `left_mb`.
+spec fn is_even_from(
+  ahead: Int,
+  queue: [Need],
+  left_mb: Int,
+  was: [Transfer],
+  now: [Transfer],
+) -> Bool {
+  every served in ahead..queue.size {
+    got = share_of(queue[served], was, now)
+    is_done = got == queue[served].missing_mb
+    0 <= got <= queue[served].missing_mb
+      and got * ahead <= left_mb
+      and (is_done or ahead == 0 or left_mb <= (got + 1) * ahead)
+      and every place in ahead..served {
+        more = share_of(queue[place], was, now)
+        got <= more and (is_done or more <= got + 1)
+      }
+  }
+}
+
+spec fn share_of(need: Need, was: [Transfer], now: [Transfer]) -> Int {
+  now[need.at].server_mb - was[need.at].server_mb
 }

@@ -16,8 +16,9 @@ test "without sharing, the uplink is split evenly, and what one doesn't need goe
   expect plan(office(60, 0), [0, 0, 0], true) == [(20, 0), (20, 0), (20, 0)]
 }
 
-test "what can't be split evenly goes first to those that need least" {
-  expect plan(office(5, 0), [0, 20, 10], false) == [(1, 0), (2, 0), (2, 0)]
+test "what can't be split evenly goes to those that need most, and in a tie to the first" {
+  expect plan(office(5, 0), [0, 20, 10], false) == [(2, 0), (1, 0), (2, 0)]
+  expect plan(office(5, 0), [10, 10, 0], false) == [(2, 0), (1, 0), (2, 0)]
 }
 
 test "neighbors share a download that's still partial" {
