@@ -30,6 +30,8 @@ In your module, point the import path `rollout` at hosts/go:
 
     go mod edit -require rollout@v0.0.0 -replace rollout=PATH/TO/hosts/go
 
+If you use `go mod vendor`, build the library first, and vendor again after each new build.
+
 `rollout.Run(scenario)` returns an `Outcome`, and `rollout.Validate(scenario)` only checks the
 scenario. Both name a wrong field in a `*Problem`, and any number of goroutines may call them.
 Start from [the example](hosts/go/example_test.go). Every field is described in

@@ -9,17 +9,18 @@ package rollout
 import "C"
 
 import (
-	_ "embed"
+	"embed"
 	"errors"
 	"fmt"
 	"runtime"
 	"unsafe"
 )
 
-// Go's cache doesn't look at an archive in LDFLAGS, so this makes it notice a new build.
+// Go looks into a subfolder only for files that are embedded. So this makes its cache notice a new
+// build of the library, and makes `go mod vendor` copy it. The linker leaves the unused copy out.
 //
-//go:embed lib/librollout.a
-var _ string
+//go:embed lib
+var _ embed.FS
 
 // DefaultMemoryLimit is the most bytes that the library takes for one call. RunWithin can change it.
 // Go's own copies of the scenario and the outcome come on top of that.
