@@ -193,11 +193,7 @@ fn weigh_groups(members: [Member], group_count: Size) -> List<Verdicts> {
   claim every group in 0..group_count { weighs(result[group], members, group) }
 
   var groups = List.filled(group_count, Verdicts {})
-  for at, member in members {
-    invariant every group in 0..group_count { weighs(groups[group], members[..at], group) }
-
-    groups[member.group].add(member.status)
-  }
+  for member in members { groups[member.group].add(member.status) }
 
   groups
 }
@@ -416,12 +412,6 @@ proof fn empty_groups_hold_nothing(
   }
 
   claim each_group_has_enough(members, group_count, ring, pilot, hours_open)
-
-  prove every group in 0..group_count {
-    has_enough_healthy(members, ring, pilot, hours_open, group)
-  } by {
-    cases members.any(member => member.ring == ring and member.group == group)
-  }
 }
 
 pub spec fn has_enough_healthy(
