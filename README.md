@@ -61,9 +61,9 @@ check-ins take more memory, and delays of weeks take more time.
 ## Not waiting for laptops in drawers
 By default a pilot's `HealthyPercent` is a share of all its laptops, so spares and people on long
 leave can hold it back for good. To stop waiting for them, set that pilot's `PatienceHours`. Once it
-has been open for that long, its `Silent` laptops are left out, and the share is of the
-others. So it is in each hardware group, if those are judged. The pilot still waits for `MinHours`,
-and may pass before its patience runs out.
+has been open for that long, its `Silent` laptops are left out, and the share is of the others. So
+it is in each hardware group, if those are judged. The pilot still waits for `MinHours`, and may pass
+before its patience runs out.
 
 Silent laptops are left out only in an hour in which they're **at most half of that pilot.** If
 they're more, none is left out. Each judged hardware group has the same limit, applied by itself to

@@ -387,6 +387,7 @@ spec fn each_group_has_enough(
   every group in 0..group_count { has_enough_healthy(members, ring, pilot, hours_open, group) }
 }
 
+// These two show that judging the panels comes to the same as judging every hardware group.
 proof fn one_group_holds_its_pilot(
   members: [Member],
   group_count: Int,
