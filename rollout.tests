@@ -102,9 +102,9 @@ fn with_latecomer(take scenario: Scenario, office: Str) -> Scenario {
   })
 
   scenario.fleet.habits.push(scenario.fleet.habits[0])
-  scenario.fleet.habits[1].name = "late"
+  scenario.fleet.habits[1].name = "from Tuesday"
   scenario.fleet.habits[1].workdays[0] = false
-  scenario.fleet.hardware[0].cohorts.push(Cohort { laptops: 1, habit: "late", office })
+  scenario.fleet.hardware[0].cohorts.push(Cohort { laptops: 1, habit: "from Tuesday", office })
   scenario.policy.team.pilots = []
   scenario.policy.shares_downloads = true
   scenario

@@ -1,19 +1,16 @@
 // Whole runs in which an earlier pilot slips after it has passed.
 
-import ./at_home { one_pilot, passed_at, second_group_fails, sent_by }
+import ./fleets { Schedule, at_home, fault_in, passed_at, sent_by }
 import /model/outcome { Known }
 import /model/scenario { Ring, Scenario }
 import /rollout
 
 // A thousand laptops fail after 20 hours of use, and both pilots ask for 100%.
 fn all_fail(silence_chance: F64, second_laptops: Int, second_min_hours: Int) -> Scenario {
-  var scenario = one_pilot([[], [(1000, "busy")]], 0)
-  scenario.update.fault = second_group_fails(20, silence_chance)
-  scenario.policy.team.pilots = [
-    Ring { laptops: 20, min_hours: 12, healthy_percent: 100 },
-    Ring { laptops: second_laptops, min_hours: second_min_hours, healthy_percent: 100 },
-  ]
-
+  first = Ring { laptops: 20, min_hours: 12, healthy_percent: 100 }
+  second = Ring { laptops: second_laptops, min_hours: second_min_hours, healthy_percent: 100 }
+  var scenario = at_home([[(1000, :busy)]], [first, second])
+  scenario.update.fault = fault_in(group: 0, hours: 20, silence_chance: silence_chance)
   scenario
 }
 
@@ -40,13 +37,10 @@ test "a first pilot that has lapsed keeps the last ring shut" {
 
 // Laptop 99 is in a hardware group of its own, and so in the first pilot. The second has ten
 // others.
-fn with_odd_one(habit: Str, first: Ring, second_min_hours: Int = 0) -> Scenario {
-  var scenario = one_pilot([[(99, "busy")], [(1, habit)]], 0)
+fn with_odd_one(schedule: Schedule, first: Ring, second_min_hours: Int = 0) -> Scenario {
+  second = Ring { laptops: 10, min_hours: second_min_hours, healthy_percent: 90 }
+  var scenario = at_home([[(99, :busy)], [(1, schedule)]], [first, second])
   scenario.policy.picking = :evenly_by_hardware
-  scenario.policy.team.pilots = [
-    first,
-    Ring { laptops: 10, min_hours: second_min_hours, healthy_percent: 90 },
-  ]
   scenario
 }
 
@@ -54,7 +48,7 @@ test "a pilot that has slipped holds the rollout only until it meets its own sha
   (healthy_percent, second_min_hours, first_hour, second_hour) =
     each((100, 7, 25, 32), (100, 8, 25, 48), (100, 12, 25, 48), (50, 12, 4, 16))
   first = Ring { laptops: 2, min_hours: 0, healthy_percent }
-  var scenario = with_odd_one("slow", first, second_min_hours)
+  var scenario = with_odd_one(:until_three, first, second_min_hours)
   scenario.policy.team.healthy_for_hours = 6
   expect passes(scenario) == (first_hour, second_hour)
   expect rollout.run(scenario).timeline.map(hour => hour.ring).is_sorted()
@@ -63,19 +57,19 @@ test "a pilot that has slipped holds the rollout only until it meets its own sha
 const patient_pair = Ring { laptops: 2, min_hours: 0, healthy_percent: 100, patience_hours: 19 }
 
 test "an earlier pilot keeps its own patience, from the hour in which it opened" {
-  expect passes(with_odd_one("spare", patient_pair)) == (19, 24)
+  expect passes(with_odd_one(:spare, patient_pair)) == (19, 24)
 }
 
 test "a laptop that an earlier pilot left out counts again once it's heard from" {
-  scenario = with_odd_one("late", patient_pair)
+  scenario = with_odd_one(:monday_night, patient_pair)
   expect sent_by(rollout.run(scenario), 99) == [(:installed, 23), (:healthy, 25)]
   expect passes(scenario) == (19, 25)
 }
 
 test "an earlier pilot is still judged in each hardware group" {
   (judges_each_group, second_hour) = each<(Bool, Int?)>((false, 9), (true, none))
-  var scenario = with_odd_one("busy", Ring { laptops: 10, min_hours: 0, healthy_percent: 90 })
-  scenario.update.fault = second_group_fails(5)
+  var scenario = with_odd_one(:busy, Ring { laptops: 10, min_hours: 0, healthy_percent: 90 })
+  scenario.update.fault = fault_in(group: 1, hours: 5)
   scenario.policy.team.judges_each_group = judges_each_group
   outcome = rollout.run(scenario)
   expect sent_by(outcome, 99).last() == (:faulty, 7) and outcome.halted_at is none

@@ -1,12 +1,12 @@
 // Whole runs in which a pilot stops waiting for its silent laptops.
 
-import ./at_home { one_pilot, passed_at, second_group_fails, sent_by }
+import ./fleets { at_home, fault_in, one_pilot, passed_at, sent_by }
 import /model/outcome { Known }
 import /model/scenario { HourRange, Ring, Scenario }
 import /rollout
 
 fn two_spares(patience_hours: Int, healthy_percent: Int = 90) -> Scenario {
-  one_pilot([[(8, "busy"), (2, "spare")]], patience_hours, healthy_percent)
+  one_pilot([[(8, :busy), (2, :spare)]], patience_hours, healthy_percent)
 }
 
 test "two spares hold a pilot until its patience runs out, and stay offered and silent" {
@@ -28,35 +28,35 @@ test "a pilot may pass before its patience runs out" { expect passed_at(two_spar
 
 test "a laptop that's still soaking stays in" {
   (healthy_percent, hour) = each((90, 25), (88, 12))
-  scenario = one_pilot([[(8, "busy"), (1, "spare"), (1, "slow")]], 12, healthy_percent)
+  scenario = one_pilot([[(8, :busy), (1, :spare), (1, :until_three)]], 12, healthy_percent)
   expect sent_by(rollout.run(scenario), 9) == [(:installed, 2), (:healthy, 25)]
   expect passed_at(scenario) == hour
 }
 
 test "a laptop keeps its offer, and counts again from the hour in which its first report arrives" {
   (patience_hours, delay, hour) = each((22, 0, 22), (23, 0, 25), (23, 1, 23))
-  var scenario = one_pilot([[(8, "busy"), (1, "spare"), (1, "late")]], patience_hours)
+  var scenario = one_pilot([[(8, :busy), (1, :spare), (1, :monday_night)]], patience_hours)
   scenario.report_delay = HourRange { min: delay, max: delay }
   expect sent_by(rollout.run(scenario), 9) == [(:installed, 23), (:healthy, 25)]
   expect passed_at(scenario) == hour
 }
 
 test "a laptop that was left out can hold back a pilot that was waiting for its least time" {
-  var scenario = one_pilot([[(8, "busy"), (1, "spare"), (1, "late")]], 12)
+  var scenario = one_pilot([[(8, :busy), (1, :spare), (1, :monday_night)]], 12)
   scenario.policy.team.pilots[0].min_hours = 23
   expect passed_at(scenario) == 25
 }
 
 test "a lapsed laptop stays in" {
   (patience_hours, hour) = each<(Int, Int?)>((11, 11), (12, none))
-  var scenario = one_pilot([[(8, "busy"), (1, "spare"), (1, "brief")]], patience_hours, 95)
+  var scenario = one_pilot([[(8, :busy), (1, :spare), (1, :monday_morning)]], patience_hours, 95)
   scenario.policy.team.healthy_for_hours = 6
   expect passed_at(scenario) == hour
 }
 
 test "a faulty laptop stays in" {
-  var scenario = one_pilot([[(8, "busy"), (1, "spare")], [(1, "busy")]], 24, 95)
-  scenario.update.fault = second_group_fails(5)
+  var scenario = one_pilot([[(8, :busy), (1, :spare)], [(1, :busy)]], 24, 95)
+  scenario.update.fault = fault_in(group: 1, hours: 5)
   outcome = rollout.run(scenario)
   expect sent_by(outcome, 9).last() == (:faulty, 7)
   expect passed_at(scenario) is none and outcome.halted_at is none
@@ -66,41 +66,41 @@ test "each hardware group that's judged leaves out its own silent laptops" {
   (patience_hours, judges_each_group, hour) =
     each<(Int, Bool, Int?)>((12, false, 12), (12, true, 25), (0, true, none))
   var scenario =
-    one_pilot([[(17, "busy")], [(1, "busy"), (1, "spare"), (1, "slow")]], patience_hours, 94)
+    one_pilot([[(17, :busy)], [(1, :busy), (1, :spare), (1, :until_three)]], patience_hours, 94)
   scenario.policy.team.judges_each_group = judges_each_group
   expect passed_at(scenario) == hour
 }
 
 test "each pilot's patience is its own, and runs from the hour in which it opened" {
-  var scenario = one_pilot([[(20, "busy")], [(20, "spare")]], 0)
-  scenario.policy.picking = :evenly_by_hardware
-  scenario.policy.team.pilots = [24, 10].map(patience_hours => Ring {
+  pilots = [24, 10].map(patience_hours => Ring {
     laptops: 10,
     min_hours: 0,
     healthy_percent: 90,
     patience_hours,
   })
 
+  var scenario = at_home([[(20, :busy)], [(20, :spare)]], pilots)
+  scenario.policy.picking = :evenly_by_hardware
   expect passed_at(scenario) == 24 and passed_at(scenario, pilot: 1) == 34
 }
 
 test "a pilot in which all are silent waits for a healthy report, whatever its patience" {
-  expect passed_at(one_pilot([[(10, "spare")]], 1, 1)) is none
-  expect passed_at(one_pilot([[(9, "spare"), (1, "late")]], 1, 10)) == 25
-  expect passed_at(one_pilot([[(9, "spare"), (1, "late")]], 1)) is none
+  expect passed_at(one_pilot([[(10, :spare)]], 1, 1)) is none
+  expect passed_at(one_pilot([[(9, :spare), (1, :monday_night)]], 1, 10)) == 25
+  expect passed_at(one_pilot([[(9, :spare), (1, :monday_night)]], 1)) is none
 }
 
 // The fault cuts the second group off at hour 2, and its first report was due at 4.
 fn with_group_cut_off(patience_hours: Int, sound_laptops: Int) -> Scenario {
-  var scenario = one_pilot([[(sound_laptops, "busy")], [(9, "busy")]], patience_hours)
-  scenario.update.fault = second_group_fails(1, silence_chance: 1.0)
+  var scenario = one_pilot([[(sound_laptops, :busy)], [(9, :busy)]], patience_hours)
+  scenario.update.fault = fault_in(group: 1, hours: 1, silence_chance: 1.0)
   scenario.policy.devices.check_in_hours = 4
   scenario
 }
 
 test "a judged group in which all are silent holds its pilot, but one with no laptops doesn't" {
   var cut_off = with_group_cut_off(12, sound_laptops: each(1, 9))
-  var empty = one_pilot([[(8, "busy"), (2, "spare")], []], 12)
+  var empty = one_pilot([[(8, :busy), (2, :spare)], []], 12)
   cut_off.policy.team.judges_each_group = true
   empty.policy.team.judges_each_group = true
   expect rollout.run(cut_off).timeline[47].known.silent == 9
@@ -108,7 +108,7 @@ test "a judged group in which all are silent holds its pilot, but one with no la
 }
 
 test "a judged group that has only spares holds its pilot" {
-  var scenario = one_pilot([[(19, "busy")], [(1, "spare")]], 24)
+  var scenario = one_pilot([[(19, :busy)], [(1, :spare)]], 24)
   scenario.policy.team.judges_each_group = true
   expect passed_at(scenario) is none
 }
@@ -123,8 +123,8 @@ test "laptops that are cut off before their first report are taken for spares, u
 }
 
 test "a halt wins in the hour in which patience runs out" {
-  var scenario = one_pilot([[(8, "busy"), (9, "spare")], [(3, "busy")]], 7, 70)
-  scenario.update.fault = second_group_fails(5)
+  var scenario = one_pilot([[(8, :busy), (9, :spare)], [(3, :busy)]], 7, 70)
+  scenario.update.fault = fault_in(group: 1, hours: 5)
   expect rollout.run(scenario).halted_at == 7 and passed_at(scenario) is none
   scenario.policy.team.halt_faults = 4
   expect passed_at(scenario) == 7
