@@ -1,22 +1,21 @@
 // Whole runs with a policy that takes the update back after a halt.
 
+import ./fleets { Schedule, at_home, fault_in, in_one_office, sent_by }
 import /model/outcome { History, Known, Outcome }
 import /model/reports { Status }
-import /model/samples
-import /model/scenario { Cohort, Habit, HourRange, Scenario, TeamRules }
+import /model/scenario { HourRange, Scenario }
 import /rollout
 
-// Ten early laptops are always awake, and ninety late ones for 20 hours from 04:00. All are at
-// home, and fail after five hours of use.
-fn early_and_late(rollback_mb: Int = 100) -> Scenario {
-  var scenario = samples.ten_failing_desks(5)
-  scenario.report_delay = HourRange { min: 0, max: 0 }
-  scenario.update.rollback_mb = rollback_mb
-  early = Habit { ..scenario.fleet.habits[0], home_chance: 1.0, home_mb_per_hour: 100 }
-  scenario.fleet.habits = [early, Habit { ..early, name: "late", start_hour: 4, hours_per_day: 20 }]
-  scenario.fleet.hardware[0].cohorts.push(Cohort { laptops: 90, habit: "late", office: "Oslo" })
-  scenario.policy.team = TeamRules { pilots: [], halt_faults: 3 }
-  scenario.policy.devices.soak_hours = 2
+// Some busy laptops come first, and the others keep another schedule. There's no pilot, and all
+// fail after five hours of use.
+fn busy_and_others(
+  package_mb: Int = 100,
+  busy: Int = 10,
+  others: (Int, Schedule) = (90, :from_four),
+) -> Scenario {
+  var scenario = Scenario { ..at_home([[(busy, :busy), others]]), hours: 48 }
+  scenario.update.fault = fault_in(group: 0, hours: 5)
+  scenario.update.rollback_mb = package_mb
   scenario.policy.rolls_back = true
   scenario
 }
@@ -28,20 +27,14 @@ fn hours_of(laptop: History) -> Hours {
   (laptop.installed_at, laptop.failed_at, laptop.halt_heard_at, laptop.rolled_back_at)
 }
 
-fn expect_hours(outcome: Outcome, early: Hours, late: Hours) {
-  expect outcome.laptops.map(hours_of) == List.filled(10, early) + List.filled(90, late)
-}
-
-fn sent_by(outcome: Outcome, id: Int) -> List<(Status, Int)> {
-  outcome.reports
-    .filter(report => report.laptop == id)
-    .map(report => (report.status, report.sent_at))
+fn expect_hours(outcome: Outcome, busy: Hours, others: Hours) {
+  expect outcome.laptops.map(hours_of) == List.filled(10, busy) + List.filled(90, others)
 }
 
 const all_rolled_back = Known { offered: 100, installed: 100, rolled_back: 100 }
 
-test "a rollback repairs the early laptops, and saves the late ones" {
-  outcome = rollout.run(early_and_late())
+test "a rollback repairs the laptops that installed first, and saves the others" {
+  outcome = rollout.run(busy_and_others())
   expect outcome.halted_at == 7
   expect_hours(outcome, (1, 6, 8, 9), (5, none, 8, 9))
   for hour in outcome.timeline[9..] {
@@ -56,8 +49,8 @@ test "a rollback repairs the early laptops, and saves the late ones" {
   expect outcome.timeline[47].server_mb == 20_000
 }
 
-test "without a rollback, the late laptops fail too" {
-  var scenario = early_and_late()
+test "without a rollback, the others fail too" {
+  var scenario = busy_and_others()
   scenario.policy.rolls_back = false
   outcome = rollout.run(scenario)
   expect_hours(outcome, (1, 6, 8, none), (5, 10, 8, none))
@@ -65,16 +58,16 @@ test "without a rollback, the late laptops fail too" {
 }
 
 test "the package's size decides whether the restart comes before the fault" {
-  expect_hours(rollout.run(early_and_late(0)), (1, 6, 8, 8), (5, none, 8, 8))
-  expect_hours(rollout.run(early_and_late(200)), (1, 6, 8, 10), (5, none, 8, 10))
-  outcome = rollout.run(early_and_late(201))
+  expect_hours(rollout.run(busy_and_others(0)), (1, 6, 8, 8), (5, none, 8, 8))
+  expect_hours(rollout.run(busy_and_others(200)), (1, 6, 8, 10), (5, none, 8, 10))
+  outcome = rollout.run(busy_and_others(201))
   expect_hours(outcome, (1, 6, 8, 11), (5, 10, 8, 11))
   expect sent_by(outcome, 99) == [(:installed, 6), (:healthy, 8), (:faulty, 11), (:rolled_back, 12)]
   expect outcome.timeline[47].truth.failed == 100 and outcome.timeline[47].truth.still_failed == 0
 }
 
 test "a rollback may be postponed even if the update may not" {
-  var scenario = early_and_late()
+  var scenario = busy_and_others()
   for edit habit in scenario.fleet.habits { habit.postpone_chance = 1.0 }
   scenario.policy.devices.max_postponements = 0
   scenario.policy.devices.max_rollback_postponements = 2
@@ -92,8 +85,7 @@ test "a rollback may be postponed even if the update may not" {
 }
 
 test "laptops that are asleep stay exposed, and those that have rolled back never lapse" {
-  var scenario = early_and_late()
-  scenario.fleet.habits[1].hours_per_day = 4
+  var scenario = busy_and_others(others: (90, :four_to_eight))
   scenario.policy.team.healthy_for_hours = 6
   outcome = rollout.run(scenario)
   expect_hours(outcome, (1, 6, 8, 9), (5, none, 28, 29))
@@ -107,7 +99,7 @@ test "laptops that are asleep stay exposed, and those that have rolled back neve
 }
 
 test "a laptop that's cut off keeps what it had of the package, and needs a technician" {
-  var scenario = early_and_late(1000)
+  var scenario = busy_and_others(1000)
   scenario.policy.team.halt_faults = 1
   scenario.update.fault.silence_chance = 0.5
   outcome = rollout.run(scenario)
@@ -130,49 +122,35 @@ test "a laptop that's cut off keeps what it had of the package, and needs a tech
   expect (end.truth.still_failed, end.truth.cut_off, end.known.healthy) == (left, left, left)
 }
 
-// They're all in one office, whose uplink is enough for one download in an hour.
-fn in_office(rollback_mb: Int, shares_downloads: Bool) -> Scenario {
-  var scenario = early_and_late(rollback_mb)
-  for edit habit in scenario.fleet.habits { habit.home_chance = 0.0 }
-  scenario.fleet.offices[0].uplink_mb_per_hour = 100
-  scenario.fleet.offices[0].neighbor_mb_per_hour = 100
-  scenario.policy.shares_downloads = shares_downloads
-  scenario
-}
-
 fn totals(outcome: Outcome) -> (Int, Int) {
   (outcome.timeline[47].server_mb, outcome.timeline[47].neighbor_mb)
 }
 
 test "with sharing, an office fetches the package once" {
-  outcome = rollout.run(in_office(100, true))
+  outcome = rollout.run(in_one_office(busy_and_others(), shares_downloads: true))
   expect_hours(outcome, (1, 6, 8, 9), (5, none, 8, 9))
   expect totals(outcome) == (200, 19_800)
 }
 
 test "a laptop goes on sharing the package after it has rolled back" {
-  var scenario = in_office(100, true)
-  scenario.fleet.habits[1].hours_per_day = 4
-  outcome = rollout.run(scenario)
+  scenario = busy_and_others(others: (90, :four_to_eight))
+  outcome = rollout.run(in_one_office(scenario, shares_downloads: true))
   expect_hours(outcome, (1, 6, 8, 9), (5, none, 28, 29))
   expect totals(outcome) == (200, 19_800)
 }
 
 test "a laptop stops fetching in its office in the hour in which it's cut off" {
-  var scenario = in_office(1000, true)
+  var scenario = in_one_office(busy_and_others(1000), shares_downloads: true)
   scenario.policy.team.halt_faults = 1
   scenario.update.fault.silence_chance = 0.5
   cut_off = rollout.run(scenario).laptops[10..].filter(laptop => laptop.is_cut_off)
   expect not cut_off.is_empty() and cut_off.all(laptop => laptop.rollback_mb == 200)
 }
 
-// One early laptop, and five that are awake from 11:00 and so begin the update as the team halts.
+// One busy laptop, and five that are awake from 11:00 and so begin the update as the team halts.
 fn crowded_uplink(shares_downloads: Bool = false) -> Scenario {
-  var scenario = in_office(150, shares_downloads)
-  scenario.fleet.hardware[0].cohorts[0].laptops = 1
-  scenario.fleet.hardware[0].cohorts[1].laptops = 5
-  scenario.fleet.habits[1].start_hour = 11
-  scenario.fleet.habits[1].hours_per_day = 13
+  var scenario =
+    in_one_office(busy_and_others(150, busy: 1, others: (5, :from_eleven)), shares_downloads)
   scenario.policy.devices.check_in_hours = 4
   scenario.policy.team.halt_faults = 1
   scenario.report_delay = HourRange { min: 3, max: 3 }
@@ -210,8 +188,8 @@ test "holding one download is no help with the other" {
   scenario.update.rollback_mb = 200
   laptops = rollout.run(scenario).laptops
 
-  // At hour 11, each of the five copied 10 MB from the early one and fetched 20. Since then, the
-  // early one has taken the whole uplink, and shared nothing that they want.
+  // At hour 11, each of the five copied 10 MB from the busy one and fetched 20. Since then, the
+  // busy one has taken the whole uplink, and shared nothing that they want.
   expect laptops[0].rollback_mb == 200
   expect laptops[1..].all(laptop => laptop.downloaded_mb == 30 and laptop.rollback_mb == 0)
 }
