@@ -64,6 +64,21 @@ pub fn at_home(groups: [Group], take pilots: List<Ring> = []) -> Scenario {
 
 fn group_name(group: Int) -> Text { "group {group}" }
 
+// One pilot has all of the laptops.
+pub fn one_pilot(groups: [Group], patience_hours: Int, healthy_percent: Int = 90) -> Scenario {
+  laptops = groups.sum(cohorts => cohorts.sum(cohort => cohort.0))
+  at_home(groups, [Ring { laptops, min_hours: 0, healthy_percent, patience_hours }])
+}
+
+// Laptop 99 is in a hardware group of its own, and so in the first pilot. The second has ten
+// others.
+pub fn with_odd_one(schedule: Schedule, first: Ring, second_min_hours: Int = 0) -> Scenario {
+  second = Ring { laptops: 10, min_hours: second_min_hours, healthy_percent: 90 }
+  var scenario = at_home([[(99, :busy)], [(1, schedule)]], [first, second])
+  scenario.policy.picking = :evenly_by_hardware
+  scenario
+}
+
 // Moves every laptop to one office, whose uplink is enough for one update in an hour.
 pub fn in_one_office(take scenario: Scenario, shares_downloads: Bool = false) -> Scenario {
   for edit habit in scenario.fleet.habits { habit.home_chance = 0.0 }
@@ -79,19 +94,21 @@ pub fn fault_in(group: Int, hours: Int, chance: F64 = 1.0, silence_chance: F64 =
   Fault { risks, delay: HourRange { min: hours, max: hours }, silence_chance }
 }
 
-// The hour in which the ring after a pilot opens.
-pub fn passed_at(scenario: Scenario, pilot: Int = 0) -> Int? {
-  rollout.run(scenario).timeline.find_where(hour => hour.ring > pilot)
+// The hour in which each pilot passes, which is when the ring after it opens.
+pub fn passes(scenario: Scenario) -> List<Int?> {
+  timeline = rollout.run(scenario).timeline
+  pilots = scenario.policy.team.pilots.size
+  List.filled_by(pilots, pilot => timeline.find_where(hour => hour.ring > pilot))
+}
+
+// The same, for a scenario with just one pilot.
+pub fn passed_at(scenario: Scenario) -> Int? {
+  [hour] = passes(scenario) else panic("there has to be one pilot")
+  hour
 }
 
 pub fn sent_by(outcome: Outcome, laptop: Int) -> List<(Status, Int)> {
   outcome.reports
     .filter(report => report.laptop == laptop)
     .map(report => (report.status, report.sent_at))
-}
-
-// One pilot has all of the laptops.
-pub fn one_pilot(groups: [Group], patience_hours: Int, healthy_percent: Int = 90) -> Scenario {
-  laptops = groups.sum(cohorts => cohorts.sum(cohort => cohort.0))
-  at_home(groups, [Ring { laptops, min_hours: 0, healthy_percent, patience_hours }])
 }

@@ -1,4 +1,4 @@
-// Whole runs with a limit on how long a healthy report counts.
+// With a limit, a healthy report counts for only that many hours.
 
 import ./fleets { Schedule, at_home, fault_in, passed_at, sent_by }
 import /model/outcome { Known, Outcome }

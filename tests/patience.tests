@@ -1,6 +1,6 @@
-// Whole runs in which a pilot stops waiting for its silent laptops.
+// A pilot that's out of patience stops waiting for its silent laptops, if they're at most half.
 
-import ./fleets { at_home, fault_in, one_pilot, passed_at, sent_by }
+import ./fleets { Group, at_home, fault_in, one_pilot, passed_at, passes, sent_by, with_odd_one }
 import /model/outcome { Known }
 import /model/scenario { HourRange, Ring, Scenario }
 import /rollout
@@ -25,6 +25,16 @@ test "a pilot that's out of patience still needs its healthy reports and its lea
 }
 
 test "a pilot may pass before its patience runs out" { expect passed_at(two_spares(24, 80)) == 4 }
+
+test "a halt wins in the hour in which patience runs out" {
+  var scenario = one_pilot([[(8, :busy), (9, :spare)], [(3, :busy)]], 7, 70)
+  scenario.update.fault = fault_in(group: 1, hours: 5)
+  expect rollout.run(scenario).halted_at == 7 and passed_at(scenario) is none
+  scenario.policy.team.halt_faults = 4
+  expect passed_at(scenario) == 7
+}
+
+// Which laptops are left out.
 
 test "a laptop that's still soaking stays in" {
   (healthy_percent, hour) = each((90, 25), (88, 12))
@@ -71,6 +81,8 @@ test "each hardware group that's judged leaves out its own silent laptops" {
   expect passed_at(scenario) == hour
 }
 
+// Several pilots.
+
 test "each pilot's patience is its own, and runs from the hour in which it opened" {
   pilots = [24, 10].map(patience_hours => Ring {
     laptops: 10,
@@ -81,8 +93,22 @@ test "each pilot's patience is its own, and runs from the hour in which it opene
 
   var scenario = at_home([[(20, :busy)], [(20, :spare)]], pilots)
   scenario.policy.picking = :evenly_by_hardware
-  expect passed_at(scenario) == 24 and passed_at(scenario, pilot: 1) == 34
+  expect passes(scenario) == [24, 34]
 }
+
+const patient_pair = Ring { laptops: 2, min_hours: 0, healthy_percent: 100, patience_hours: 19 }
+
+test "an earlier pilot keeps its own patience, from the hour in which it opened" {
+  expect passes(with_odd_one(:spare, patient_pair)) == [19, 24]
+}
+
+test "a laptop that an earlier pilot left out counts again once it's heard from" {
+  scenario = with_odd_one(:monday_night, patient_pair)
+  expect sent_by(rollout.run(scenario), 99) == [(:installed, 23), (:healthy, 25)]
+  expect passes(scenario) == [19, 25]
+}
+
+// Silence alone passes nothing.
 
 test "a pilot in which all are silent waits for a healthy report, whatever its patience" {
   expect passed_at(one_pilot([[(10, :spare)]], 1, 1)) is none
@@ -113,6 +139,42 @@ test "a judged group that has only spares holds its pilot" {
   expect passed_at(scenario) is none
 }
 
+// The limit of half.
+
+test "half of a pilot may be left out, but if more are silent then none is" {
+  (spares, healthy_percent, hour) =
+    each<(Int, Int, Int?)>((5, 90, 24), (6, 90, none), (6, 46, none), (6, 45, 4))
+  expect passed_at(one_pilot([[(5, :busy), (spares, :spare)]], 24, healthy_percent)) == hour
+}
+
+test "each hardware group that's judged has the same limit" {
+  (spares, judges_each_group, hour) =
+    each<(Int, Bool, Int?)>((2, false, 4), (2, true, none), (1, true, 24))
+  var scenario = one_pilot([[(17, :busy)], [(1, :busy), (spares, :spare)]], 24)
+  scenario.policy.team.judges_each_group = judges_each_group
+  expect passed_at(scenario) == hour
+}
+
+test "a group leaves out its own silent laptops even if its pilot has too many to" {
+  // Seven of the thirteen are silent. The second group has its 35% only without its spare.
+  groups: List<Group> = [[(4, :busy), (6, :spare)], [(1, :busy), (1, :spare), (1, :until_three)]]
+  var scenario = one_pilot(groups, 12, 35)
+  scenario.policy.team.judges_each_group = true
+  expect passed_at(scenario) == 12
+}
+
+test "a pilot doesn't pass on the few laptops that the update hasn't silenced" {
+  pilot = Ring { laptops: 20, min_hours: 0, healthy_percent: 100, patience_hours: 24 }
+  var scenario = at_home([[(1000, :busy)]], [pilot])
+  scenario.update.fault = fault_in(group: 0, hours: 1, chance: 0.9, silence_chance: 1.0)
+  scenario.policy.devices.check_in_hours = 6
+  scenario.policy.team.judges_each_group = true
+  scenario.policy.team.healthy_for_hours = 12
+  end = rollout.run(scenario).timeline[71]
+  expect passed_at(scenario) is none and end.truth.failed == 16
+  expect end.known == Known { offered: 20, silent: 16, installed: 4, healthy: 4 }
+}
+
 // This shows a weakness of the setting, which README.md warns of.
 test "laptops that are cut off before their first report are taken for spares, up to half" {
   expect passed_at(with_group_cut_off(0, sound_laptops: 9)) is none
@@ -120,12 +182,4 @@ test "laptops that are cut off before their first report are taken for spares, u
   end = rollout.run(with_group_cut_off(12, sound_laptops: 9)).timeline[12]
   expect end.ring == 1 and end.truth.cut_off == 9
   expect end.known == Known { offered: 18, silent: 9, installed: 9, healthy: 9 }
-}
-
-test "a halt wins in the hour in which patience runs out" {
-  var scenario = one_pilot([[(8, :busy), (9, :spare)], [(3, :busy)]], 7, 70)
-  scenario.update.fault = fault_in(group: 1, hours: 5)
-  expect rollout.run(scenario).halted_at == 7 and passed_at(scenario) is none
-  scenario.policy.team.halt_faults = 4
-  expect passed_at(scenario) == 7
 }

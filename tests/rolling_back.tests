@@ -1,4 +1,4 @@
-// Whole runs with a policy that takes the update back after a halt.
+// A policy that rolls back takes the update off each laptop that hears the halt.
 
 import ./fleets { Schedule, at_home, fault_in, in_one_office, sent_by }
 import /model/outcome { History, Known, Outcome }

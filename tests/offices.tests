@@ -1,4 +1,5 @@
-// Whole runs in which an office's uplink can't be split evenly in one hour.
+// How an office's bandwidth is divided over a whole run. rolling_back.tests has the hours in which
+// the update and the package compete for it.
 
 import ./fleets { at_home, fault_in, in_one_office }
 import /model/scenario { Scenario }

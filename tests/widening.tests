@@ -1,6 +1,6 @@
-// Whole runs in which an earlier pilot slips after it has passed.
+// A ring opens only in an hour in which every pilot before it meets its own share.
 
-import ./fleets { Schedule, at_home, fault_in, passed_at, sent_by }
+import ./fleets { at_home, fault_in, passes, sent_by, with_odd_one }
 import /model/outcome { Known }
 import /model/scenario { Ring, Scenario }
 import /rollout
@@ -14,15 +14,11 @@ fn all_fail(silence_chance: F64, second_laptops: Int, second_min_hours: Int) -> 
   scenario
 }
 
-fn passes(scenario: Scenario) -> (Int?, Int?) {
-  (passed_at(scenario), passed_at(scenario, pilot: 1))
-}
-
 test "a first pilot that has reported a fault keeps the last ring shut" {
   var scenario = all_fail(0.0, 100, 12)
   scenario.policy.team.halt_percent = 20
   outcome = rollout.run(scenario)
-  expect passes(scenario) == (12, none)
+  expect passes(scenario) == [12, none]
   expect outcome.halted_at == 35 and outcome.timeline[71].truth.failed == 120
 }
 
@@ -30,18 +26,9 @@ test "a first pilot that has lapsed keeps the last ring shut" {
   var scenario = all_fail(1.0, 50, 18)
   scenario.policy.team.healthy_for_hours = 6
   outcome = rollout.run(scenario)
-  expect passes(scenario) == (12, none)
+  expect passes(scenario) == [12, none]
   expect outcome.halted_at is none and outcome.timeline[71].truth.failed == 70
   expect outcome.timeline[71].known == Known { offered: 70, installed: 70, lapsed: 70 }
-}
-
-// Laptop 99 is in a hardware group of its own, and so in the first pilot. The second has ten
-// others.
-fn with_odd_one(schedule: Schedule, first: Ring, second_min_hours: Int = 0) -> Scenario {
-  second = Ring { laptops: 10, min_hours: second_min_hours, healthy_percent: 90 }
-  var scenario = at_home([[(99, :busy)], [(1, schedule)]], [first, second])
-  scenario.policy.picking = :evenly_by_hardware
-  scenario
 }
 
 test "a pilot that has slipped holds the rollout only until it meets its own share again" {
@@ -50,20 +37,8 @@ test "a pilot that has slipped holds the rollout only until it meets its own sha
   first = Ring { laptops: 2, min_hours: 0, healthy_percent }
   var scenario = with_odd_one(:until_three, first, second_min_hours)
   scenario.policy.team.healthy_for_hours = 6
-  expect passes(scenario) == (first_hour, second_hour)
+  expect passes(scenario) == [some(first_hour), some(second_hour)]
   expect rollout.run(scenario).timeline.map(hour => hour.ring).is_sorted()
-}
-
-const patient_pair = Ring { laptops: 2, min_hours: 0, healthy_percent: 100, patience_hours: 19 }
-
-test "an earlier pilot keeps its own patience, from the hour in which it opened" {
-  expect passes(with_odd_one(:spare, patient_pair)) == (19, 24)
-}
-
-test "a laptop that an earlier pilot left out counts again once it's heard from" {
-  scenario = with_odd_one(:monday_night, patient_pair)
-  expect sent_by(rollout.run(scenario), 99) == [(:installed, 23), (:healthy, 25)]
-  expect passes(scenario) == (19, 25)
 }
 
 test "an earlier pilot is still judged in each hardware group" {
@@ -73,5 +48,5 @@ test "an earlier pilot is still judged in each hardware group" {
   scenario.policy.team.judges_each_group = judges_each_group
   outcome = rollout.run(scenario)
   expect sent_by(outcome, 99).last() == (:faulty, 7) and outcome.halted_at is none
-  expect passes(scenario) == (4, second_hour)
+  expect passes(scenario) == [4, second_hour]
 }
