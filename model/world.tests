@@ -247,9 +247,7 @@ fn expect_plain_run(scenario: Scenario) {
 }
 
 test "every laptop's hours and reports match a plain model" (seed: Int) {
-  expect_plain_run(
-    invented.scenario_for(seed, has_limit: each(false, true), rolls_back: each(false, true))
-  )
+  expect_plain_run(invented.each_scenario_for(seed))
 }
 
 // Which download a laptop is taking part in at its office, and how much of it it has.

@@ -2,7 +2,7 @@
 
 import random
 import ./invented
-import /model/outcome { History, Known, Outcome }
+import /model/outcome { History, Known, Outcome, Snapshot }
 import /model/reports { Status }
 import /model/scenario { Fault, HourRange, Scenario }
 import /rollout
@@ -49,8 +49,7 @@ fn entries_at(outcome: Outcome, hour: Int, limit: Int) -> List<Entry> {
 }
 
 test "every decision can be made again from the reports that had arrived" (seed: Int) {
-  var scenario =
-    invented.scenario_for(seed, has_limit: each(false, true), rolls_back: each(false, true))
+  var scenario = invented.each_scenario_for(seed)
   if each(false, true) { scenario = invented.with_spares(scenario) }
   outcome = rollout.run(scenario)
   rules = scenario.policy.team
@@ -114,12 +113,12 @@ fn is_good(entries: [Entry], percent: Int, is_patient: Bool) -> Bool {
   entries.is_empty() or (healthy > 0 and healthy * 100 / judged >= percent)
 }
 
+fn end_of(outcome: Outcome) -> Snapshot { outcome.timeline[outcome.timeline.size - 1] }
+
 fn is_by(event: Int?, hour: Int) -> Bool { event is some(at) and at <= hour }
 
 test "the timeline's truth is the sum of the laptops' histories" (seed: Int) {
-  outcome = rollout.run(
-    invented.scenario_for(seed, has_limit: each(false, true), rolls_back: each(false, true))
-  )
+  outcome = rollout.run(invented.each_scenario_for(seed))
   laptops = outcome.laptops
   for hour, snapshot in outcome.timeline {
     truth = snapshot.truth
@@ -142,7 +141,7 @@ test "the timeline's truth is the sum of the laptops' histories" (seed: Int) {
     expect snapshot.known.installed <= truth.installed <= snapshot.known.offered
   }
 
-  end = outcome.timeline[outcome.timeline.size - 1]
+  end = end_of(outcome)
   expect end.server_mb + end.neighbor_mb
     == laptops.sum(laptop => laptop.downloaded_mb + laptop.rollback_mb)
 }
@@ -154,8 +153,7 @@ fn is_under_way(laptop: History, hour: Int) -> Bool {
 }
 
 test "an offer was open when it was heard, and a report was true when it was sent" (seed: Int) {
-  scenario =
-    invented.scenario_for(seed, has_limit: each(false, true), rolls_back: each(false, true))
+  scenario = invented.each_scenario_for(seed)
   outcome = rollout.run(scenario)
   for laptop in outcome.laptops {
     heard = laptop.offer_heard_at else {
@@ -187,8 +185,7 @@ test "an offer was open when it was heard, and a report was true when it was sen
 }
 
 test "a fault that hasn't struck changes nothing that the team sees" (seed: Int) {
-  var scenario =
-    invented.scenario_for(seed, has_limit: each(false, true), rolls_back: each(false, true))
+  var scenario = invented.each_scenario_for(seed)
   scenario.update.fault.delay = HourRange { min: 1000, max: 1000 }
   hidden = rollout.run(scenario)
   scenario.update.fault = Fault {}
@@ -198,8 +195,7 @@ test "a fault that hasn't struck changes nothing that the team sees" (seed: Int)
 }
 
 test "every policy meets the same laptops" (seed: Int, other: Int) {
-  scenario =
-    invented.scenario_for(seed, has_limit: each(false, true), rolls_back: each(false, true))
+  scenario = invented.each_scenario_for(seed)
   var rng = random.new(other)
   first = rollout.run(scenario)
   second = rollout.run(Scenario { ..scenario, policy: invented.policy(edit rng) })
@@ -213,7 +209,7 @@ test "rolling back changes nothing through the hour of the halt" (seed: Int) {
   has_limit = each(false, true)
   left = rollout.run(invented.scenario_for(seed, has_limit))
   taken_back = rollout.run(invented.scenario_for(seed, has_limit, rolls_back: true))
-  last = left.halted_at else 239
+  last = left.halted_at else (left.timeline.size - 1)
   expect taken_back.halted_at == left.halted_at
   expect taken_back.timeline[..=last] == left.timeline[..=last]
   expect left.laptops.all(laptop => laptop.rolled_back_at is none and laptop.rollback_mb == 0)
@@ -226,14 +222,15 @@ fn with_patience(take scenario: Scenario, hours: Int) -> Scenario {
 
 test "a patience that outlasts the run gives the same outcome as none" (seed: Int) {
   scenario = invented.with_spares(invented.scenario_for(seed, has_limit: each(false, true)))
-  expect rollout.run(with_patience(scenario, 240)) == rollout.run(with_patience(scenario, 0))
+  expect rollout.run(with_patience(scenario, scenario.hours))
+    == rollout.run(with_patience(scenario, 0))
 }
 
 test "the invented scenarios reach the cases that matter" {
   outcomes = List.filled_by(100, seed => rollout.run(invented.scenario_for(seed, has_limit: false)))
   expect outcomes.count(outcome => outcome.halted_at is not none) >= 15
-  expect outcomes.count(outcome => outcome.timeline[239].ring >= 2) >= 15
-  expect outcomes.count(outcome => outcome.timeline[239].neighbor_mb > 0) >= 15
+  expect outcomes.count(outcome => end_of(outcome).ring >= 2) >= 15
+  expect outcomes.count(outcome => end_of(outcome).neighbor_mb > 0) >= 15
   expect outcomes.count(outcome => installs_after_halt(outcome)) >= 5
   expect outcomes.count(outcome => has_overtaken_report(outcome)) >= 15
 }
@@ -243,10 +240,10 @@ test "with a limit, the invented scenarios lapse, recover, and change the team's
   trusting = List.filled_by(100, seed => rollout.run(invented.scenario_for(seed, has_limit: false)))
   expect limited.count(outcome => outcome.laptops.any(laptop => laptop.known == :lapsed)) >= 15
   expect limited.count(outcome => has_recovery(outcome)) >= 15
-  expect limited.count(outcome => outcome.timeline[239].ring >= 2) >= 13
+  expect limited.count(outcome => end_of(outcome).ring >= 2) >= 13
   expect limited.count(outcome => halts_without_news(outcome)) >= 1
   expect List
-      .filled_by(100, at => limited[at].timeline[239].ring - trusting[at].timeline[239].ring)
+      .filled_by(100, at => end_of(limited[at]).ring - end_of(trusting[at]).ring)
       .count(lead => lead < 0)
     >= 5
 }
@@ -272,11 +269,11 @@ test "with spares, patience frees some invented pilots, and silence holds others
   expect scenarios.count(scenario => ends_at_silent_pilot(scenario)) >= 3
 }
 
-fn last_ring(scenario: Scenario) -> Int { rollout.run(scenario).timeline[239].ring }
+fn last_ring(scenario: Scenario) -> Int { end_of(rollout.run(scenario)).ring }
 
 fn ends_at_silent_pilot(scenario: Scenario) -> Bool {
   outcome = rollout.run(scenario)
-  end = outcome.timeline[239]
+  end = end_of(outcome)
   scenario.policy.team.pilots.get(end.ring) is some(pilot)
     and pilot.patience_hours > 0
     and not end.is_halted

@@ -44,6 +44,12 @@ pub fn scenario_for(seed: Int, has_limit: Bool, rolls_back: Bool = false) -> Sce
   scenario
 }
 
+// The test that calls this runs four times: with and without a limit, and with and without rolling
+// back.
+pub fn each_scenario_for(seed: Int) -> Scenario {
+  scenario_for(seed, has_limit: each(false, true), rolls_back: each(false, true))
+}
+
 // Makes some of a scenario's laptops spares that never wake, and gives most of its pilots a
 // patience.
 pub fn with_spares(take scenario: Scenario) -> Scenario {
