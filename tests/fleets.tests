@@ -64,6 +64,8 @@ pub fn at_home(groups: [Group], take pilots: List<Ring> = []) -> Scenario {
 
 fn group_name(group: Int) -> Text { "group {group}" }
 
+pub const pilot_of_twenty = Ring { laptops: 20, min_hours: 0, healthy_percent: 90 }
+
 // One pilot has all of the laptops.
 pub fn one_pilot(groups: [Group], patience_hours: Int, healthy_percent: Int = 90) -> Scenario {
   laptops = groups.sum(cohorts => cohorts.sum(cohort => cohort.0))

@@ -20,6 +20,17 @@ test "three laptops take turns at the odd megabyte" {
   expect held_after(2, busy_office([3])) == [100, 100, 100]
 }
 
+test "with sharing, the odd megabytes are of what the leader leaves" {
+  var scenario = in_one_office(at_home([[(4, :busy)]]), shares_downloads: true)
+  scenario.fleet.offices[0].uplink_mb_per_hour = 105
+  scenario.fleet.offices[0].neighbor_mb_per_hour = 10
+  expect held_after(0, scenario) == [100, 12, 12, 11]
+  expect held_after(1, scenario) == [100, 57, 57, 56]
+  expect held_after(2, scenario) == [100, 100, 100, 100]
+  totals = rollout.run(scenario).timeline[2]
+  expect (totals.server_mb, totals.neighbor_mb) == (310, 90)
+}
+
 test "laptops that outnumber the uplink's megabytes all get their share" {
   expect held_after(99, busy_office([100, 100])) == List.filled(200, 50)
 }

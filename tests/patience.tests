@@ -147,6 +147,13 @@ test "half of a pilot may be left out, but if more are silent then none is" {
   expect passed_at(one_pilot([[(5, :busy), (spares, :spare)]], 24, healthy_percent)) == hour
 }
 
+test "a first report can bring the silent within half" {
+  (healthy_percent, hour) = each((80, 23), (90, 25))
+  scenario = one_pilot([[(5, :busy), (5, :spare), (1, :monday_night)]], 12, healthy_percent)
+  expect sent_by(rollout.run(scenario), 10) == [(:installed, 23), (:healthy, 25)]
+  expect passed_at(scenario) == hour
+}
+
 test "each hardware group that's judged has the same limit" {
   (spares, judges_each_group, hour) =
     each<(Int, Bool, Int?)>((2, false, 4), (2, true, none), (1, true, 24))

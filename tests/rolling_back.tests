@@ -1,6 +1,6 @@
 // A policy that rolls back takes the update off each laptop that hears the halt.
 
-import ./fleets { Schedule, at_home, fault_in, in_one_office, sent_by }
+import ./fleets { Schedule, at_home, fault_in, in_one_office, passed_at, pilot_of_twenty, sent_by }
 import /model/outcome { History, Known, Outcome }
 import /model/reports { Status }
 import /model/scenario { HourRange, Scenario }
@@ -120,6 +120,34 @@ test "a laptop that's cut off keeps what it had of the package, and needs a tech
   end = outcome.timeline[47]
   left = 100 - end.truth.rolled_back
   expect (end.truth.still_failed, end.truth.cut_off, end.known.healthy) == (left, left, left)
+}
+
+// The next two show weaknesses of a policy, which README.md warns of.
+test "lapses alone bring no halt, and so roll nothing back" {
+  var scenario = at_home([[(1000, :busy)]], [pilot_of_twenty])
+  scenario.update.fault = fault_in(group: 0, hours: 20, silence_chance: 1.0)
+  scenario.update.rollback_mb = 0
+  scenario.policy.team.healthy_for_hours = 6
+  scenario.policy.rolls_back = true
+  outcome = rollout.run(scenario)
+  expect passed_at(scenario) == 4 and outcome.halted_at is none
+  end = outcome.timeline[71]
+  expect (end.truth.failed, end.truth.cut_off, end.truth.rolled_back) == (1000, 1000, 0)
+  expect end.known == Known { offered: 1000, installed: 1000, lapsed: 1000 }
+}
+
+test "a rollback hides the failures that hadn't been reported" {
+  var scenario = at_home([[(1000, :busy)]], [pilot_of_twenty])
+  scenario.update.fault = fault_in(group: 0, hours: 12)
+  scenario.update.rollback_mb = 300
+  scenario.policy.devices.check_in_hours = 6
+  scenario.policy.rolls_back = true
+  outcome = rollout.run(scenario)
+  expect passed_at(scenario) == 6 and outcome.halted_at == 18
+  expect outcome.reports.count(report => report.status == :faulty) == 20
+  end = outcome.timeline[71]
+  expect (end.truth.failed, end.truth.rolled_back) == (1000, 1000)
+  expect end.known == Known { offered: 1000, installed: 1000, rolled_back: 1000 }
 }
 
 fn totals(outcome: Outcome) -> (Int, Int) {

@@ -1,6 +1,6 @@
 // A ring opens only in an hour in which every pilot before it meets its own share.
 
-import ./fleets { at_home, fault_in, passes, sent_by, with_odd_one }
+import ./fleets { at_home, fault_in, passes, pilot_of_twenty, sent_by, with_odd_one }
 import /model/outcome { Known }
 import /model/scenario { Ring, Scenario }
 import /rollout
@@ -49,4 +49,26 @@ test "an earlier pilot is still judged in each hardware group" {
   outcome = rollout.run(scenario)
   expect sent_by(outcome, 99).last() == (:faulty, 7) and outcome.halted_at is none
   expect passes(scenario) == [4, second_hour]
+}
+
+test "the first of three pilots still has to meet its share when the third does" {
+  pilots = [2, 10, 10].map(laptops => Ring { laptops, min_hours: 0, healthy_percent: 100 })
+  var scenario = at_home([[(99, :busy)], [(1, :busy)]], pilots)
+  scenario.policy.picking = :evenly_by_hardware
+  expect passes(scenario) == [4, 9, 14]
+
+  scenario.update.fault = fault_in(group: 1, hours: 10)
+  outcome = rollout.run(scenario)
+  expect sent_by(outcome, 99).last() == (:faulty, 12)
+  expect passes(scenario) == [4, 9, none]
+  expect outcome.halted_at is none and outcome.timeline[71].truth.installed == 22
+}
+
+test "with no soak, a laptop's first report is a healthy one, and counts toward the share" {
+  var scenario = at_home([[(100, :busy)]], [pilot_of_twenty])
+  scenario.policy.devices.soak_hours = 0
+  outcome = rollout.run(scenario)
+  expect passes(scenario) == [2]
+  expect outcome.reports.size == 100 and outcome.reports.all(report => report.status == :healthy)
+  expect outcome.timeline[71].known == Known { offered: 100, installed: 100, healthy: 100 }
 }
