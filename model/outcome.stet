@@ -1,8 +1,9 @@
 // What a run gives back: the truth, beside what the team knew.
 
 import ./laptop { Laptop }
+import ./member { Member, Seat }
 import ./reports { Report, Status }
-import ./team { Member, Seat, Team }
+import ./team { Team }
 
 // How many laptops are really in each state.
 pub data Truth {
@@ -142,7 +143,7 @@ pub fn snapshot(laptops: [Laptop], team: Team, neighbor_mb: Int) -> Snapshot {
   }
 
   for member in team.members {
-    if member.ring <= team.ring { known.add(member.status) }
+    if member.seat.ring <= team.ring { known.add(member.status) }
   }
 
   is_halted = team.halted_at is not none
@@ -190,8 +191,8 @@ fn Known.add(edit self, status: Status) {
 pub fn history(laptop: Laptop, member: Member) -> History {
   updater = laptop.updater
   History {
-    group: member.group,
-    ring: member.ring,
+    group: member.seat.group,
+    ring: member.seat.ring,
     is_at_risk: laptop.health.fate != :sound,
     offer_heard_at: updater.offer_heard_at,
     halt_heard_at: updater.halt_heard_at,

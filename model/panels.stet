@@ -1,7 +1,7 @@
 // A panel is the laptops of one hardware group in one ring. Only those that have laptops are
 // listed, since a table of every ring and every group could be far larger than the fleet.
 
-import ./team { Seat }
+import ./member { Seat }
 
 pub type Panels {
   // The seat that each panel's laptops have.

@@ -1,10 +1,11 @@
 // The team's decisions over a whole run, worked out from nothing but its list of laptops and its
 // reports. Only claims use this.
 
+import ./member { Member, Seat }
 import ./outcome { Snapshot, is_heard_from, is_known_faulty, is_recently_healthy, ring_before }
 import ./reports { Report }
 import ./scenario { TeamRules }
-import ./team { Member, Seat }
+import ./team
 import ./validation
 
 // Where a rollout stands between one hour and the next. `opened_at` has the hour in which each ring
@@ -39,8 +40,7 @@ pub spec fn standing_after(hours: Int, brief: Brief, reports: [Report]) -> Stand
 pub spec fn records(brief: Brief, reports: [Report], now: Int) -> [Member] {
   seats = brief.seats
   range_list(0, seats.size).map(id => Member {
-    group: seats[id].group,
-    ring: seats[id].ring,
+    seat: seats[id],
     status: team.status_at(reports, id, brief.rules, now),
     healthy_sent_at: team.last_healthy_at(reports, id),
   })
@@ -133,8 +133,11 @@ pub proof fn decisions_have_evidence(hours: Int, brief: Brief, reports: [Report]
     }
 
     if team.has_passed(members, brief.group_count, brief.rules, before.opened_at, hours - 1) {
-      prove any member in members { member.ring == before.ring }
-      prove any member in members { member.ring == before.ring and member.status == :healthy }
+      prove any member in members { member.seat.ring == before.ring }
+      prove any member in members {
+        member.seat.ring == before.ring and member.status == :healthy
+      }
+
       prove any report in arrived {
         report.status == :healthy and brief.seats.get(report.laptop)?.ring == before.ring
       }

@@ -1,22 +1,11 @@
 // The device team. It has a list of its laptops and the reports that have reached it, and it can't
 // see a laptop, the fault or the post.
 
+import ./member { Member, Seat }
 import ./panels { Panels }
 import ./reports { Report, Status }
 import ./scenario { Ring, TeamRules }
 import ./updater { Order }
-
-// A laptop's place in the rollout. `group` is the position of its hardware group.
-pub data Seat { group: Size, ring: Int }
-
-// The team's record of one laptop.
-pub data Member {
-  group: Size,
-  ring: Int,
-  status: Status = :silent,
-  // When it sent the newest of its healthy reports that have arrived.
-  healthy_sent_at: Int? = none,
-}
 
 pub type Team {
   pub readonly members: List<Member>,
@@ -65,18 +54,16 @@ pub fn Team.new(seats: [Seat], group_count: Size) -> Team {
   require seats.all(seat => seat.group < group_count)
   claim result.seats() == seats
 
-  members = seats.map(seat => Member { group: seat.group, ring: seat.ring })
+  members = seats.map(seat => Member { seat })
   Team { members, group_count, panels: Panels.new(seats) }
 }
 
-pub spec fn Team.seats(self) -> [Seat] {
-  @members.map(member => Seat { group: member.group, ring: member.ring })
-}
+pub spec fn Team.seats(self) -> [Seat] { @members.map(member => member.seat) }
 
 pub fn Team.order_for(self, laptop: Int) -> Order {
   if @halted_at is not none {
     :halt
-  } else if @members[laptop].ring <= @ring {
+  } else if @members[laptop].seat.ring <= @ring {
     :update
   } else {
     :wait
@@ -90,24 +77,8 @@ pub fn Team.receive(edit self, report: Report, now: Int) {
     member.status != :lapsed or member == (old @members)[laptop]
   }
 
-  edit member = @members[report.laptop]
-  member.status = after_hearing(member.status, report.status)
-  if report.status == :healthy {
-    member.healthy_sent_at = max(report.sent_at, member.healthy_sent_at else report.sent_at)
-  }
-
+  @members[report.laptop].hear(report)
   @inbox.push(report)
-}
-
-// A report that was overtaken is older news than the one that overtook it.
-table after_hearing(known: Status, news: Status) -> Status {
-  :rolled_back | _            => :rolled_back
-  _            | :rolled_back => :rolled_back
-  :faulty      | _            => :faulty
-  _            | :faulty      => :faulty
-  _            | :healthy     => :healthy
-  :silent      | :installed   => :installed
-  else                        => known
 }
 
 // Call this in each hour, once its reports have been received, since one may be old on arrival.
@@ -116,13 +87,7 @@ pub fn Team.lapse_old_news(edit self, rules: TeamRules, now: Int) {
   claim @is_current(rules, now) and @inbox == old @inbox
 
   if rules.healthy_for_hours == 0 { return }
-  for edit member in @members {
-    if member.status == :healthy
-        and member.healthy_sent_at is some(sent_at)
-        and now - sent_at > rules.healthy_for_hours {
-      member.status = :lapsed
-    }
-  }
+  for edit member in @members { member.lapse_if_older_than(rules.healthy_for_hours, now) }
 }
 
 // Halts, widens by one ring or waits.
@@ -143,9 +108,9 @@ pub fn Team.decide(edit self, rules: TeamRules, now: Int) {
   // Silence never counts as success: a ring isn't left unless one of its own laptops has spoken up.
   claim if @ring != old @ring
       and rules.pilots.all(pilot => pilot.healthy_percent >= 1)
-      and @members.any(member => member.ring == old @ring) {
+      and @members.any(member => member.seat.ring == old @ring) {
     any report in @inbox {
-      report.status == :healthy and @members[report.laptop].ring == old @ring
+      report.status == :healthy and @members[report.laptop].seat.ring == old @ring
     }
   }
 
@@ -193,7 +158,7 @@ fn weigh_groups(members: [Member], group_count: Size) -> List<Verdicts> {
   claim every group in 0..group_count { weighs(result[group], members, group) }
 
   var groups = List.filled(group_count, Verdicts {})
-  for member in members { groups[member.group].add(member.status) }
+  for member in members { groups[member.seat.group].add(member.status) }
 
   groups
 }
@@ -228,7 +193,7 @@ fn Team.every_pilot_clears(self, rules: TeamRules, now: Int) -> Bool {
     invariant tallies.size == @ring + 1
       and every ring, tally in tallies { counts(tally, @members[..at], ring, none) }
 
-    if member.ring <= @ring { tallies[member.ring].add(member.status) }
+    if member.seat.ring <= @ring { tallies[member.seat.ring].add(member.status) }
   }
 
   for ring, tally in tallies {
@@ -409,7 +374,8 @@ proof fn empty_groups_hold_nothing(
   hours_open: Int,
 ) {
   require every member in members {
-    member.ring != ring or has_enough_healthy(members, ring, pilot, hours_open, member.group)
+    member.seat.ring != ring
+      or has_enough_healthy(members, ring, pilot, hours_open, member.seat.group)
   }
 
   claim each_group_has_enough(members, group_count, ring, pilot, hours_open)
@@ -430,9 +396,8 @@ pub spec fn has_enough_healthy(
 }
 
 spec fn lists_everyone(panels: Panels, members: [Member]) -> Bool {
-  panels.of_laptop.size == members.size and every id, member in members {
-    panels.seats.get(panels.of_laptop[id]) == Seat { group: member.group, ring: member.ring }
-  }
+  panels.of_laptop.size == members.size
+    and every id, member in members { panels.seats.get(panels.of_laptop[id]) == member.seat }
 }
 
 spec fn weighs(verdicts: Verdicts, members: [Member], group: Int?) -> Bool {
@@ -447,21 +412,23 @@ spec fn counts(tally: Tally, members: [Member], ring: Int, group: Int?) -> Bool 
 }
 
 pub spec fn ring_size(members: [Member], ring: Int, group: Int?) -> Int {
-  members.count(member => is_in(member, group) and member.ring == ring)
+  members.count(member => is_in(member, group) and member.seat.ring == ring)
 }
 
 pub spec fn ring_healthy(members: [Member], ring: Int, group: Int?) -> Int {
   members.count(
-    member => is_in(member, group) and member.ring == ring and member.status == :healthy
+    member => is_in(member, group) and member.seat.ring == ring and member.status == :healthy
   )
 }
 
 pub spec fn ring_heard_from(members: [Member], ring: Int, group: Int?) -> Int {
-  members.count(member => is_in(member, group) and member.ring == ring and member.status != :silent)
+  members.count(
+    member => is_in(member, group) and member.seat.ring == ring and member.status != :silent
+  )
 }
 
 spec fn reporting(members: [Member], status: Status, group: Int?) -> Int {
   members.count(member => is_in(member, group) and member.status == status)
 }
 
-spec fn is_in(member: Member, group: Int?) -> Bool { group is none or group == member.group }
+spec fn is_in(member: Member, group: Int?) -> Bool { group is none or group == member.seat.group }

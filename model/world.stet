@@ -4,13 +4,14 @@ import random
 import ./enrollment
 import ./health { Fate }
 import ./laptop { Laptop }
+import ./member { Seat }
 import ./network { Peer }
 import ./outcome { Outcome, Snapshot, ring_before, seats_of }
 import ./policy { Brief, Standing }
 import ./reports { Post, Report, Status }
 import ./routine { Routine }
 import ./scenario { Fault, Fleet, HourRange, Scenario }
-import ./team { Seat, Team }
+import ./team { Team }
 import ./updater { Updater }
 import ./validation
 
@@ -379,7 +380,7 @@ spec fn obeys_halt(was: Laptop, laptop: Laptop, halted_at: Int?, now: Int) -> Bo
 spec fn World.offers_were_open(self, end: Int) -> Bool {
   @team.members.size == @laptops.size and every id, laptop in @laptops {
     if laptop.updater.offer_heard_at is some(heard) {
-      heard < end and @team.members[id].ring <= ring_before(@timeline, heard)
+      heard < end and @team.members[id].seat.ring <= ring_before(@timeline, heard)
     }
   }
 }
