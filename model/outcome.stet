@@ -143,12 +143,12 @@ pub fn snapshot(laptops: [Laptop], team: Team, neighbor_mb: Int) -> Snapshot {
   }
 
   for member in team.members {
-    if member.seat.ring <= team.ring { known.add(member.status) }
+    if member.seat.ring <= team.ring() { known.add(member.status) }
   }
 
   is_halted = team.halted_at is not none
   Snapshot {
-    ring: team.ring,
+    ring: team.ring(),
     is_halted,
     truth,
     known,

@@ -10,7 +10,9 @@ import ./validation
 
 // Where a rollout stands between one hour and the next. `opened_at` has the hour in which each ring
 // opened, up to the newest.
-pub spec data Standing { ring: Int, opened_at: List<Int>, halted_at: Int? }
+pub spec data Standing { opened_at: List<Int>, halted_at: Int? }
+
+pub spec fn Standing.ring(self) -> Int { @opened_at.size - 1 }
 
 // All that the team knows before any report comes.
 pub spec data Brief { seats: List<Seat>, group_count: Int, rules: TeamRules }
@@ -18,9 +20,9 @@ pub spec data Brief { seats: List<Seat>, group_count: Int, rules: TeamRules }
 // Where the policy leaves a rollout after its first `hours` hours. Each decision is made from the
 // reports that had arrived by then.
 pub spec fn standing_after(hours: Int, brief: Brief, reports: [Report]) -> Standing {
-  claim result.ring >= 0 and result.opened_at.size == result.ring + 1
+  claim result.opened_at.size >= 1
 
-  if hours <= 0 { return Standing { ring: 0, opened_at: [0], halted_at: none } }
+  if hours <= 0 { return Standing { opened_at: [0], halted_at: none } }
 
   now = hours - 1
   before = standing_after(now, brief, reports)
@@ -30,7 +32,7 @@ pub spec fn standing_after(hours: Int, brief: Brief, reports: [Report]) -> Stand
   } else if team.calls_for_halt(members, brief.group_count, brief.rules) {
     Standing { ..before, halted_at: now }
   } else if team.has_passed(members, brief.group_count, brief.rules, before.opened_at, now) {
-    Standing { ..before, ring: before.ring + 1, opened_at: before.opened_at + [now] }
+    Standing { ..before, opened_at: before.opened_at + [now] }
   } else {
     before
   }
@@ -49,7 +51,7 @@ pub spec fn records(brief: Brief, reports: [Report], now: Int) -> [Member] {
 pub spec fn was_followed(timeline: [Snapshot], brief: Brief, reports: [Report]) -> Bool {
   every hour, snapshot in timeline {
     standing = standing_after(hour + 1, brief, reports)
-    snapshot.ring == standing.ring and snapshot.is_halted == (standing.halted_at is not none)
+    snapshot.ring == standing.ring() and snapshot.is_halted == (standing.halted_at is not none)
   }
 }
 
@@ -88,8 +90,8 @@ proof fn opened_at_is_right(ring: Int, hour: Int, hours: Int, brief: Brief, repo
   require 0 <= ring and hour < hours
   decreases max(hours, 0)
 
-  claim (ring <= standing.ring and standing.opened_at[ring] <= hour)
-    == (hour >= 0 and ring <= standing_after(hour + 1, brief, reports).ring)
+  claim (ring <= standing.ring() and standing.opened_at[ring] <= hour)
+    == (hour >= 0 and ring <= standing_after(hour + 1, brief, reports).ring())
 
   if hours > 0 {
     opened_at_is_right(ring, min(hour, hours - 2), hours - 1, brief, reports)
@@ -106,7 +108,7 @@ pub spec fn Brief.needs_evidence(self) -> Bool {
 // Each ring that has been left has a healthy report of its own, and a halt has a fault report.
 pub spec fn has_evidence(hours: Int, brief: Brief, reports: [Report]) -> Bool {
   standing = standing_after(hours, brief, reports)
-  (every ring in 0..standing.ring {
+  (every ring in 0..standing.ring() {
     any report in reports {
       report.status == :healthy
         and report.arrives_at < hours
@@ -133,13 +135,13 @@ pub proof fn decisions_have_evidence(hours: Int, brief: Brief, reports: [Report]
     }
 
     if team.has_passed(members, brief.group_count, brief.rules, before.opened_at, hours - 1) {
-      prove any member in members { member.seat.ring == before.ring }
+      prove any member in members { member.seat.ring == before.ring() }
       prove any member in members {
-        member.seat.ring == before.ring and member.status == :healthy
+        member.seat.ring == before.ring() and member.status == :healthy
       }
 
       prove any report in arrived {
-        report.status == :healthy and brief.seats.get(report.laptop)?.ring == before.ring
+        report.status == :healthy and brief.seats.get(report.laptop)?.ring == before.ring()
       }
     }
   }
@@ -149,7 +151,7 @@ pub proof fn decisions_have_evidence(hours: Int, brief: Brief, reports: [Report]
 spec fn is_out_of_patience(ring: Int, hour: Int, brief: Brief, reports: [Report]) -> Bool {
   brief.rules.pilots.get(ring) is some(pilot)
     and 0 < pilot.patience_hours <= hour
-    and standing_after(hour - pilot.patience_hours + 1, brief, reports).ring >= ring
+    and standing_after(hour - pilot.patience_hours + 1, brief, reports).ring() >= ring
 }
 
 // How many of a group's laptops in a pilot the team has to wait for in an hour. A `group` of none
@@ -208,10 +210,10 @@ pub proof fn every_pilot_has_its_share(hour: Int, brief: Brief, reports: [Report
   require hour >= 0 and brief.needs_evidence()
   require every report in reports { report.status is not :silent | :lapsed }
 
-  claim after.ring == before.ring or may_open(after.ring, hour, brief, reports)
+  claim after.ring() == before.ring() or may_open(after.ring(), hour, brief, reports)
 
-  if after.ring == before.ring { return }
-  prove every ring in 0..after.ring { has_every_share(ring, hour, brief, reports) } by {
+  if after.ring() == before.ring() { return }
+  prove every ring in 0..after.ring() { has_every_share(ring, hour, brief, reports) } by {
     group_has_its_share(ring, none, hour, brief, reports)
     if brief.rules.judges_each_group {
       // Each hardware group goes the same way as the whole pilot.
@@ -231,7 +233,7 @@ proof fn group_has_its_share(ring: Int, group: Int?, hour: Int, brief: Brief, re
 
   require hour >= 0 and brief.needs_evidence()
   require every report in reports { report.status is not :silent | :lapsed }
-  require 0 <= ring <= before.ring
+  require 0 <= ring <= before.ring()
   require brief.rules.pilots.get(ring) is some(pilot)
     and team.has_enough_healthy(members, ring, pilot, hour - before.opened_at[ring], group)
 
@@ -304,7 +306,7 @@ pub proof fn old_news_decides_nothing(hour: Int, brief: Brief, reports: [Report]
 
   spec before = standing_after(hour, brief, reports)
   spec after = standing_after(hour + 1, brief, reports)
-  claim after.ring == before.ring or opens_on_recent_news(after.ring, hour, brief, reports)
+  claim after.ring() == before.ring() or opens_on_recent_news(after.ring(), hour, brief, reports)
   claim after.halted_at is not none or goes_on_with_recent_news(hour, brief, reports)
 
   if before.halted_at is not none { return }
@@ -322,10 +324,10 @@ pub proof fn old_news_decides_nothing(hour: Int, brief: Brief, reports: [Report]
   prove members.count(member => member.status == :healthy)
     == ids.count(id => is_recently_healthy(reports, id, hour, limit))
 
-  if after.ring == before.ring { return }
+  if after.ring() == before.ring() { return }
   every_pilot_has_its_share(hour, brief, reports)
   arrived = reports.filter(report => report.arrives_at <= hour)
-  prove every ring in 0..after.ring { passes_on_recent_news(ring, hour, brief, reports) } by {
+  prove every ring in 0..after.ring() { passes_on_recent_news(ring, hour, brief, reports) } by {
     prove has_its_share(ring, none, hour, brief, reports)
     prove ids.count(
       id => sits_in(brief.seats[id], ring, none)

@@ -13,13 +13,11 @@ pub type Team {
   panels: Panels,
   // Every report so far, in the order in which they arrived.
   pub readonly inbox: List<Report> = [],
-  // The newest ring that has been offered the update.
-  pub readonly ring: Size = 0,
   // The hour in which each ring opened, up to the newest.
   pub readonly opened_at: List<Int> = [0],
   pub readonly halted_at: Int? = none,
 }
-  claim @opened_at.size == @ring + 1
+  claim not @opened_at.is_empty()
   claim lists_everyone(@panels, @members)
   claim every seat in @panels.seats { seat.group < @group_count }
   // A laptop is silent on the team's list until a report of its own says otherwise.
@@ -44,10 +42,12 @@ pub type Team {
   }
   // A halt is final, and only a decision halts or widens.
   claim every method {
-    if old @halted_at is not none { @halted_at == old @halted_at and @ring == old @ring }
+    if old @halted_at is not none {
+      @halted_at == old @halted_at and @opened_at == old @opened_at
+    }
   }
   claim every method except [decide] {
-    @halted_at == old @halted_at and @ring == old @ring and @opened_at == old @opened_at
+    @halted_at == old @halted_at and @opened_at == old @opened_at
   }
 
 pub fn Team.new(seats: [Seat], group_count: Size) -> Team {
@@ -60,10 +60,13 @@ pub fn Team.new(seats: [Seat], group_count: Size) -> Team {
 
 pub spec fn Team.seats(self) -> [Seat] { @members.map(member => member.seat) }
 
+// The newest ring that has been offered the update.
+pub fn Team.ring(self) -> Int { @opened_at.size - 1 }
+
 pub fn Team.order_for(self, laptop: Int) -> Order {
   if @halted_at is not none {
     :halt
-  } else if @members[laptop].seat.ring <= @ring {
+  } else if @members[laptop].seat.ring <= @ring() {
     :update
   } else {
     :wait
@@ -101,16 +104,15 @@ pub fn Team.decide(edit self, rules: TeamRules, now: Int) {
     @halted_at == if halts { some(now) } else { none }
   }
 
-  claim @ring == old @ring + if widens { 1 } else { 0 }
   claim @opened_at == if widens { old @opened_at + [now] } else { old @opened_at }
   claim @members == old @members and @inbox == old @inbox
 
   // Silence never counts as success: a ring isn't left unless one of its own laptops has spoken up.
-  claim if @ring != old @ring
+  claim if @ring() != (old self).ring()
       and rules.pilots.all(pilot => pilot.healthy_percent >= 1)
-      and @members.any(member => member.seat.ring == old @ring) {
+      and @members.any(member => member.seat.ring == (old self).ring()) {
     any report in @inbox {
-      report.status == :healthy and @members[report.laptop].seat.ring == old @ring
+      report.status == :healthy and @members[report.laptop].seat.ring == (old self).ring()
     }
   }
 
@@ -122,11 +124,10 @@ pub fn Team.decide(edit self, rules: TeamRules, now: Int) {
     return
   }
 
-  newest = rules.pilots.get(@ring) else return
-  if now - @opened_at[@ring] < newest.min_hours { return }
+  newest = rules.pilots.get(@ring()) else return
+  if now - @opened_at[@ring()] < newest.min_hours { return }
   if @every_pilot_clears(rules, now)
       and (not rules.judges_each_group or @every_panel_clears(rules, now)) {
-    @ring += 1
     @opened_at.push(now)
   }
 }
@@ -183,17 +184,17 @@ fn Tally.clears(self, pilot: Ring, hours_open: Int) -> Bool {
 
 // Whether each pilot that has opened has its share of healthy laptops.
 fn Team.every_pilot_clears(self, rules: TeamRules, now: Int) -> Bool {
-  proved require @ring < rules.pilots.size
+  proved require @ring() < rules.pilots.size
   claim result == every ring, opened in @opened_at {
     has_enough_healthy(@members, ring, rules.pilots[ring], now - opened, none)
   }
 
-  var tallies = List.filled(@ring + 1, Tally {})
+  var tallies = List.filled(@opened_at.size, Tally {})
   for at, member in @members {
-    invariant tallies.size == @ring + 1
+    invariant tallies.size == @opened_at.size
       and every ring, tally in tallies { counts(tally, @members[..at], ring, none) }
 
-    if member.seat.ring <= @ring { tallies[member.seat.ring].add(member.status) }
+    if member.seat.ring <= @ring() { tallies[member.seat.ring].add(member.status) }
   }
 
   for ring, tally in tallies {
@@ -205,7 +206,7 @@ fn Team.every_pilot_clears(self, rules: TeamRules, now: Int) -> Bool {
 
 // The same, for each hardware group in each of those pilots.
 fn Team.every_panel_clears(self, rules: TeamRules, now: Int) -> Bool {
-  proved require @ring < rules.pilots.size
+  proved require @ring() < rules.pilots.size
   claim result == every ring, opened in @opened_at {
     each_group_has_enough(@members, @group_count, ring, rules.pilots[ring], now - opened)
   }
@@ -221,7 +222,7 @@ fn Team.every_panel_clears(self, rules: TeamRules, now: Int) -> Bool {
 
   for panel, seat in @panels.seats {
     invariant every done in @panels.seats[..panel] {
-      done.ring > @ring
+      done.ring > @ring()
         or (done.ring >= 0
           and has_enough_healthy(
             @members,
@@ -232,7 +233,7 @@ fn Team.every_panel_clears(self, rules: TeamRules, now: Int) -> Bool {
           ))
     }
 
-    if seat.ring > @ring { continue }
+    if seat.ring > @ring() { continue }
     pilot = rules.pilots[seat.ring]
     hours_open = now - @opened_at[seat.ring]
     if not tallies[panel].clears(pilot, hours_open) {

@@ -23,24 +23,24 @@ test "neither silence nor news of an installation widens, however long it lasts"
   team.decide(policy(1), 1_000_000)
   team.hear_from([0, 1, 2, 3], :installed)
   team.decide(policy(1), 2_000_000)
-  expect team.ring == 0 and team.order_for(3) == :update and team.order_for(4) == :wait
+  expect team.ring() == 0 and team.order_for(3) == :update and team.order_for(4) == :wait
 }
 
 test "a ring passes with its share of healthy laptops, and each laptop counts once" {
   var team = new_team()
   team.hear_from([0, 1, 1, 1], :healthy)
   team.decide(policy(), 5)
-  expect team.ring == 0
+  expect team.ring() == 0
   team.hear_from([2], :healthy)
   team.decide(policy(), 6)
-  expect team.ring == 1 and team.order_for(7) == :update and team.order_for(8) == :wait
+  expect team.ring() == 1 and team.order_for(7) == :update and team.order_for(8) == :wait
 }
 
 test "an earlier ring's good news doesn't make up for the newest ring's silence" {
   var team = new_team()
   team.hear_from([0, 1, 2, 3], :healthy)
   for now in 0..10 { team.decide(policy(25), now) }
-  expect team.ring == 1
+  expect team.ring() == 1
 }
 
 test "each ring lasts its least time, and nothing follows the last" {
@@ -48,7 +48,7 @@ test "each ring lasts its least time, and nothing follows the last" {
   team.hear_from(List.filled_by(12, laptop => laptop), :healthy)
   for now in 0..8 {
     team.decide(policy(min_hours: 2), now)
-    rings.push(team.ring)
+    rings.push(team.ring())
   }
 
   expect rings == [0, 0, 1, 1, 2, 2, 2, 2]
@@ -60,7 +60,7 @@ test "a halt wins over widening, even if old good news arrives after the faults"
   team.hear_from([0, 1, 2, 3], :healthy)
   team.decide(policy(50), 7)
   team.decide(policy(50), 8)
-  expect team.halted_at == 7 and team.ring == 0
+  expect team.halted_at == 7 and team.ring() == 0
   expect team.order_for(0) == :halt and team.order_for(11) == :halt
 }
 
@@ -80,7 +80,7 @@ test "when each group is judged, a rare one's silence holds the ring and its fau
   var team = new_team()
   team.hear_from([0, 1, 2], :healthy)
   team.decide(rules, 0)
-  expect (team.ring == 0) == judges_each_group
+  expect (team.ring() == 0) == judges_each_group
   team.hear_from([3], :faulty)
   team.decide(rules, 1)
   expect (team.halted_at == 1) == judges_each_group
@@ -150,7 +150,7 @@ test "laptops that have rolled back count only as installed, and the halt stands
   team.decide(policy(25), 7)
   team.hear_from([0, 1, 2], :rolled_back)
   team.decide(policy(25), 8)
-  expect team.halted_at == 7 and team.ring == 0
+  expect team.halted_at == 7 and team.ring() == 0
   expect outcome.snapshot([], team, 0).known
     == Known { offered: 4, installed: 4, healthy: 1, rolled_back: 3 }
 }
@@ -172,7 +172,7 @@ test "a lapsed laptop is still one of its ring and its group, but isn't healthy 
   var team = team_with_old_news([0, 1, 2])
   team.lapse_old_news(rules, 25)
   team.decide(rules, 25)
-  expect team.ring == ring
+  expect team.ring() == ring
 }
 
 test "a lapsed laptop stops diluting its own group's faults" {

@@ -294,7 +294,7 @@ pub fn World.outcome(self) -> Outcome {
     prove every hour in 0..@now {
       before = policy.standing_after(hour, @brief(), @team.inbox)
       after = policy.standing_after(hour + 1, @brief(), @team.inbox)
-      after.ring == before.ring or policy.may_open(after.ring, hour, @brief(), @team.inbox)
+      after.ring() == before.ring() or policy.may_open(after.ring(), hour, @brief(), @team.inbox)
     } by {
       policy.every_pilot_has_its_share(hour, @brief(), @team.inbox)
     }
@@ -311,8 +311,8 @@ pub fn World.outcome(self) -> Outcome {
     prove every hour in 0..@now {
       before = policy.standing_after(hour, @brief(), @team.inbox)
       after = policy.standing_after(hour + 1, @brief(), @team.inbox)
-      (after.ring == before.ring
-          or policy.opens_on_recent_news(after.ring, hour, @brief(), @team.inbox))
+      (after.ring() == before.ring()
+          or policy.opens_on_recent_news(after.ring(), hour, @brief(), @team.inbox))
         and (after.halted_at is not none
           or policy.goes_on_with_recent_news(hour, @brief(), @team.inbox))
     } by {
@@ -335,7 +335,7 @@ pub spec fn World.keeps_rules(self) -> Bool {
     and @team.group_count == @scenario.fleet.hardware.size
     and @brief().needs_evidence()
     and @offers_were_open(@now)
-    and @team.ring == ring_before(@timeline, @now)
+    and @team.ring() == ring_before(@timeline, @now)
     and @team.is_current(@scenario.policy.team, @now - 1)
     and @team_follows_policy(@now)
     and policy.was_followed(@timeline, @brief(), @team.inbox)
@@ -391,7 +391,7 @@ spec fn World.brief(self) -> Brief {
 
 spec fn World.team_follows_policy(self, hours: Int) -> Bool {
   policy.standing_after(hours, @brief(), @team.inbox)
-    == Standing { ring: @team.ring, opened_at: @team.opened_at, halted_at: @team.halted_at }
+    == Standing { opened_at: @team.opened_at, halted_at: @team.halted_at }
 }
 
 // The team has the reports that arrived before `end`, and the post has all the others that were
