@@ -1,8 +1,9 @@
 // Rolls an update across invented laptops, and shows how far a hidden fault spreads before enough
 // reports come back.
 
-import ./model/outcome { Outcome, reported_rollbacks, ring_before, seats_of }
+import ./model/outcome { Outcome }
 import ./model/policy { Brief }
+import ./model/promises { reported_rollbacks, ring_before, seats_of }
 import ./model/scenario { Scenario }
 import ./model/team
 import ./model/validation { Problem }
@@ -111,7 +112,7 @@ export fn run(scenario: Scenario) -> Outcome fails Problem uses nothing {
       rules: scenario.policy.team,
     }
 
-    policy.was_followed(result.timeline, brief, result.reports)
+    promises.was_followed(result.timeline, brief, result.reports)
       and result.halted_at == policy.standing_after(scenario.hours, brief, result.reports).halted_at
   }
 
@@ -119,7 +120,7 @@ export fn run(scenario: Scenario) -> Outcome fails Problem uses nothing {
   // its own laptops by then.
   claim if succeeds {
     every hour, snapshot in result.timeline {
-      every ring in 0..snapshot.ring { result.has_good_news_of(ring, hour) }
+      every ring in 0..snapshot.ring { promises.has_good_news_of(result, ring, hour) }
     }
   }
 
@@ -134,7 +135,7 @@ export fn run(scenario: Scenario) -> Outcome fails Problem uses nothing {
       rules: scenario.policy.team,
     }
 
-    policy.waits_for_all_it_must(result.timeline, brief, result.reports)
+    promises.waits_for_all_it_must(result.timeline, brief, result.reports)
   }
 
   // With a limit, no ring opens and no halt is held off on the word of a report that's older.
@@ -145,7 +146,7 @@ export fn run(scenario: Scenario) -> Outcome fails Problem uses nothing {
       rules: scenario.policy.team,
     }
 
-    policy.ignores_old_news(result.timeline, brief, result.reports)
+    promises.ignores_old_news(result.timeline, brief, result.reports)
   }
 
   // There's no halt before a fault report has arrived.

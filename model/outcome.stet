@@ -1,7 +1,7 @@
 // What a run gives back: the truth, beside what the team knew.
 
 import ./laptop { Laptop }
-import ./member { Member, Seat }
+import ./member { Member }
 import ./reports { Report, Status }
 import ./team { Team }
 
@@ -79,58 +79,6 @@ pub data Outcome {
   laptops: List<History>,
   // Those that reached the team, in the order in which they did.
   reports: List<Report>,
-}
-
-pub spec fn seats_of(laptops: [History]) -> [Seat] {
-  laptops.map(laptop => Seat { group: laptop.group, ring: laptop.ring })
-}
-
-// Whether a healthy report from one of a ring's own laptops had arrived by an hour.
-pub spec fn Outcome.has_good_news_of(self, ring: Int, hour: Int) -> Bool {
-  any report in @reports {
-    report.status == :healthy
-      and report.arrives_at <= hour
-      and @laptops.get(report.laptop)?.ring == ring
-  }
-}
-
-// Whether any report of a laptop's own had arrived by an hour.
-pub spec fn is_heard_from(reports: [Report], laptop: Int, hour: Int) -> Bool {
-  any report in reports { report.laptop == laptop and report.arrives_at <= hour }
-}
-
-// Whether a laptop's fault report had arrived by an hour.
-pub spec fn is_known_faulty(reports: [Report], laptop: Int, hour: Int) -> Bool {
-  any report in reports {
-    report.laptop == laptop and report.status == :faulty and report.arrives_at <= hour
-  }
-}
-
-// Whether all that had arrived from a laptop by an hour was good, and some of it was a healthy
-// report sent no more than `limit` hours before.
-pub spec fn is_recently_healthy(reports: [Report], laptop: Int, hour: Int, limit: Int) -> Bool {
-  not is_known_faulty(reports, laptop, hour) and any report in reports {
-    report.laptop == laptop
-      and report.status == :healthy
-      and report.arrives_at <= hour
-      and hour - report.sent_at <= limit
-  }
-}
-
-// How many laptops had a report of their own rollback arrive by an hour.
-pub spec fn reported_rollbacks(reports: [Report], laptops: Int, hour: Int) -> Int {
-  range_list(0, laptops).count(id => has_reported_rollback(reports, id, hour))
-}
-
-pub spec fn has_reported_rollback(reports: [Report], laptop: Int, hour: Int) -> Bool {
-  any report in reports {
-    report.laptop == laptop and report.status == :rolled_back and report.arrives_at <= hour
-  }
-}
-
-// The newest ring that was open when an hour began.
-pub spec fn ring_before(timeline: [Snapshot], hour: Int) -> Int {
-  timeline.get(hour - 1)?.ring else 0
 }
 
 pub fn snapshot(laptops: [Laptop], team: Team, neighbor_mb: Int) -> Snapshot {

@@ -6,8 +6,9 @@ import ./health { Fate }
 import ./laptop { Laptop }
 import ./member { Seat }
 import ./network { Peer }
-import ./outcome { Outcome, Snapshot, ring_before, seats_of }
+import ./outcome { Outcome, Snapshot }
 import ./policy { Brief, Standing }
+import ./promises { reported_rollbacks, ring_before, seats_of }
 import ./reports { Post, Report, Status }
 import ./routine { Routine }
 import ./scenario { Fault, Fleet, HourRange, Scenario }
@@ -127,10 +128,10 @@ pub fn World.advance(edit self) {
   @run_offices()
   @run_team()
   prove @team.members.count(member => member.status == :rolled_back)
-    == outcome.reported_rollbacks(@team.inbox, @laptops.size, @now)
+    == reported_rollbacks(@team.inbox, @laptops.size, @now)
   prove every hour in 0..@now {
-    outcome.reported_rollbacks(old @team.inbox, @laptops.size, hour)
-      <= outcome.reported_rollbacks(@team.inbox, @laptops.size, hour)
+    reported_rollbacks(old @team.inbox, @laptops.size, hour)
+      <= reported_rollbacks(@team.inbox, @laptops.size, hour)
   }
 
   @timeline.push(outcome.snapshot(@laptops, @team, @neighbor_mb))
@@ -279,29 +280,29 @@ pub fn World.outcome(self) -> Outcome {
 
   claim seats_of(result.laptops) == @team.seats()
   claim every hour, snapshot in result.timeline {
-    every ring in 0..snapshot.ring { result.has_good_news_of(ring, hour) }
+    every ring in 0..snapshot.ring { promises.has_good_news_of(result, ring, hour) }
   } by {
-    policy.decisions_have_evidence(hour + 1, @brief(), @team.inbox)
+    promises.decisions_have_evidence(hour + 1, @brief(), @team.inbox)
   }
 
   claim if result.halted_at is some(halted) {
     any report in result.reports { report.status == :faulty and report.arrives_at <= halted }
   } by {
-    policy.decisions_have_evidence(@now, @brief(), @team.inbox)
+    promises.decisions_have_evidence(@now, @brief(), @team.inbox)
   }
 
-  claim policy.waits_for_all_it_must(result.timeline, @brief(), result.reports) by {
+  claim promises.waits_for_all_it_must(result.timeline, @brief(), result.reports) by {
     prove every hour in 0..@now {
       before = policy.standing_after(hour, @brief(), @team.inbox)
       after = policy.standing_after(hour + 1, @brief(), @team.inbox)
-      after.ring() == before.ring() or policy.may_open(after.ring(), hour, @brief(), @team.inbox)
+      after.ring() == before.ring() or promises.may_open(after.ring(), hour, @brief(), @team.inbox)
     } by {
-      policy.every_pilot_has_its_share(hour, @brief(), @team.inbox)
+      promises.every_pilot_has_its_share(hour, @brief(), @team.inbox)
     }
   }
 
   claim if @scenario.policy.team.healthy_for_hours > 0 {
-    policy.ignores_old_news(result.timeline, @brief(), result.reports)
+    promises.ignores_old_news(result.timeline, @brief(), result.reports)
   } by {
     prove every report in @team.inbox {
       report.status != :rolled_back
@@ -312,12 +313,12 @@ pub fn World.outcome(self) -> Outcome {
       before = policy.standing_after(hour, @brief(), @team.inbox)
       after = policy.standing_after(hour + 1, @brief(), @team.inbox)
       (after.ring() == before.ring()
-          or policy.opens_on_recent_news(after.ring(), hour, @brief(), @team.inbox))
+          or promises.opens_on_recent_news(after.ring(), hour, @brief(), @team.inbox))
         and (after.halted_at is not none
-          or policy.goes_on_with_recent_news(hour, @brief(), @team.inbox))
+          or promises.goes_on_with_recent_news(hour, @brief(), @team.inbox))
     } by {
       policy.halt_is_final(hour, @now, @brief(), @team.inbox)
-      policy.old_news_decides_nothing(hour, @brief(), @team.inbox)
+      promises.old_news_decides_nothing(hour, @brief(), @team.inbox)
     }
   }
 
@@ -338,13 +339,13 @@ pub spec fn World.keeps_rules(self) -> Bool {
     and @team.ring() == ring_before(@timeline, @now)
     and @team.is_current(@scenario.policy.team, @now - 1)
     and @team_follows_policy(@now)
-    and policy.was_followed(@timeline, @brief(), @team.inbox)
+    and promises.was_followed(@timeline, @brief(), @team.inbox)
     and @counted_only_reported_rollbacks()
 }
 
 spec fn World.counted_only_reported_rollbacks(self) -> Bool {
   every hour, snapshot in @timeline {
-    snapshot.known.rolled_back <= outcome.reported_rollbacks(@team.inbox, @laptops.size, hour)
+    snapshot.known.rolled_back <= reported_rollbacks(@team.inbox, @laptops.size, hour)
   }
 }
 
