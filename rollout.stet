@@ -5,7 +5,6 @@ import ./model/outcome { Outcome }
 import ./model/policy { Brief }
 import ./model/promises { reported_rollbacks, ring_before, seats_of }
 import ./model/scenario { Scenario }
-import ./model/team
 import ./model/validation { Problem }
 import ./model/world { World }
 
@@ -85,7 +84,7 @@ export fn run(scenario: Scenario) -> Outcome fails Problem uses nothing {
     every id, laptop in result.laptops {
       laptop.known == :silent or any report in result.reports {
         report.laptop == id
-          and report.status == team.as_reported(laptop.known)
+          and report.status == policy.as_reported(laptop.known)
           and report.arrives_at < scenario.hours
       }
     }
@@ -95,7 +94,7 @@ export fn run(scenario: Scenario) -> Outcome fails Problem uses nothing {
   // status.
   claim if succeeds {
     every id, laptop in result.laptops {
-      laptop.known == team.status_at(result.reports, id, scenario.policy.team, scenario.hours - 1)
+      laptop.known == policy.status_at(result.reports, id, scenario.policy.team, scenario.hours - 1)
     }
   }
 

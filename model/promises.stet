@@ -6,7 +6,6 @@ import ./member { Seat }
 import ./outcome { History, Outcome, Snapshot }
 import ./policy { Brief, records, standing_after }
 import ./reports { Report }
-import ./team
 
 part proofs/promises
 
@@ -83,7 +82,7 @@ spec fn has_its_share(ring: Int, group: Int?, hour: Int, brief: Brief, reports: 
   size = ids.count(id => sits_in(brief.seats[id], ring, group))
   healthy = ids.count(
     id => sits_in(brief.seats[id], ring, group)
-      and team.status_at(arrived, id, brief.rules, hour) == :healthy
+      and policy.status_at(arrived, id, brief.rules, hour) == :healthy
   )
   brief.rules.pilots.get(ring) is some(pilot)
     and healthy * 100 >= pilot.healthy_percent * waited_for(ring, group, hour, brief, reports)

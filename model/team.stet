@@ -3,6 +3,10 @@
 
 import ./member { Member, Seat }
 import ./panels { Panels }
+import ./policy {
+  as_reported, calls_for_halt, each_group_has_enough, has_enough_healthy, has_passed, is_fresh,
+  last_healthy_at, latest_news, reporting, ring_healthy, ring_heard_from, ring_size, status_at,
+}
 import ./reports { Report, Status }
 import ./scenario { Ring, TeamRules }
 import ./updater { Order }
@@ -253,22 +257,6 @@ fn Team.every_panel_clears(self, rules: TeamRules, now: Int) -> Bool {
   true
 }
 
-// The policy, as the claims state it. A `group` of none stands for the whole fleet.
-
-// What the team makes of a laptop in an hour, from the reports that have arrived.
-pub spec fn status_at(reports: [Report], laptop: Int, rules: TeamRules, now: Int) -> Status {
-  news = latest_news(reports, laptop)
-  counts = any report in reports {
-    report.laptop == laptop and report.status == :healthy and is_fresh(report.sent_at, rules, now)
-  }
-
-  if news == :healthy and not counts { :lapsed } else { news }
-}
-
-spec fn is_fresh(sent_at: Int, rules: TeamRules, now: Int) -> Bool {
-  rules.healthy_for_hours == 0 or now <= sent_at + rules.healthy_for_hours
-}
-
 pub spec fn Team.is_current(self, rules: TeamRules, now: Int) -> Bool {
   every laptop, member in @members { member.status == status_at(@inbox, laptop, rules, now) }
 }
@@ -278,79 +266,6 @@ pub spec fn Team.lapsed_only_when_due(self, rules: TeamRules, now: Int) -> Bool 
     member.status != :lapsed
       or (member.healthy_sent_at is some(sent_at) and not is_fresh(sent_at, rules, now))
   }
-}
-
-// The status of the report that a laptop's own status comes from.
-pub spec fn as_reported(status: Status) -> Status {
-  if status == :lapsed { :healthy } else { status }
-}
-
-pub spec fn last_healthy_at(reports: [Report], laptop: Int) -> Int? {
-  claim every report in reports {
-    if report.laptop == laptop and report.status == :healthy {
-      result is some(latest) and report.sent_at <= latest
-    }
-  }
-
-  claim result is none or any report in reports {
-    report.laptop == laptop and report.status == :healthy and result == report.sent_at
-  }
-
-  last = reports.last() else return none
-  before = last_healthy_at(reports[..reports.size - 1], laptop)
-  if last.laptop != laptop or last.status != :healthy { return before }
-  if before is some(sent_at) and sent_at > last.sent_at { before } else { some(last.sent_at) }
-}
-
-// A laptop's reports only ever move down the list of statuses, whatever order they arrive in.
-spec fn latest_news(reports: [Report], laptop: Int) -> Status {
-  if has_said(reports, laptop, :rolled_back) { return :rolled_back }
-  if has_said(reports, laptop, :faulty) { return :faulty }
-  if has_said(reports, laptop, :healthy) { return :healthy }
-  if has_said(reports, laptop, :installed) { :installed } else { :silent }
-}
-
-spec fn has_said(reports: [Report], laptop: Int, status: Status) -> Bool {
-  any report in reports { report.laptop == laptop and report.status == status }
-}
-
-pub spec fn calls_for_halt(members: [Member], group_count: Int, rules: TeamRules) -> Bool {
-  has_too_many_faults(members, rules, none)
-    or (rules.judges_each_group
-      and any group in 0..group_count { has_too_many_faults(members, rules, group) })
-}
-
-spec fn has_too_many_faults(members: [Member], rules: TeamRules, group: Int?) -> Bool {
-  faulty = reporting(members, :faulty, group)
-  faulty >= rules.halt_faults
-    and faulty * 100 >= rules.halt_percent * (reporting(members, :healthy, group) + faulty)
-}
-
-// `opened_at` has the hour in which each ring opened, up to the newest.
-pub spec fn has_passed(
-  members: [Member],
-  group_count: Int,
-  rules: TeamRules,
-  opened_at: [Int],
-  now: Int,
-) -> Bool {
-  0 < opened_at.size <= rules.pilots.size
-    and now - opened_at[opened_at.size - 1] >= rules.pilots[opened_at.size - 1].min_hours
-    and every ring, opened in opened_at {
-      has_enough_healthy(members, ring, rules.pilots[ring], now - opened, none)
-        and (not rules.judges_each_group
-          or each_group_has_enough(members, group_count, ring, rules.pilots[ring], now - opened))
-    }
-}
-
-spec fn each_group_has_enough(
-  members: [Member],
-  group_count: Int,
-  ring: Int,
-  pilot: Ring,
-  hours_open: Int,
-) -> Bool {
-  every group in 0..group_count { has_enough_healthy(members, ring, pilot, hours_open, group) }
 }
 
 // These two show that judging the panels comes to the same as judging every hardware group.
@@ -382,20 +297,6 @@ proof fn empty_groups_hold_nothing(
   claim each_group_has_enough(members, group_count, ring, pilot, hours_open)
 }
 
-pub spec fn has_enough_healthy(
-  members: [Member],
-  ring: Int,
-  pilot: Ring,
-  hours_open: Int,
-  group: Int?,
-) -> Bool {
-  size = ring_size(members, ring, group)
-  heard_from = ring_heard_from(members, ring, group)
-  is_out_of_patience = pilot.patience_hours > 0 and hours_open >= pilot.patience_hours
-  judged = if is_out_of_patience and heard_from * 2 >= size { heard_from } else { size }
-  ring_healthy(members, ring, group) * 100 >= pilot.healthy_percent * judged
-}
-
 spec fn lists_everyone(panels: Panels, members: [Member]) -> Bool {
   panels.of_laptop.size == members.size
     and every id, member in members { panels.seats.get(panels.of_laptop[id]) == member.seat }
@@ -411,25 +312,3 @@ spec fn counts(tally: Tally, members: [Member], ring: Int, group: Int?) -> Bool 
     and tally.healthy == ring_healthy(members, ring, group)
     and tally.laptops - tally.silent == ring_heard_from(members, ring, group)
 }
-
-pub spec fn ring_size(members: [Member], ring: Int, group: Int?) -> Int {
-  members.count(member => is_in(member, group) and member.seat.ring == ring)
-}
-
-pub spec fn ring_healthy(members: [Member], ring: Int, group: Int?) -> Int {
-  members.count(
-    member => is_in(member, group) and member.seat.ring == ring and member.status == :healthy
-  )
-}
-
-pub spec fn ring_heard_from(members: [Member], ring: Int, group: Int?) -> Int {
-  members.count(
-    member => is_in(member, group) and member.seat.ring == ring and member.status != :silent
-  )
-}
-
-spec fn reporting(members: [Member], status: Status, group: Int?) -> Int {
-  members.count(member => is_in(member, group) and member.status == status)
-}
-
-spec fn is_in(member: Member, group: Int?) -> Bool { group is none or group == member.seat.group }

@@ -26,12 +26,12 @@ pub proof fn decisions_have_evidence(hours: Int, brief: Brief, reports: [Report]
     before = standing_after(hours - 1, brief, reports)
     arrived = reports.filter(report => report.arrives_at <= hours - 1)
     members = records(brief, arrived, hours - 1)
-    if team.calls_for_halt(members, brief.group_count, brief.rules) {
+    if policy.calls_for_halt(members, brief.group_count, brief.rules) {
       prove any member in members { member.status == :faulty }
       prove any report in arrived { report.status == :faulty }
     }
 
-    if team.has_passed(members, brief.group_count, brief.rules, before.opened_at, hours - 1) {
+    if policy.has_passed(members, brief.group_count, brief.rules, before.opened_at, hours - 1) {
       prove any member in members { member.seat.ring == before.ring() }
       prove any member in members {
         member.seat.ring == before.ring() and member.status == :healthy
@@ -76,7 +76,7 @@ proof fn group_has_its_share(ring: Int, group: Int?, hour: Int, brief: Brief, re
   require every report in reports { report.status is not :silent | :lapsed }
   require 0 <= ring <= before.ring()
   require brief.rules.pilots.get(ring) is some(pilot)
-    and team.has_enough_healthy(members, ring, pilot, hour - before.opened_at[ring], group)
+    and policy.has_enough_healthy(members, ring, pilot, hour - before.opened_at[ring], group)
 
   claim has_its_share(ring, group, hour, brief, reports)
 
@@ -85,13 +85,13 @@ proof fn group_has_its_share(ring: Int, group: Int?, hour: Int, brief: Brief, re
     (member.status != :silent) == is_heard_from(reports, id, hour)
   }
 
-  prove team.ring_size(members, ring, group)
+  prove policy.ring_size(members, ring, group)
     == ids.count(id => sits_in(brief.seats[id], ring, group))
-  prove team.ring_healthy(members, ring, group) == ids.count(
+  prove policy.ring_healthy(members, ring, group) == ids.count(
     id => sits_in(brief.seats[id], ring, group)
-      and team.status_at(arrived, id, brief.rules, hour) == :healthy
+      and policy.status_at(arrived, id, brief.rules, hour) == :healthy
   )
-  prove team.ring_heard_from(members, ring, group)
+  prove policy.ring_heard_from(members, ring, group)
     == ids.count(id => sits_in(brief.seats[id], ring, group) and is_heard_from(reports, id, hour))
 
   patience = brief.rules.pilots[ring].patience_hours
@@ -101,9 +101,9 @@ proof fn group_has_its_share(ring: Int, group: Int?, hour: Int, brief: Brief, re
 
   percent = brief.rules.pilots[ring].healthy_percent
   prove percent >= 1
-  prove team.ring_healthy(members, ring, group) * 100
+  prove policy.ring_healthy(members, ring, group) * 100
     >= percent * waited_for(ring, group, hour, brief, reports)
-  prove team.ring_healthy(members, ring, group) > 0 or team.ring_size(members, ring, group) == 0
+  prove policy.ring_healthy(members, ring, group) > 0 or policy.ring_size(members, ring, group) == 0
 }
 
 pub proof fn old_news_decides_nothing(hour: Int, brief: Brief, reports: [Report]) {
@@ -139,7 +139,7 @@ pub proof fn old_news_decides_nothing(hour: Int, brief: Brief, reports: [Report]
     prove has_its_share(ring, none, hour, brief, reports)
     prove ids.count(
       id => sits_in(brief.seats[id], ring, none)
-        and team.status_at(arrived, id, brief.rules, hour) == :healthy
+        and policy.status_at(arrived, id, brief.rules, hour) == :healthy
     )
       == ids.count(
         id => brief.seats[id].ring == ring and is_recently_healthy(reports, id, hour, limit)
