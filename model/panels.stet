@@ -1,7 +1,7 @@
 // A panel is the laptops of one hardware group in one ring. Only those that have laptops are
 // listed, since a table of every ring and every group could be far larger than the fleet.
 
-import ./member { Seat }
+import ./member { Member, Seat }
 
 pub type Panels {
   // The seat that each panel's laptops have.
@@ -37,4 +37,10 @@ pub fn Panels.new(laptops: [Seat]) -> Panels {
   }
 
   Panels { seats, of_laptop }
+}
+
+pub spec fn Panels.lists_everyone(self, members: [Member], group_count: Int) -> Bool {
+  @of_laptop.size == members.size
+    and (every id, member in members { @seats.get(@of_laptop[id]) == member.seat })
+    and every seat in @seats { seat.group < group_count }
 }

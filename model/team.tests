@@ -1,7 +1,8 @@
 import ./outcome { Known }
+import ./reports { Status }
 import ./scenario { Ring }
 
-fn policy(healthy_percent: Int = 75, min_hours: Int = 0) -> TeamRules {
+fn two_pilots(healthy_percent: Int = 75, min_hours: Int = 0) -> TeamRules {
   pilot = Ring { laptops: 4, min_hours, healthy_percent }
   TeamRules { pilots: [pilot, pilot], halt_faults: 2 }
 }
@@ -20,26 +21,26 @@ fn Team.hear_from(edit self, laptops: [Int], status: Status) {
 
 test "neither silence nor news of an installation widens, however long it lasts" {
   var team = new_team()
-  team.decide(policy(1), 1_000_000)
+  team.decide(two_pilots(1), 1_000_000)
   team.hear_from([0, 1, 2, 3], :installed)
-  team.decide(policy(1), 2_000_000)
+  team.decide(two_pilots(1), 2_000_000)
   expect team.ring() == 0 and team.order_for(3) == :update and team.order_for(4) == :wait
 }
 
 test "a ring passes with its share of healthy laptops, and each laptop counts once" {
   var team = new_team()
   team.hear_from([0, 1, 1, 1], :healthy)
-  team.decide(policy(), 5)
+  team.decide(two_pilots(), 5)
   expect team.ring() == 0
   team.hear_from([2], :healthy)
-  team.decide(policy(), 6)
+  team.decide(two_pilots(), 6)
   expect team.ring() == 1 and team.order_for(7) == :update and team.order_for(8) == :wait
 }
 
 test "an earlier ring's good news doesn't make up for the newest ring's silence" {
   var team = new_team()
   team.hear_from([0, 1, 2, 3], :healthy)
-  for now in 0..10 { team.decide(policy(25), now) }
+  for now in 0..10 { team.decide(two_pilots(25), now) }
   expect team.ring() == 1
 }
 
@@ -47,7 +48,7 @@ test "each ring lasts its least time, and nothing follows the last" {
   var team = new_team(), rings = List<Int>()
   team.hear_from(List.filled_by(12, laptop => laptop), :healthy)
   for now in 0..8 {
-    team.decide(policy(min_hours: 2), now)
+    team.decide(two_pilots(min_hours: 2), now)
     rings.push(team.ring())
   }
 
@@ -58,8 +59,8 @@ test "a halt wins over widening, even if old good news arrives after the faults"
   var team = new_team()
   team.hear_from([0, 1], :faulty)
   team.hear_from([0, 1, 2, 3], :healthy)
-  team.decide(policy(50), 7)
-  team.decide(policy(50), 8)
+  team.decide(two_pilots(50), 7)
+  team.decide(two_pilots(50), 8)
   expect team.halted_at == 7 and team.ring() == 0
   expect team.order_for(0) == :halt and team.order_for(11) == :halt
 }
@@ -70,13 +71,13 @@ test "the share of faults is taken among the laptops that gave a verdict" {
   team.hear_from([0], :faulty)
   team.hear_from([1], :healthy)
   team.hear_from([2], :installed)
-  team.decide(TeamRules { ..policy(), halt_faults: 1, halt_percent }, 0)
+  team.decide(TeamRules { ..two_pilots(), halt_faults: 1, halt_percent }, 0)
   expect (team.halted_at is not none) == halts
 }
 
 test "when each group is judged, a rare one's silence holds the ring and its fault halts" {
   judges_each_group = each(false, true)
-  rules = TeamRules { ..policy(), halt_faults: 1, halt_percent: 50, judges_each_group }
+  rules = TeamRules { ..two_pilots(), halt_faults: 1, halt_percent: 50, judges_each_group }
   var team = new_team()
   team.hear_from([0, 1, 2], :healthy)
   team.decide(rules, 0)
@@ -97,7 +98,7 @@ fn statuses_after(reports: [(Status, Int, Int)]) -> List<Status> {
       }
     }
 
-    team.lapse_old_news(TeamRules { ..policy(), healthy_for_hours: 24 }, now)
+    team.lapse_old_news(TeamRules { ..two_pilots(), healthy_for_hours: 24 }, now)
     statuses.push(team.members[0].status)
   }
 
@@ -147,9 +148,9 @@ test "laptops that have rolled back count only as installed, and the halt stands
   var team = new_team()
   team.hear_from([0, 1], :faulty)
   team.hear_from([2, 3], :healthy)
-  team.decide(policy(25), 7)
+  team.decide(two_pilots(25), 7)
   team.hear_from([0, 1, 2], :rolled_back)
-  team.decide(policy(25), 8)
+  team.decide(two_pilots(25), 8)
   expect team.halted_at == 7 and team.ring() == 0
   expect outcome.snapshot([], team, 0).known
     == Known { offered: 4, installed: 4, healthy: 1, rolled_back: 3 }
@@ -168,7 +169,7 @@ fn team_with_old_news(laptops: [Int]) -> Team {
 
 test "a lapsed laptop is still one of its ring and its group, but isn't healthy for either" {
   (healthy_percent, judges_each_group, ring) = each((75, false, 1), (76, false, 0), (75, true, 0))
-  rules = TeamRules { ..policy(healthy_percent), judges_each_group, healthy_for_hours: 24 }
+  rules = TeamRules { ..two_pilots(healthy_percent), judges_each_group, healthy_for_hours: 24 }
   var team = team_with_old_news([0, 1, 2])
   team.lapse_old_news(rules, 25)
   team.decide(rules, 25)
