@@ -1,7 +1,7 @@
 // Whether the team's records call for a halt, or for the next ring.
 
 import ./member { Member }
-import ./panels { Panels }
+import ./panels { GroupPanels, Panel }
 import ./policy {
   each_group_has_enough, has_enough_healthy, reporting, ring_healthy, ring_heard_from, ring_size,
 }
@@ -53,25 +53,70 @@ fn weigh_groups(members: [Member], group_count: Size) -> List<Verdicts> {
 pub fn should_widen(
   members: [Member],
   group_count: Size,
-  panels: Panels,
+  groups: GroupPanels,
   rules: TeamRules,
   opened_at: [Int],
   now: Int,
 ) -> Bool {
-  proved require not opened_at.is_empty() and panels.lists_everyone(members, group_count)
+  proved require not opened_at.is_empty() and groups.lists_everyone(members, group_count)
   claim result == policy.has_passed(members, group_count, rules, opened_at, now)
 
   newest = opened_at.size - 1
   pilot = rules.pilots.get(newest) else return false
   if now - opened_at[newest] < pilot.min_hours { return false }
 
-  every_pilot_clears(members, rules, opened_at, now)
+  proof listed_groups_are_enough(groups, members, group_count, rules, opened_at, now)
+  pilots = List.filled_by(opened_at.size, ring => Panel { ring, group: none })
+  every_panel_clears(pilots, id => members[id].seat.ring, members, rules, opened_at, now)
     and (not rules.judges_each_group
-      or every_panel_clears(members, group_count, panels, rules, opened_at, now))
+      or every_panel_clears(
+        groups.listed,
+        id => groups.of_laptop[id],
+        members,
+        rules,
+        opened_at,
+        now,
+      ))
 }
 
-// The laptops of one pilot, or of one hardware group in it. Each pilot is judged by itself, or
-// one's good news could make up for another's faults or silence.
+// Whether each of these panels has its share of healthy laptops, if its ring has opened.
+// `position_of` says which of them a laptop in an open ring is in.
+fn every_panel_clears(
+  panels: [Panel],
+  position_of: pure fn(Int) -> Int,
+  members: [Member],
+  rules: TeamRules,
+  opened_at: [Int],
+  now: Int,
+) -> Bool {
+  proved require opened_at.size <= rules.pilots.size
+  proved require every id, member in members {
+    every at, panel in panels { (position_of(id) == at) == is_in(member, panel) }
+  }
+
+  claim result
+    == every panel in panels { holds_nothing_back(panel, members, rules, opened_at, now) }
+
+  var tallies = List.filled(panels.size, Tally {})
+  for id, member in members {
+    invariant tallies.size == panels.size and every at, panel in panels {
+      panel.ring >= opened_at.size or counts(tallies[at], members[..id], panel.ring, panel.group)
+    }
+
+    if member.seat.ring < opened_at.size { tallies[position_of(id)].add(member.status) }
+  }
+
+  for at, panel in panels {
+    if panel.ring >= opened_at.size { continue }
+    hours_open = now - opened_at[panel.ring]
+    if not tallies[at].clears(rules.pilots[panel.ring], hours_open) { return false }
+  }
+
+  true
+}
+
+// The laptops of one panel. Each is judged by itself, or one's good news could make up for
+// another's faults or silence.
 data Tally { laptops: Int = 0, healthy: Int = 0, silent: Int = 0 }
 
 fn Tally.add(edit self, status: Status) {
@@ -86,83 +131,4 @@ fn Tally.clears(self, pilot: Ring, hours_open: Int) -> Bool {
   // If most are silent, all stay in, since the update may be what has cut them off.
   left_out = if is_out_of_patience and @silent * 2 <= @laptops { @silent } else { 0 }
   @healthy * 100 >= pilot.healthy_percent * (@laptops - left_out)
-}
-
-// Whether each pilot that has opened has its share of healthy laptops.
-fn every_pilot_clears(members: [Member], rules: TeamRules, opened_at: [Int], now: Int) -> Bool {
-  proved require opened_at.size <= rules.pilots.size
-  claim result == every ring, opened in opened_at {
-    has_enough_healthy(members, ring, rules.pilots[ring], now - opened, none)
-  }
-
-  var tallies = List.filled(opened_at.size, Tally {})
-  for at, member in members {
-    invariant tallies.size == opened_at.size
-      and every ring, tally in tallies { counts(tally, members[..at], ring, none) }
-
-    if member.seat.ring < opened_at.size { tallies[member.seat.ring].add(member.status) }
-  }
-
-  for ring, tally in tallies {
-    if not tally.clears(rules.pilots[ring], now - opened_at[ring]) { return false }
-  }
-
-  true
-}
-
-// The same, for each hardware group in each of those pilots.
-fn every_panel_clears(
-  members: [Member],
-  group_count: Size,
-  panels: Panels,
-  rules: TeamRules,
-  opened_at: [Int],
-  now: Int,
-) -> Bool {
-  proved require opened_at.size <= rules.pilots.size
-  proved require panels.lists_everyone(members, group_count)
-  claim result == every ring, opened in opened_at {
-    each_group_has_enough(members, group_count, ring, rules.pilots[ring], now - opened)
-  }
-
-  var tallies = List.filled(panels.seats.size, Tally {})
-  for id, member in members {
-    invariant tallies.size == panels.seats.size and every panel, seat in panels.seats {
-      counts(tallies[panel], members[..id], seat.ring, seat.group)
-    }
-
-    tallies[panels.of_laptop[id]].add(member.status)
-  }
-
-  for panel, seat in panels.seats {
-    invariant every done in panels.seats[..panel] {
-      done.ring >= opened_at.size
-        or (done.ring >= 0
-          and has_enough_healthy(
-            members,
-            done.ring,
-            rules.pilots[done.ring],
-            now - opened_at[done.ring],
-            done.group,
-          ))
-    }
-
-    if seat.ring >= opened_at.size { continue }
-    pilot = rules.pilots[seat.ring]
-    hours_open = now - opened_at[seat.ring]
-    if not tallies[panel].clears(pilot, hours_open) {
-      proof one_group_holds_its_pilot(
-        members, group_count, seat.ring, pilot, hours_open, seat.group,
-      )
-      return false
-    }
-  }
-
-  prove every ring, opened in opened_at {
-    each_group_has_enough(members, group_count, ring, rules.pilots[ring], now - opened)
-  } by {
-    empty_groups_hold_nothing(members, group_count, ring, rules.pilots[ring], now - opened)
-  }
-
-  true
 }

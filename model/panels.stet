@@ -1,24 +1,28 @@
-// A panel is the laptops of one hardware group in one ring. Only those that have laptops are
-// listed, since a table of every ring and every group could be far larger than the fleet.
+// A panel is some laptops that have to meet a share by themselves: a whole pilot, or one hardware
+// group in it.
 
 import ./member { Member, Seat }
 
-pub type Panels {
-  // The seat that each panel's laptops have.
-  pub readonly seats: List<Seat>,
+// A `group` of none stands for the whole ring.
+pub data Panel { ring: Int, group: Int? }
+
+// The panel of each hardware group in each ring. Only those that have laptops are listed, since a
+// table of every ring and every group could be far larger than the fleet.
+pub type GroupPanels {
+  pub readonly listed: List<Panel>,
   // The position of each laptop's panel.
   pub readonly of_laptop: List<Int>,
 }
-  claim every panel in @of_laptop { 0 <= panel < @seats.size }
-  claim every later in 0..@seats.size {
-    every at in 0..later { @seats[at] != @seats[later] }
+  claim every at in @of_laptop { 0 <= at < @listed.size }
+  claim every later in 0..@listed.size {
+    every at in 0..later { @listed[at] != @listed[later] }
   }
 
 // `laptops` has each laptop's seat.
-pub fn Panels.new(laptops: [Seat]) -> Panels {
+pub fn GroupPanels.new(laptops: [Seat]) -> GroupPanels {
   claim result.of_laptop.size == laptops.size
-  claim every id, seat in laptops { result.seats[result.of_laptop[id]] == seat }
-  claim every seat in result.seats { laptops.has(seat) }
+  claim every id, seat in laptops { result.listed[result.of_laptop[id]] == panel_of(seat) }
+  claim every panel in result.listed { laptops.any(seat => panel == panel_of(seat)) }
 
   var positions = Map<Seat, Int>(), seats = List<Seat>(), of_laptop = List<Int>()
   for id, seat in laptops {
@@ -27,8 +31,8 @@ pub fn Panels.new(laptops: [Seat]) -> Panels {
     invariant of_laptop.size == id
       and every done in 0..id { seats.get(of_laptop[done]) == laptops[done] }
 
-    if positions.get(seat) is some(panel) {
-      of_laptop.push(panel)
+    if positions.get(seat) is some(at) {
+      of_laptop.push(at)
     } else {
       positions[seat] = seats.size
       of_laptop.push(seats.size)
@@ -36,11 +40,13 @@ pub fn Panels.new(laptops: [Seat]) -> Panels {
     }
   }
 
-  Panels { seats, of_laptop }
+  GroupPanels { listed: seats.map(seat => panel_of(seat)), of_laptop }
 }
 
-pub spec fn Panels.lists_everyone(self, members: [Member], group_count: Int) -> Bool {
+fn panel_of(seat: Seat) -> Panel { Panel { ring: seat.ring, group: Int(seat.group) } }
+
+pub spec fn GroupPanels.lists_everyone(self, members: [Member], group_count: Int) -> Bool {
   @of_laptop.size == members.size
-    and (every id, member in members { @seats.get(@of_laptop[id]) == member.seat })
-    and every seat in @seats { seat.group < group_count }
+    and (every id, member in members { @listed.get(@of_laptop[id]) == panel_of(member.seat) })
+    and every panel in @listed { panel.group is some(group) and 0 <= group < group_count }
 }

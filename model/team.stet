@@ -3,7 +3,7 @@
 
 import ./decisions
 import ./member { Member, Seat }
-import ./panels { Panels }
+import ./panels { GroupPanels }
 import ./policy { as_reported, is_fresh, last_healthy_at, latest_news, status_at }
 import ./reports { Report }
 import ./scenario { TeamRules }
@@ -12,7 +12,7 @@ import ./updater { Order }
 pub type Team {
   pub readonly members: List<Member>,
   pub readonly group_count: Size,
-  panels: Panels,
+  panels: GroupPanels,
   // Every report so far, in the order in which they arrived.
   pub readonly inbox: List<Report> = [],
   // The hour in which each ring opened, up to the newest.
@@ -56,7 +56,7 @@ pub fn Team.new(seats: [Seat], group_count: Size) -> Team {
   claim result.seats() == seats
 
   members = seats.map(seat => Member { seat })
-  Team { members, group_count, panels: Panels.new(seats) }
+  Team { members, group_count, panels: GroupPanels.new(seats) }
 }
 
 pub spec fn Team.seats(self) -> [Seat] { @members.map(member => member.seat) }

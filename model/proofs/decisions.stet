@@ -13,7 +13,63 @@ spec fn counts(tally: Tally, members: [Member], ring: Int, group: Int?) -> Bool 
     and tally.laptops - tally.silent == ring_heard_from(members, ring, group)
 }
 
-// These two show that judging the panels comes to the same as judging every hardware group.
+spec fn is_in(member: Member, panel: Panel) -> Bool {
+  member.seat.ring == panel.ring and (panel.group is none or panel.group == member.seat.group)
+}
+
+// A panel has enough healthy laptops, or its ring hasn't opened.
+spec fn holds_nothing_back(
+  panel: Panel,
+  members: [Member],
+  rules: TeamRules,
+  opened_at: [Int],
+  now: Int,
+) -> Bool {
+  opened = opened_at.get(panel.ring) else return true
+  pilot = rules.pilots.get(panel.ring) else return true
+  has_enough_healthy(members, panel.ring, pilot, now - opened, panel.group)
+}
+
+// Judging the groups that are listed comes to the same as judging every hardware group.
+proof fn listed_groups_are_enough(
+  groups: GroupPanels,
+  members: [Member],
+  group_count: Int,
+  rules: TeamRules,
+  opened_at: [Int],
+  now: Int,
+) {
+  spec all_clear = every panel in groups.listed {
+    holds_nothing_back(panel, members, rules, opened_at, now)
+  }
+
+  require opened_at.size <= rules.pilots.size and groups.lists_everyone(members, group_count)
+
+  claim all_clear == every ring, opened in opened_at {
+    each_group_has_enough(members, group_count, ring, rules.pilots[ring], now - opened)
+  }
+
+  if all_clear {
+    prove every ring, opened in opened_at {
+      each_group_has_enough(members, group_count, ring, rules.pilots[ring], now - opened)
+    } by {
+      empty_groups_hold_nothing(members, group_count, ring, rules.pilots[ring], now - opened)
+    }
+  } else if groups.listed.first_where(
+    panel => not holds_nothing_back(panel, members, rules, opened_at, now)
+  ) is some(short) and short.group is some(group) {
+    hours_open = now - opened_at[short.ring]
+    one_group_holds_its_pilot(
+      members,
+      group_count,
+      short.ring,
+      rules.pilots[short.ring],
+      hours_open,
+      group,
+    )
+  }
+}
+
 proof fn one_group_holds_its_pilot(
   members: [Member],
   group_count: Int,
