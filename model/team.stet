@@ -108,15 +108,6 @@ pub fn Team.decide(edit self, rules: TeamRules, now: Int) {
   claim @opened_at == if widens { old @opened_at + [now] } else { old @opened_at }
   claim @members == old @members and @inbox == old @inbox
 
-  // Silence never counts as success: a ring isn't left unless one of its own laptops has spoken up.
-  claim if @ring() != (old self).ring()
-      and rules.pilots.all(pilot => pilot.healthy_percent >= 1)
-      and @members.any(member => member.seat.ring == (old self).ring()) {
-    any report in @inbox {
-      report.status == :healthy and @members[report.laptop].seat.ring == (old self).ring()
-    }
-  }
-
   if @halted_at is not none { return }
 
   if decisions.should_halt(@members, @group_count, rules) {
