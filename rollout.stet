@@ -134,7 +134,7 @@ export fn run(scenario: Scenario) -> Outcome fails Problem uses nothing {
       rules: scenario.policy.team,
     }
 
-    promises.waits_for_all_it_must(result.timeline, brief, result.reports)
+    promises.meets_shares_at_every_opening(result.timeline, brief, result.reports)
   }
 
   // With a limit, no ring opens and no halt is held off on the word of a report that's older.

@@ -1,6 +1,6 @@
 // The terms in which the claims on `run` make their promises about reports and decisions. They
-// count from an outcome's reports, and not with policy.stet's counts, so that a slip in the policy
-// can't hide here too. Only claims use this.
+// count laptops from an outcome's reports, apart from policy.stet's counts, so that each checks the
+// other. Only claims use this.
 
 import ./member { Seat }
 import ./outcome { History, Outcome, Snapshot }
@@ -38,15 +38,60 @@ pub spec fn has_good_news_of(outcome: Outcome, ring: Int, hour: Int) -> Bool {
 
 // Each pilot meets its share.
 
-// Whether a ring is a pilot that had already opened its own `patience_hours` before an hour.
-spec fn is_out_of_patience(ring: Int, hour: Int, brief: Brief, reports: [Report]) -> Bool {
-  brief.rules.pilots.get(ring) is some(pilot)
-    and 0 < pilot.patience_hours <= hour
-    and standing_after(hour - pilot.patience_hours + 1, brief, reports).ring() >= ring
+// In each hour in which a ring opened, every pilot before it had its share of healthy laptops, and
+// so did each of their groups that's judged.
+pub spec fn meets_shares_at_every_opening(
+  timeline: [Snapshot],
+  brief: Brief,
+  reports: [Report],
+) -> Bool {
+  every hour, snapshot in timeline {
+    snapshot.ring == ring_before(timeline, hour)
+      or earlier_pilots_meet_shares(snapshot.ring, hour, brief, reports)
+  }
 }
 
-// How many of a group's laptops in a pilot the team has to wait for in an hour. A `group` of none
-// stands for the whole fleet.
+pub spec fn earlier_pilots_meet_shares(
+  next: Int,
+  hour: Int,
+  brief: Brief,
+  reports: [Report],
+) -> Bool {
+  every ring in 0..next { pilot_and_groups_meet_share(ring, hour, brief, reports) }
+}
+
+spec fn pilot_and_groups_meet_share(ring: Int, hour: Int, brief: Brief, reports: [Report]) -> Bool {
+  panel_meets_share(ring, none, hour, brief, reports)
+    and (not brief.rules.judges_each_group or every group in 0..brief.group_count {
+      panel_meets_share(ring, group, hour, brief, reports)
+    })
+}
+
+// A panel is one hardware group in a pilot, or the whole pilot if `group` is none. Enough of its
+// laptops are healthy, out of all that may not be left out. If it has any, at least one is healthy,
+// and its share is never taken of fewer than half of them.
+spec fn panel_meets_share(
+  ring: Int,
+  group: Int?,
+  hour: Int,
+  brief: Brief,
+  reports: [Report],
+) -> Bool {
+  arrived = reports.filter(report => report.arrives_at <= hour)
+  ids = range_list(0, brief.seats.size)
+  size = ids.count(id => sits_in(brief.seats[id], ring, group))
+  healthy = ids.count(
+    id => sits_in(brief.seats[id], ring, group)
+      and policy.status_at(arrived, id, brief.rules, hour) == :healthy
+  )
+  half = size.ceil_div(2)
+  brief.rules.pilots.get(ring) is some(pilot)
+    and healthy * 100 >= pilot.healthy_percent * waited_for(ring, group, hour, brief, reports)
+    and (healthy > 0 or size == 0)
+    and healthy * 100 >= pilot.healthy_percent * half
+}
+
+// How many of a panel's laptops the team has to wait for in an hour.
 spec fn waited_for(ring: Int, group: Int?, hour: Int, brief: Brief, reports: [Report]) -> Int {
   ids = range_list(0, brief.seats.size)
   size = ids.count(id => sits_in(brief.seats[id], ring, group))
@@ -56,38 +101,11 @@ spec fn waited_for(ring: Int, group: Int?, hour: Int, brief: Brief, reports: [Re
   if may_leave_out { heard_from } else { size }
 }
 
-// In each hour in which a ring opened, every pilot before it had its share of healthy laptops, and
-// so did each of their groups that's judged.
-pub spec fn waits_for_all_it_must(timeline: [Snapshot], brief: Brief, reports: [Report]) -> Bool {
-  every hour, snapshot in timeline {
-    snapshot.ring == ring_before(timeline, hour) or may_open(snapshot.ring, hour, brief, reports)
-  }
-}
-
-pub spec fn may_open(next: Int, hour: Int, brief: Brief, reports: [Report]) -> Bool {
-  every ring in 0..next { has_every_share(ring, hour, brief, reports) }
-}
-
-spec fn has_every_share(ring: Int, hour: Int, brief: Brief, reports: [Report]) -> Bool {
-  has_its_share(ring, none, hour, brief, reports)
-    and (not brief.rules.judges_each_group
-      or every group in 0..brief.group_count { has_its_share(ring, group, hour, brief, reports) })
-}
-
-// Enough of a group's laptops in a pilot are healthy, out of all that may not be left out. If it
-// has any laptops there, at least one is, and they're never a share of less than half of them.
-spec fn has_its_share(ring: Int, group: Int?, hour: Int, brief: Brief, reports: [Report]) -> Bool {
-  arrived = reports.filter(report => report.arrives_at <= hour)
-  ids = range_list(0, brief.seats.size)
-  size = ids.count(id => sits_in(brief.seats[id], ring, group))
-  healthy = ids.count(
-    id => sits_in(brief.seats[id], ring, group)
-      and policy.status_at(arrived, id, brief.rules, hour) == :healthy
-  )
+// Whether a ring is a pilot that had already opened its own `patience_hours` before an hour.
+spec fn is_out_of_patience(ring: Int, hour: Int, brief: Brief, reports: [Report]) -> Bool {
   brief.rules.pilots.get(ring) is some(pilot)
-    and healthy * 100 >= pilot.healthy_percent * waited_for(ring, group, hour, brief, reports)
-    and (healthy > 0 or size == 0)
-    and healthy * 200 >= pilot.healthy_percent * size
+    and 0 < pilot.patience_hours <= hour
+    and standing_after(hour - pilot.patience_hours + 1, brief, reports).ring() >= ring
 }
 
 spec fn sits_in(seat: Seat, ring: Int, group: Int?) -> Bool {

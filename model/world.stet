@@ -291,13 +291,14 @@ pub fn World.outcome(self) -> Outcome {
     promises.decisions_have_evidence(@now, @brief(), @team.inbox)
   }
 
-  claim promises.waits_for_all_it_must(result.timeline, @brief(), result.reports) by {
+  claim promises.meets_shares_at_every_opening(result.timeline, @brief(), result.reports) by {
     prove every hour in 0..@now {
       before = policy.standing_after(hour, @brief(), @team.inbox)
       after = policy.standing_after(hour + 1, @brief(), @team.inbox)
-      after.ring() == before.ring() or promises.may_open(after.ring(), hour, @brief(), @team.inbox)
+      after.ring() == before.ring()
+        or promises.earlier_pilots_meet_shares(after.ring(), hour, @brief(), @team.inbox)
     } by {
-      promises.every_pilot_has_its_share(hour, @brief(), @team.inbox)
+      promises.widening_implies_shares(hour, @brief(), @team.inbox)
     }
   }
 

@@ -44,30 +44,39 @@ pub proof fn decisions_have_evidence(hours: Int, brief: Brief, reports: [Report]
   }
 }
 
-pub proof fn every_pilot_has_its_share(hour: Int, brief: Brief, reports: [Report]) {
+pub proof fn widening_implies_shares(hour: Int, brief: Brief, reports: [Report]) {
   spec before = standing_after(hour, brief, reports)
   spec after = standing_after(hour + 1, brief, reports)
 
   require hour >= 0 and brief.needs_evidence()
   require every report in reports { report.status is not :silent | :lapsed }
 
-  claim after.ring() == before.ring() or may_open(after.ring(), hour, brief, reports)
+  claim after.ring() == before.ring()
+    or earlier_pilots_meet_shares(after.ring(), hour, brief, reports)
 
   if after.ring() == before.ring() { return }
-  prove every ring in 0..after.ring() { has_every_share(ring, hour, brief, reports) } by {
-    group_has_its_share(ring, none, hour, brief, reports)
+  prove every ring in 0..after.ring() {
+    pilot_and_groups_meet_share(ring, hour, brief, reports)
+  } by {
+    enough_healthy_implies_share(ring, none, hour, brief, reports)
     if brief.rules.judges_each_group {
       // Each hardware group goes the same way as the whole pilot.
       prove every group in 0..brief.group_count {
-        has_its_share(ring, group, hour, brief, reports)
+        panel_meets_share(ring, group, hour, brief, reports)
       } by {
-        group_has_its_share(ring, group, hour, brief, reports)
+        enough_healthy_implies_share(ring, group, hour, brief, reports)
       }
     }
   }
 }
 
-proof fn group_has_its_share(ring: Int, group: Int?, hour: Int, brief: Brief, reports: [Report]) {
+proof fn enough_healthy_implies_share(
+  ring: Int,
+  group: Int?,
+  hour: Int,
+  brief: Brief,
+  reports: [Report],
+) {
   spec before = standing_after(hour, brief, reports)
   spec arrived = reports.filter(report => report.arrives_at <= hour)
   spec members = records(brief, arrived, hour)
@@ -78,7 +87,7 @@ proof fn group_has_its_share(ring: Int, group: Int?, hour: Int, brief: Brief, re
   require brief.rules.pilots.get(ring) is some(pilot)
     and policy.has_enough_healthy(members, ring, pilot, hour - before.opened_at[ring], group)
 
-  claim has_its_share(ring, group, hour, brief, reports)
+  claim panel_meets_share(ring, group, hour, brief, reports)
 
   ids = range_list(0, brief.seats.size)
   prove every id, member in members {
@@ -133,10 +142,10 @@ pub proof fn old_news_decides_nothing(hour: Int, brief: Brief, reports: [Report]
     == ids.count(id => is_recently_healthy(reports, id, hour, limit))
 
   if after.ring() == before.ring() { return }
-  every_pilot_has_its_share(hour, brief, reports)
+  widening_implies_shares(hour, brief, reports)
   arrived = reports.filter(report => report.arrives_at <= hour)
   prove every ring in 0..after.ring() { passes_on_recent_news(ring, hour, brief, reports) } by {
-    prove has_its_share(ring, none, hour, brief, reports)
+    prove panel_meets_share(ring, none, hour, brief, reports)
     prove ids.count(
       id => sits_in(brief.seats[id], ring, none)
         and policy.status_at(arrived, id, brief.rules, hour) == :healthy
