@@ -2,8 +2,8 @@
 // reports come back.
 
 import ./model/outcome { Outcome }
-import ./model/policy { Brief }
-import ./model/promises { reported_rollbacks, ring_before, seats_of }
+import ./model/policy
+import ./model/promises { brief_of, reported_rollbacks, ring_before }
 import ./model/scenario { Scenario }
 import ./model/validation { Problem }
 import ./model/world { World }
@@ -11,10 +11,25 @@ import ./model/world { World }
 // Says whether `run` would accept a scenario, without the time that running it takes.
 export fn validate(scenario: Scenario) fails Problem { validation.validate(scenario) }
 
-// Simulates a rollout. The same scenario always gives the same outcome.
+// Simulates a rollout. The same scenario always gives the same outcome. Its claims are the
+// library's promises, first about the laptops, then about the reports, and then about the team's
+// decisions.
 export fn run(scenario: Scenario) -> Outcome fails Problem uses nothing {
   claim if validate(scenario) succeeds { succeeds } else { fails }
   claim if succeeds { result.timeline.size == scenario.hours }
+
+  // The laptops.
+
+  // Nothing is downloaded without an offer, and no offer gets ahead of the team's decisions.
+  claim if succeeds {
+    every laptop in result.laptops {
+      if laptop.offer_heard_at is some(heard) {
+        laptop.ring <= ring_before(result.timeline, heard)
+      } else {
+        laptop.downloaded_mb == 0 and laptop.installed_at is none
+      }
+    }
+  }
 
   // No laptop installs an incomplete download, or gets more postponements than allowed.
   claim if succeeds {
@@ -63,6 +78,31 @@ export fn run(scenario: Scenario) -> Outcome fails Problem uses nothing {
     }
   }
 
+  // The reports, and what the team makes of them.
+
+  // All that the team knows of a laptop came in a report of its own, which has arrived.
+  claim if succeeds {
+    every id, laptop in result.laptops {
+      laptop.known == :silent or any report in result.reports {
+        report.laptop == id
+          and report.status == policy.as_reported(laptop.known)
+          and report.arrives_at < scenario.hours
+      }
+    }
+  }
+
+  // Each laptop ends with just the status that its reports give it in the last hour.
+  claim if succeeds {
+    every id, laptop in result.laptops {
+      laptop.known == policy.status_at(result.reports, id, scenario.policy.team, scenario.hours - 1)
+    }
+  }
+
+  // No report says that its laptop has lapsed.
+  claim if succeeds {
+    every report in result.reports { report.status != :lapsed }
+  }
+
   // A laptop reports a rollback only once it has happened.
   claim if succeeds {
     every report in result.reports {
@@ -79,40 +119,19 @@ export fn run(scenario: Scenario) -> Outcome fails Problem uses nothing {
     }
   }
 
-  // All that the team knows of a laptop came in a report of its own, which has arrived.
-  claim if succeeds {
-    every id, laptop in result.laptops {
-      laptop.known == :silent or any report in result.reports {
-        report.laptop == id
-          and report.status == policy.as_reported(laptop.known)
-          and report.arrives_at < scenario.hours
-      }
-    }
-  }
-
-  // A laptop ends lapsed just if its reports say so in the last hour, and no report has that
-  // status.
-  claim if succeeds {
-    every id, laptop in result.laptops {
-      laptop.known == policy.status_at(result.reports, id, scenario.policy.team, scenario.hours - 1)
-    }
-  }
-
-  claim if succeeds {
-    every report in result.reports { report.status != :lapsed }
-  }
+  // The decisions.
 
   // Each hour's ring, and the halt, are what the policy makes of the reports that had arrived by
   // then.
   claim if succeeds {
-    brief = Brief {
-      seats: seats_of(result.laptops),
-      group_count: scenario.fleet.hardware.size,
-      rules: scenario.policy.team,
-    }
-
+    brief = brief_of(scenario, result)
     promises.was_followed(result.timeline, brief, result.reports)
       and result.halted_at == policy.standing_after(scenario.hours, brief, result.reports).halted_at
+  }
+
+  // There's no halt before a fault report has arrived.
+  claim if succeeds and result.halted_at is some(halted) {
+    any report in result.reports { report.status == :faulty and report.arrives_at <= halted }
   }
 
   // Silence never counts as success: each ring that has been left had a healthy report from one of
@@ -128,40 +147,16 @@ export fn run(scenario: Scenario) -> Outcome fails Problem uses nothing {
   // patience has run out. Even then, no more than half of a pilot or of a judged group is left out,
   // so none passes on silence alone.
   claim if succeeds {
-    brief = Brief {
-      seats: seats_of(result.laptops),
-      group_count: scenario.fleet.hardware.size,
-      rules: scenario.policy.team,
-    }
-
-    promises.meets_shares_at_every_opening(result.timeline, brief, result.reports)
+    promises.meets_shares_at_every_opening(
+      result.timeline,
+      brief_of(scenario, result),
+      result.reports,
+    )
   }
 
   // With a limit, no ring opens and no halt is held off on the word of a report that's older.
   claim if succeeds and scenario.policy.team.healthy_for_hours > 0 {
-    brief = Brief {
-      seats: seats_of(result.laptops),
-      group_count: scenario.fleet.hardware.size,
-      rules: scenario.policy.team,
-    }
-
-    promises.ignores_old_news(result.timeline, brief, result.reports)
-  }
-
-  // There's no halt before a fault report has arrived.
-  claim if succeeds and result.halted_at is some(halted) {
-    any report in result.reports { report.status == :faulty and report.arrives_at <= halted }
-  }
-
-  // Nothing is downloaded without an offer, and no offer gets ahead of the team's decisions.
-  claim if succeeds {
-    every laptop in result.laptops {
-      if laptop.offer_heard_at is some(heard) {
-        laptop.ring <= ring_before(result.timeline, heard)
-      } else {
-        laptop.downloaded_mb == 0 and laptop.installed_at is none
-      }
-    }
+    promises.ignores_old_news(result.timeline, brief_of(scenario, result), result.reports)
   }
 
   validate(scenario)

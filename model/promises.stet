@@ -6,8 +6,18 @@ import ./member { Seat }
 import ./outcome { History, Outcome, Snapshot }
 import ./policy { Brief, records, standing_after }
 import ./reports { Report }
+import ./scenario { Scenario }
 
 part proofs/promises
+
+// What the team knew before any report came, with each laptop in the seat that its history gives.
+pub spec fn brief_of(scenario: Scenario, outcome: Outcome) -> Brief {
+  Brief {
+    seats: seats_of(outcome.laptops),
+    group_count: scenario.fleet.hardware.size,
+    rules: scenario.policy.team,
+  }
+}
 
 pub spec fn seats_of(laptops: [History]) -> [Seat] {
   laptops.map(laptop => Seat { group: laptop.group, ring: laptop.ring })
