@@ -67,32 +67,23 @@ pub fn should_widen(
 
   proof listed_groups_are_enough(groups, members, group_count, rules, opened_at, now)
   pilots = List.filled_by(opened_at.size, ring => Panel { ring, group: none })
-  every_panel_clears(pilots, id => members[id].seat.ring, members, rules, opened_at, now)
+  every_panel_clears(pilots, none, members, rules, opened_at, now)
     and (not rules.judges_each_group
-      or every_panel_clears(
-        groups.listed,
-        id => groups.of_laptop[id],
-        members,
-        rules,
-        opened_at,
-        now,
-      ))
+      or every_panel_clears(groups.listed, groups.of_laptop, members, rules, opened_at, now))
 }
 
 // Whether each of these panels has its share of healthy laptops, if its ring has opened.
-// `position_of` says which of them a laptop in an open ring is in.
+// `of_laptop` has the position of each laptop's panel, or is none if that's just its ring.
 fn every_panel_clears(
   panels: [Panel],
-  position_of: pure fn(Int) -> Int,
+  of_laptop: [Int]?,
   members: [Member],
   rules: TeamRules,
   opened_at: [Int],
   now: Int,
 ) -> Bool {
   proved require opened_at.size <= rules.pilots.size
-  proved require every id, member in members {
-    every at, panel in panels { (position_of(id) == at) == is_in(member, panel) }
-  }
+  proved require finds_each_panel(panels, of_laptop, members)
 
   claim result
     == every panel in panels { holds_nothing_back(panel, members, rules, opened_at, now) }
@@ -103,7 +94,9 @@ fn every_panel_clears(
       panel.ring >= opened_at.size or counts(tallies[at], members[..id], panel.ring, panel.group)
     }
 
-    if member.seat.ring < opened_at.size { tallies[position_of(id)].add(member.status) }
+    if member.seat.ring >= opened_at.size { continue }
+    at = if of_laptop is some(positions) { positions[id] } else { member.seat.ring }
+    tallies[at].add(member.status)
   }
 
   for at, panel in panels {

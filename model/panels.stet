@@ -21,8 +21,10 @@ pub type GroupPanels {
 // `laptops` has each laptop's seat.
 pub fn GroupPanels.new(laptops: [Seat]) -> GroupPanels {
   claim result.of_laptop.size == laptops.size
-  claim every id, seat in laptops { result.listed[result.of_laptop[id]] == panel_of(seat) }
-  claim every panel in result.listed { laptops.any(seat => panel == panel_of(seat)) }
+  claim every id, seat in laptops { is_panel_of(result.listed[result.of_laptop[id]], seat) }
+  claim every panel in result.listed {
+    any seat in laptops { is_panel_of(panel, seat) }
+  }
 
   var positions = Map<Seat, Int>(), seats = List<Seat>(), of_laptop = List<Int>()
   for id, seat in laptops {
@@ -40,13 +42,16 @@ pub fn GroupPanels.new(laptops: [Seat]) -> GroupPanels {
     }
   }
 
-  GroupPanels { listed: seats.map(seat => panel_of(seat)), of_laptop }
+  listed = seats.map(seat => Panel { ring: seat.ring, group: Int(seat.group) })
+  GroupPanels { listed, of_laptop }
 }
 
-fn panel_of(seat: Seat) -> Panel { Panel { ring: seat.ring, group: Int(seat.group) } }
+spec fn is_panel_of(panel: Panel, seat: Seat) -> Bool {
+  panel.ring == seat.ring and panel.group == seat.group
+}
 
 pub spec fn GroupPanels.lists_everyone(self, members: [Member], group_count: Int) -> Bool {
   @of_laptop.size == members.size
-    and (every id, member in members { @listed.get(@of_laptop[id]) == panel_of(member.seat) })
+    and (every id, member in members { is_panel_of(@listed[@of_laptop[id]], member.seat) })
     and every panel in @listed { panel.group is some(group) and 0 <= group < group_count }
 }

@@ -13,8 +13,16 @@ spec fn counts(tally: Tally, members: [Member], ring: Int, group: Int?) -> Bool 
     and tally.laptops - tally.silent == ring_heard_from(members, ring, group)
 }
 
-spec fn is_in(member: Member, panel: Panel) -> Bool {
-  member.seat.ring == panel.ring and (panel.group is none or panel.group == member.seat.group)
+// Each laptop is in the panel at its position, and in no other.
+spec fn finds_each_panel(panels: [Panel], of_laptop: [Int]?, members: [Member]) -> Bool {
+  every id, member in members {
+    position = if of_laptop is some(positions) { positions.get(id) } else { some(member.seat.ring) }
+    every at, panel in panels {
+      (position == at)
+        == (member.seat.ring == panel.ring
+          and (panel.group is none or panel.group == member.seat.group))
+    }
+  }
 }
 
 // A panel has enough healthy laptops, or its ring hasn't opened.
