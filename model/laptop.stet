@@ -119,8 +119,8 @@ pub fn Laptop.live(
 
   // Until it hears a halt, it downloads all that its connection allows, and no more.
   claim @updater.downloaded_mb
-    == if carries_on(@updater) and was.downloaded_mb < was.update_mb {
-      min(was.update_mb, was.downloaded_mb + own_speed(@presence, habit))
+    == if carries_on(@updater) and was.downloaded_mb < was.size_mb {
+      min(was.size_mb, was.downloaded_mb + own_speed(@presence, habit))
     } else {
       was.downloaded_mb
     }
@@ -128,7 +128,7 @@ pub fn Laptop.live(
   // It asks for a restart in any waking hour in which one is due, even offline.
   claim if @presence.is_awake
       and carries_on(@updater)
-      and was.downloaded_mb == was.update_mb
+      and was.downloaded_mb == was.size_mb
       and was.installed_at is none
       and now >= was.next_prompt_at {
     @updater.installed_at == now or @updater.postponements == was.postponements + 1
@@ -156,7 +156,7 @@ pub fn Laptop.live(
   spec held_mb = old @rollback?.downloaded_mb else 0
   claim if @rollback is some(rollback) {
     speed = if @health.is_cut_off() { 0 } else { own_speed(@presence, habit) }
-    rollback.downloaded_mb == min(rollback.update_mb, held_mb + speed)
+    rollback.downloaded_mb == min(rollback.size_mb, held_mb + speed)
   }
 
   // It asks to roll back whenever that's due, even offline, and only a postponement puts that off.
@@ -166,7 +166,7 @@ pub fn Laptop.live(
   claim if @rollback is some(rollback) {
     (if can_roll_back
         and @presence.is_awake
-        and held_mb == rollback.update_mb
+        and held_mb == rollback.size_mb
         and rolled_back_at is none
         and now >= due_at {
       rollback.installed_at == now or rollback.postponements == postponed + 1
@@ -227,7 +227,7 @@ spec fn own_speed(presence: Presence, habit: Habit) -> Int {
 }
 
 // Whether it takes part in its office's download of the update this hour, to fetch or to share.
-pub fn Laptop.is_office_peer(self) -> Bool {
+pub fn Laptop.is_update_peer(self) -> Bool {
   claim result == (@presence == :office and carries_on(@updater) and not @health.is_cut_off())
 
   @presence == :office
@@ -245,8 +245,7 @@ pub fn Laptop.is_rollback_peer(self) -> Bool {
 
 pub fn Laptop.rolled_back_at(self) -> Int? { @rollback?.installed_at }
 
-// How much of the rollback package it has fetched.
-pub fn Laptop.rollback_mb(self) -> Int { @rollback?.downloaded_mb else 0 }
+pub fn Laptop.rollback_downloaded_mb(self) -> Int { @rollback?.downloaded_mb else 0 }
 
 // It never wants both downloads, since it fetches the package only once it has installed.
 pub fn Laptop.download(edit self, megabytes: Int) {

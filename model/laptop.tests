@@ -83,8 +83,8 @@ test "a traveler downloads at the trip's speed, and hears nothing while offline"
 
 test "a laptop stops sharing once it has heard a halt" {
   habit = Habit { ..home_worker(), start_hour: 0, hours_per_day: 24, home_chance: 0.0 }
-  expect week(habit).laptop.is_office_peer()
-  expect not week(habit, halt_at: 100).laptop.is_office_peer()
+  expect week(habit).laptop.is_update_peer()
+  expect not week(habit, halt_at: 100).laptop.is_update_peer()
 }
 
 test "a laptop that has heard a halt still reports its soak and its fault" {
@@ -137,7 +137,7 @@ test "a laptop doesn't share from a trip, from home or in its sleep" {
   weeks = [trip([0, 167], 100), trip([0], 100), week(always_on), week(office_worker)]
   expect weeks.map(found => found.laptop.presence) == [:traveling, :offline, :home, :asleep]
   for found in weeks {
-    expect found.laptop.updater.offer_heard_at is not none and not found.laptop.is_office_peer()
+    expect found.laptop.updater.offer_heard_at is not none and not found.laptop.is_update_peer()
   }
 }
 
@@ -159,7 +159,7 @@ test "a laptop that hasn't installed never fetches the package, or rolls back" {
   habit = Habit { ..home_worker(), postpone_chance: 1.0 }
   found = week(habit, halt_at: 10, rollback_mb: each(0, 100))
   expect found.laptop.updater.downloaded_mb == 100 and found.sent.is_empty()
-  expect found.laptop.rollback_mb() == 0 and found.laptop.rolled_back_at() is none
+  expect found.laptop.rollback_downloaded_mb() == 0 and found.laptop.rolled_back_at() is none
 }
 
 test "each restart has its own allowance of postponements" {
@@ -175,7 +175,7 @@ test "a laptop that's cut off doesn't roll back, even with the whole package" {
   habit = Habit { ..home_worker(), postpone_chance: 1.0 }
   laptop = week(habit, :fails_silently(delay), halt_at: 34, rollback_mb: 40).laptop
   expect laptop.health.failed_at == 33 + delay and laptop.rolled_back_at() is none
-  expect laptop.rollback_mb() == downloaded_mb
+  expect laptop.rollback_downloaded_mb() == downloaded_mb
   expect (laptop.rollback?.postponements else 0) == postponements
 }
 

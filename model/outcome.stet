@@ -33,7 +33,7 @@ pub data Known {
   installed: Int = 0,
   healthy: Int = 0,
   faulty: Int = 0,
-  // Those with no fault report, whose healthy reports are all too old to count.
+  // Those with no fault or rollback report, whose healthy reports are all too old to count.
   lapsed: Int = 0,
   // These are no longer healthy, faulty or lapsed.
   rolled_back: Int = 0,
@@ -87,7 +87,7 @@ pub fn snapshot(laptops: [Laptop], team: Team, neighbor_mb: Int) -> Snapshot {
   var truth = Truth {}, known = Known {}, downloaded_mb = 0
   for laptop in laptops {
     truth.add(laptop)
-    downloaded_mb += laptop.updater.downloaded_mb + laptop.rollback_mb()
+    downloaded_mb += laptop.updater.downloaded_mb + laptop.rollback_downloaded_mb()
   }
 
   for member in team.members {
@@ -149,7 +149,7 @@ pub fn history(laptop: Laptop, member: Member) -> History {
     installed_at: updater.installed_at,
     failed_at: laptop.health.failed_at,
     known: member.status,
-    rollback_mb: laptop.rollback_mb(),
+    rollback_mb: laptop.rollback_downloaded_mb(),
     rollback_postponements: laptop.rollback?.postponements else 0,
     rolled_back_at: laptop.rolled_back_at(),
     is_cut_off: laptop.health.is_cut_off(),

@@ -117,13 +117,14 @@ test "a fault report never lapses, and no good news replaces it" {
     == hours(13, :silent) + hours(2, :healthy) + hours(25, :faulty)
 }
 
-test "only a fault, or a healthy report that counts, ends a lapse" {
+test "only a fault, a rollback or a healthy report that counts ends a lapse" {
   (status, sent_at, then) = each(
     (Status.installed, 0, Status.lapsed),
     (Status.healthy, 1, Status.lapsed),
     (Status.healthy, 5, Status.lapsed),
     (Status.healthy, 15, Status.healthy),
     (Status.faulty, 3, Status.faulty),
+    (Status.rolled_back, 3, Status.rolled_back),
   )
 
   expect statuses_after([(:healthy, 2, 2), (status, sent_at, 30)])

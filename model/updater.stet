@@ -6,7 +6,8 @@
 pub type Order = wait | update | halt
 
 pub type Updater {
-  pub readonly update_mb: Int,
+  // The size of what it fetches, which is the update or the package.
+  pub readonly size_mb: Int,
   pub readonly max_postponements: Int,
   pub readonly offer_heard_at: Int? = none,
   pub readonly halt_heard_at: Int? = none,
@@ -15,10 +16,10 @@ pub type Updater {
   pub readonly next_prompt_at: Int = 0,
   pub readonly installed_at: Int? = none,
 }
-  claim 0 <= @downloaded_mb <= @update_mb
+  claim 0 <= @downloaded_mb <= @size_mb
   claim if @offer_heard_at is none { @downloaded_mb == 0 and @installed_at is none }
   // No laptop installs an incomplete download, or gets more postponements than allowed.
-  claim if @installed_at is not none { @downloaded_mb == @update_mb }
+  claim if @installed_at is not none { @downloaded_mb == @size_mb }
   claim 0 <= @postponements <= @max_postponements
   // Nothing puts a restart off without being counted as a postponement.
   claim if @postponements == 0 { @next_prompt_at == 0 }
@@ -26,7 +27,7 @@ pub type Updater {
     @next_prompt_at == old @next_prompt_at and @postponements == old @postponements
   }
   claim every method {
-    @update_mb == old @update_mb and @max_postponements == old @max_postponements
+    @size_mb == old @size_mb and @max_postponements == old @max_postponements
   }
   // Once it has heard a halt, nothing more happens to it.
   claim every method {
@@ -35,10 +36,10 @@ pub type Updater {
   // Only hearing a halt can stop it.
   claim every method except [hear] { @halt_heard_at == old @halt_heard_at }
 
-pub fn Updater.new(update_mb: Int, max_postponements: Int) -> Updater {
-  require update_mb >= 0, max_postponements >= 0
+pub fn Updater.new(size_mb: Int, max_postponements: Int) -> Updater {
+  require size_mb >= 0, max_postponements >= 0
 
-  Updater { update_mb, max_postponements }
+  Updater { size_mb, max_postponements }
 }
 
 pub fn Updater.hear(edit self, order: Order, now: Int) {
@@ -60,17 +61,17 @@ fn Updater.is_under_way(self) -> Bool {
 }
 
 pub fn Updater.wanted_mb(self) -> Int {
-  if @is_under_way() { @update_mb - @downloaded_mb } else { 0 }
+  if @is_under_way() { @size_mb - @downloaded_mb } else { 0 }
 }
 
-pub fn Updater.awaits_restart(self) -> Bool { @is_under_way() and @downloaded_mb == @update_mb }
+pub fn Updater.awaits_restart(self) -> Bool { @is_under_way() and @downloaded_mb == @size_mb }
 
 // Carries on from wherever the download stopped, and returns how much of `available_mb` it took.
 pub fn Updater.download(edit self, available_mb: Int) -> Int {
   require available_mb >= 0
   claim @downloaded_mb == old @downloaded_mb + result
   claim if old @offer_heard_at is not none and old @halt_heard_at is none {
-    result == min(available_mb, @update_mb - old @downloaded_mb)
+    result == min(available_mb, @size_mb - old @downloaded_mb)
   } else {
     result == 0
   }
@@ -89,7 +90,7 @@ pub fn Updater.prompt(edit self, now: Int, wants_to_postpone: Bool, postpone_hou
   spec is_due = old @offer_heard_at is not none
     and old @halt_heard_at is none
     and old @installed_at is none
-    and old @downloaded_mb == old @update_mb
+    and old @downloaded_mb == old @size_mb
     and now >= old @next_prompt_at
   spec is_postponed = is_due and wants_to_postpone and old @postponements < old @max_postponements
 

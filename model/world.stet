@@ -127,8 +127,13 @@ pub fn World.advance(edit self) {
   @run_laptops()
   @run_offices()
   @run_team()
+
+  // These two steps show that no snapshot counts more rollbacks than had been reported. The one for
+  // this hour counts from the team's list, which has just those whose reports have arrived.
   prove @team.members.count(member => member.status == :rolled_back)
     == reported_rollbacks(@team.inbox, @laptops.size, @now)
+
+  // The earlier snapshots still don't, since the inbox has only grown.
   prove every hour in 0..@now {
     reported_rollbacks(old @team.inbox, @laptops.size, hour)
       <= reported_rollbacks(@team.inbox, @laptops.size, hour)
@@ -179,7 +184,7 @@ fn World.run_offices(edit self) {
   claim every id, laptop in @laptops {
     was = (old @laptops)[id]
     laptop.updater.halt_heard_at == was.updater.halt_heard_at
-      and (was.is_office_peer() or laptop.updater == was.updater)
+      and (was.is_update_peer() or laptop.updater == was.updater)
       and (was.is_rollback_peer() or laptop.rollback == was.rollback)
   }
 
@@ -188,14 +193,14 @@ fn World.run_offices(edit self) {
   var updating = List.filled(offices, List<Int>()), rolling_back = List.filled(offices, List<Int>())
   for id, laptop in @laptops {
     invariant every ids in updating {
-      every peer in ids { 0 <= peer < before.size and before[peer].is_office_peer() }
+      every peer in ids { 0 <= peer < before.size and before[peer].is_update_peer() }
     }
 
     invariant every ids in rolling_back {
       every peer in ids { 0 <= peer < before.size and before[peer].is_rollback_peer() }
     }
 
-    if laptop.is_office_peer() {
+    if laptop.is_update_peer() {
       updating[@placements[id].office].push(id)
     } else if laptop.is_rollback_peer() {
       rolling_back[@placements[id].office].push(id)
@@ -440,7 +445,7 @@ spec fn updater_keeps_rules(
   end: Int,
 ) -> Bool {
   installed = updater.installed_at
-  updater.update_mb == scenario.update.size_mb
+  updater.size_mb == scenario.update.size_mb
     and updater.max_postponements == scenario.policy.devices.max_postponements
     and (installed is not some(at) or at < end)
     and if updater.halt_heard_at is some(heard) {
@@ -456,7 +461,7 @@ spec fn rollback_keeps_rules(laptop: Laptop, scenario: Scenario, end: Int) -> Bo
     and (failed is not some(at) or at < end)
     and (if laptop.rollback is some(rollback) {
       scenario.policy.rolls_back
-        and rollback.update_mb == scenario.update.rollback_mb
+        and rollback.size_mb == scenario.update.rollback_mb
         and rollback.max_postponements == scenario.policy.devices.max_rollback_postponements
     })
     and (if rolled_back is some(at) {

@@ -252,8 +252,8 @@ test "every laptop's hours and reports match a plain model" (seed: Int) {
 
 // Which download a laptop is taking part in at its office, and how much of it it has.
 fn office_download(laptop: Laptop) -> (Bool, Int)? {
-  if laptop.is_rollback_peer() { return (true, laptop.rollback_mb()) }
-  if laptop.is_office_peer() { (false, laptop.updater.downloaded_mb) } else { none }
+  if laptop.is_rollback_peer() { return (true, laptop.rollback_downloaded_mb()) }
+  if laptop.is_update_peer() { (false, laptop.updater.downloaded_mb) } else { none }
 }
 
 test "without sharing, laptops that download together in an office stay within 1 MB" (seed: Int) {
@@ -261,7 +261,8 @@ test "without sharing, laptops that download together in an office stay within 1
   scenario.policy.shares_downloads = false
   var world = World.new(scenario)
   for _ in 0..scenario.hours {
-    before = world.laptops.map(laptop => [laptop.updater.downloaded_mb, laptop.rollback_mb()])
+    before =
+      world.laptops.map(laptop => [laptop.updater.downloaded_mb, laptop.rollback_downloaded_mb()])
     world.advance()
     for id, laptop in world.laptops {
       (is_package, held_mb) = office_download(laptop) else continue

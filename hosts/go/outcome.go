@@ -47,7 +47,7 @@ type Known struct {
 	Silent          int
 	Installed       int // including the healthy, the faulty, the lapsed and those that have rolled back
 	Healthy, Faulty int
-	Lapsed          int // with no fault report, and only healthy ones that are too old to count
+	Lapsed          int // with no fault or rollback report, and only healthy ones that are too old to count
 	RolledBack      int // and so no longer healthy, faulty or lapsed
 }
 
