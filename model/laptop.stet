@@ -4,8 +4,26 @@ import random
 import ./health { Fate, Health }
 import ./reports { Status }
 import ./routine { Presence, Routine }
-import ./scenario { DeviceRules, Habit }
+import ./scenario { DeviceRules, Habit, Scenario }
 import ./updater { Order, Updater }
+
+// All that a scenario tells every laptop to do.
+pub data Settings {
+  rules: DeviceRules,
+  // Whether a healthy laptop says so at every check-in, and not just once.
+  repeats_healthy: Bool = false,
+  // The size of the rollback package, or none if a halt doesn't take the update back.
+  package_mb: Int? = none,
+}
+
+pub fn Settings.new(scenario: Scenario) -> Settings {
+  policy = scenario.policy
+  Settings {
+    rules: policy.devices,
+    repeats_healthy: policy.team.healthy_for_hours > 0,
+    package_mb: if policy.rolls_back { some(scenario.update.rollback_mb) } else { none },
+  }
+}
 
 pub type Laptop {
   pub readonly updater: Updater,
@@ -54,17 +72,8 @@ pub fn Laptop.new(
 }
 
 // Lives through one hour, apart from any download in an office. `order` is what it would be told
-// if it checked in. Returns the status that it reports, if it checks in with something new, or is
-// healthy and `repeats_healthy` is set. `rollback_mb` is none unless a halt takes the update back.
-pub fn Laptop.live(
-  edit self,
-  now: Int,
-  order: Order,
-  habit: Habit,
-  rules: DeviceRules,
-  repeats_healthy: Bool,
-  rollback_mb: Int?,
-) -> Status? {
+// if it checked in. Returns the status that it reports, if any.
+pub fn Laptop.live(edit self, now: Int, order: Order, habit: Habit, settings: Settings) -> Status? {
   spec was = old @updater
   spec is_due = now >= old @next_check_in_at and not (old @health).is_cut_off()
 
@@ -91,7 +100,7 @@ pub fn Laptop.live(
 
   claim @next_check_in_at
     == if is_due and @presence.is_online {
-      now + rules.check_in_hours
+      now + settings.rules.check_in_hours
     } else {
       old @next_check_in_at
     }
@@ -101,14 +110,14 @@ pub fn Laptop.live(
   spec status = if (old self).rolled_back_at() is not none {
     Status.rolled_back
   } else {
-    (old @health).status(rules.soak_hours)
+    (old @health).status(settings.rules.soak_hours)
   }
 
   claim result
     == if is_due
         and @presence.is_online
         and was.installed_at is not none
-        and (status != old @last_sent or (repeats_healthy and status == :healthy)) {
+        and (status != old @last_sent or (settings.repeats_healthy and status == :healthy)) {
           some(status)
         } else {
           none
@@ -139,14 +148,15 @@ pub fn Laptop.live(
   // Only a postponement puts a restart off, and for just as long as the rules say.
   claim @updater.next_prompt_at
     == if @updater.postponements > was.postponements {
-      now + rules.postpone_hours
+      now + settings.rules.postpone_hours
     } else {
       was.next_prompt_at
     }
 
   // It starts to roll back in the hour in which it hears the halt, if it has installed.
-  spec can_roll_back =
-    rollback_mb is not none and was.installed_at is not none and not (old @health).is_cut_off()
+  spec can_roll_back = settings.package_mb is not none
+    and was.installed_at is not none
+    and not (old @health).is_cut_off()
   claim (@rollback is not none)
     == (old @rollback is not none
       or (can_roll_back and @presence.is_awake and @updater.halt_heard_at is not none))
@@ -174,7 +184,11 @@ pub fn Laptop.live(
       rollback.installed_at == rolled_back_at and rollback.postponements == postponed
     })
       and rollback.next_prompt_at
-        == if rollback.postponements > postponed { now + rules.postpone_hours } else { due_at }
+        == if rollback.postponements > postponed {
+          now + settings.rules.postpone_hours
+        } else {
+          due_at
+        }
   }
 
   // Each waking hour after it has installed counts toward the soak and the fault, even offline, up
@@ -191,16 +205,16 @@ pub fn Laptop.live(
   if not @presence.is_awake { return none }
 
   news = if @is_connected() and now >= @next_check_in_at {
-    @check_in(now, order, rules, repeats_healthy)
+    @check_in(now, order, settings)
   } else {
     none
   }
 
   if @updater.installed_at is not none {
-    if rollback_mb is some(size_mb) { @ask_to_roll_back(now, size_mb, habit, rules) }
+    @ask_to_roll_back(now, habit, settings)
     if @rolled_back_at() is none { @health.use(now) }
   } else if @updater.is_prompt_due(now) {
-    @updater.prompt(now, @answers.chance(habit.postpone_chance), rules.postpone_hours)
+    @updater.prompt(now, @answers.chance(habit.postpone_chance), settings.rules.postpone_hours)
   }
 
   // This comes last, since nothing is downloaded in the hour in which the fault cuts it off.
@@ -257,41 +271,36 @@ pub fn Laptop.download(edit self, megabytes: Int) {
 }
 
 // Starts the rollback once it has heard a halt, and asks for its restart if that's due.
-fn Laptop.ask_to_roll_back(edit self, now: Int, size_mb: Int, habit: Habit, rules: DeviceRules) {
+fn Laptop.ask_to_roll_back(edit self, now: Int, habit: Habit, settings: Settings) {
   proved require @updater.installed_at is not none
 
+  package_mb = settings.package_mb else return
   if @updater.halt_heard_at is none or @health.is_cut_off() { return }
   if @rollback is none {
-    var started = Updater.new(size_mb, rules.max_rollback_postponements)
+    var started = Updater.new(package_mb, settings.rules.max_rollback_postponements)
     started.hear(:update, now)
     @rollback = Box.of(started)
   }
 
   if edit @rollback is some(rollback) and rollback.is_prompt_due(now) {
-    rollback.prompt(now, @answers.chance(habit.postpone_chance), rules.postpone_hours)
+    rollback.prompt(now, @answers.chance(habit.postpone_chance), settings.rules.postpone_hours)
   }
 }
 
 fn Laptop.is_connected(self) -> Bool { @presence.is_online and not @health.is_cut_off() }
 
-fn Laptop.check_in(
-  edit self,
-  now: Int,
-  order: Order,
-  rules: DeviceRules,
-  repeats_healthy: Bool,
-) -> Status? {
-  @next_check_in_at = now + rules.check_in_hours
+fn Laptop.check_in(edit self, now: Int, order: Order, settings: Settings) -> Status? {
+  @next_check_in_at = now + settings.rules.check_in_hours
   @updater.hear(order, now)
   if @updater.installed_at is none { return none }
 
   status: Status = if @rolled_back_at() is none {
-    @health.status(rules.soak_hours)
+    @health.status(settings.rules.soak_hours)
   } else {
     :rolled_back
   }
 
-  if status == @last_sent and not (repeats_healthy and status == :healthy) { return none }
+  if status == @last_sent and not (settings.repeats_healthy and status == :healthy) { return none }
   @last_sent = status
   @sent = proof_only(@sent + [(status, now)])
   status

@@ -27,19 +27,20 @@ fn new_laptop(habit: Habit, fate: Fate) -> Laptop {
   Laptop.new(updater, fate, Routine.new(habit, 0, random.new(1)), random.new(2))
 }
 
-// It rolls back only if it's given a `rollback_mb`.
+// It rolls back only if it's given a `package_mb`.
 fn week(
   habit: Habit,
   fate: Fate = :sound,
   offer_at: Int = 0,
   halt_at: Int = 1000,
   repeats_healthy: Bool = false,
-  rollback_mb: Int? = none,
+  package_mb: Int? = none,
 ) -> Week {
   var laptop = new_laptop(habit, fate), sent = List<(Int, Status)>()
   for now in 0..168 {
     order: Order = if now >= halt_at { :halt } else if now >= offer_at { :update } else { :wait }
-    if laptop.live(now, order, habit, rules, repeats_healthy, rollback_mb) is some(status) {
+    if laptop.live(now, order, habit, Settings { rules, repeats_healthy, package_mb })
+        is some(status) {
       sent.push((now, status))
     }
   }
@@ -105,7 +106,7 @@ fn trip(
   trip_mb_per_hour: Int,
   fate: Fate = :sound,
   halt_at: Int = 1000,
-  rollback_mb: Int? = none,
+  package_mb: Int? = none,
 ) -> Week {
   trips = Absence { daily_chance: 1.0, mean_days: 1_000_000 }
   var habit = Habit { ..home_worker(), hours_per_day: 24, trips, trip_mb_per_hour }
@@ -113,7 +114,7 @@ fn trip(
   for now in 0..168 {
     habit.offline_chance = if online_hours.has(now) { 0.0 } else { 1.0 }
     order: Order = if now >= halt_at { :halt } else { :update }
-    if laptop.live(now, order, habit, rules, false, rollback_mb) is some(status) {
+    if laptop.live(now, order, habit, Settings { rules, package_mb }) is some(status) {
       sent.push((now, status))
     }
   }
@@ -143,28 +144,28 @@ test "a laptop doesn't share from a trip, from home or in its sleep" {
 
 test "a laptop rolls back once it has the package, says so once, and then never fails" {
   fate = each(Fate.sound, Fate.fails_loudly(12), Fate.fails_silently(12))
-  found = week(home_worker(), fate, halt_at: 34, repeats_healthy: true, rollback_mb: 100)
+  found = week(home_worker(), fate, halt_at: 34, repeats_healthy: true, package_mb: 100)
   expect found.laptop.updater.halt_heard_at == 37 and found.laptop.rolled_back_at() == 40
   expect found.laptop.health.failed_at is none
   expect found.sent == [(13, :installed), (37, :healthy), (57, :rolled_back)]
 }
 
 test "a fault that a laptop hadn't reported when it rolled back goes unreported" {
-  found = week(home_worker(), :fails_loudly(11), halt_at: 34, rollback_mb: 100)
+  found = week(home_worker(), :fails_loudly(11), halt_at: 34, package_mb: 100)
   expect found.laptop.health.failed_at == 39 and found.laptop.rolled_back_at() == 40
   expect found.sent == [(13, :installed), (37, :healthy), (57, :rolled_back)]
 }
 
 test "a laptop that hasn't installed never fetches the package, or rolls back" {
   habit = Habit { ..home_worker(), postpone_chance: 1.0 }
-  found = week(habit, halt_at: 10, rollback_mb: each(0, 100))
+  found = week(habit, halt_at: 10, package_mb: each(0, 100))
   expect found.laptop.updater.downloaded_mb == 100 and found.sent.is_empty()
   expect found.laptop.rollback_downloaded_mb() == 0 and found.laptop.rolled_back_at() is none
 }
 
 test "each restart has its own allowance of postponements" {
   habit = Habit { ..home_worker(), postpone_chance: 1.0 }
-  laptop = week(habit, halt_at: 34, rollback_mb: 0).laptop
+  laptop = week(habit, halt_at: 34, package_mb: 0).laptop
   expect laptop.updater.postponements == 2 and laptop.updater.halt_heard_at == 37
   expect laptop.rollback?.postponements == 1 and laptop.rolled_back_at() == 40
 }
@@ -173,14 +174,14 @@ test "a laptop that's cut off doesn't roll back, even with the whole package" {
   // It hears the halt and fetches the package at 37, and postpones from 38 until the next morning.
   (delay, downloaded_mb, postponements) = each((4, 0, 0), (5, 40, 1), (6, 40, 1))
   habit = Habit { ..home_worker(), postpone_chance: 1.0 }
-  laptop = week(habit, :fails_silently(delay), halt_at: 34, rollback_mb: 40).laptop
+  laptop = week(habit, :fails_silently(delay), halt_at: 34, package_mb: 40).laptop
   expect laptop.health.failed_at == 33 + delay and laptop.rolled_back_at() is none
   expect laptop.rollback_downloaded_mb() == downloaded_mb
   expect (laptop.rollback?.postponements else 0) == postponements
 }
 
 test "the package keeps its progress on a trip, and the laptop rolls back offline" {
-  found = trip([0, 8, 20, 100], 100, halt_at: 5, rollback_mb: 150)
+  found = trip([0, 8, 20, 100], 100, halt_at: 5, package_mb: 150)
   expect found.laptop.rolled_back_at() == 21
   expect found.sent == [(8, :healthy), (100, :rolled_back)]
 }

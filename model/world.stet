@@ -3,7 +3,7 @@
 import random
 import ./enrollment
 import ./health { Fate }
-import ./laptop { Laptop }
+import ./laptop { Laptop, Settings }
 import ./member { Seat }
 import ./network { Peer }
 import ./outcome { Outcome, Snapshot }
@@ -152,14 +152,11 @@ fn World.run_laptops(edit self) {
     obeys_halt((old @laptops)[id], laptop, @team.halted_at, @now)
   }
 
-  rules = @scenario.policy.devices
-  repeats_healthy = @scenario.policy.team.healthy_for_hours > 0
-  rollback_mb = if @scenario.policy.rolls_back { some(@scenario.update.rollback_mb) } else { none }
+  settings = Settings.new(@scenario)
   for id in 0..@laptops.size {
     habit = @scenario.fleet.habits[@placements[id].habit]
     order = @team.order_for(id)
-    status =
-      @laptops[id].live(@now, order, habit, rules, repeats_healthy, rollback_mb) else continue
+    status = @laptops[id].live(@now, order, habit, settings) else continue
     delay = @report_delays[id].between(@scenario.report_delay.min, @scenario.report_delay.max)
     @post.send(Report { laptop: id, status, sent_at: @now, arrives_at: @now + delay })
   }
