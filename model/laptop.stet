@@ -7,6 +7,8 @@ import ./routine { Presence, Routine }
 import ./scenario { DeviceRules, Habit, Scenario }
 import ./updater { Order, Updater }
 
+part laptop_hour
+
 // All that a scenario tells every laptop to do.
 pub data Settings {
   rules: DeviceRules,
@@ -72,134 +74,27 @@ pub fn Laptop.new(
 }
 
 // Lives through one hour, apart from any download in an office. `order` is what it would be told
-// if it checked in. Returns the status that it reports, if any.
+// if it checked in. Returns the status that it reports, if any. laptop_hour.stet spells out the
+// claims.
 pub fn Laptop.live(edit self, now: Int, order: Order, habit: Habit, settings: Settings) -> Status? {
-  spec was = old @updater
-  spec is_due = now >= old @next_check_in_at and not (old @health).is_cut_off()
-
   // Its day doesn't depend on its orders or the policy.
   claim (old @routine).after_hour(habit, now) is some((routine, presence))
     and identical(@routine, routine)
     and @presence == presence
 
-  // It hears a halt, or sends a report, only when it's connected and due to check in.
-  claim if @updater.halt_heard_at != old @updater.halt_heard_at or result is not none {
-    is_due and @presence.is_online
-  }
+  claim @checked_in_if_due(old self, now, settings.rules)
+  claim @heard_halt_at_check_in(old self, now, order)
+  claim @heard_offer_at_check_in(old self, now, order)
+  claim result == @report_due(old self, now, settings)
+  claim @remembers_report(old self, now, result)
 
-  // If it's connected and due, it doesn't miss a halt.
-  claim if is_due and @presence.is_online { order != :halt or @updater.halt_heard_at is not none }
+  claim @fetched_update(old self, habit)
+  claim @asked_to_install_if_due(old self, now, settings.rules)
+  claim @counted_hour_of_use(old self)
 
-  // It hears an offer at its first check-in after there is one, and in no other way.
-  claim @updater.offer_heard_at
-    == if is_due and @presence.is_online and order == :update and was.halt_heard_at is none {
-      some(was.offer_heard_at else now)
-    } else {
-      was.offer_heard_at
-    }
-
-  claim @next_check_in_at
-    == if is_due and @presence.is_online {
-      now + settings.rules.check_in_hours
-    } else {
-      old @next_check_in_at
-    }
-
-  // Once it has installed, each check-in reports any change, whether or not there's been a halt.
-  // Only good news is ever repeated.
-  spec status = if (old self).rolled_back_at() is not none {
-    Status.rolled_back
-  } else {
-    (old @health).status(settings.rules.soak_hours)
-  }
-
-  claim result
-    == if is_due
-        and @presence.is_online
-        and was.installed_at is not none
-        and (status != old @last_sent or (settings.repeats_healthy and status == :healthy)) {
-          some(status)
-        } else {
-          none
-        }
-
-  claim @last_sent == (result else old @last_sent)
-  claim @sent == if result is some(news) { old @sent + [(news, now)] } else { old @sent }
-
-  // Until it hears a halt, it downloads all that its connection allows, and no more.
-  claim @updater.downloaded_mb
-    == if carries_on(@updater) and was.downloaded_mb < was.size_mb {
-      min(was.size_mb, was.downloaded_mb + own_speed(@presence, habit))
-    } else {
-      was.downloaded_mb
-    }
-
-  // It asks for a restart in any waking hour in which one is due, even offline.
-  claim if @presence.is_awake
-      and carries_on(@updater)
-      and was.downloaded_mb == was.size_mb
-      and was.installed_at is none
-      and now >= was.next_prompt_at {
-    @updater.installed_at == now or @updater.postponements == was.postponements + 1
-  } else {
-    @updater.installed_at == was.installed_at and @updater.postponements == was.postponements
-  }
-
-  // Only a postponement puts a restart off, and for just as long as the rules say.
-  claim @updater.next_prompt_at
-    == if @updater.postponements > was.postponements {
-      now + settings.rules.postpone_hours
-    } else {
-      was.next_prompt_at
-    }
-
-  // It starts to roll back in the hour in which it hears the halt, if it has installed.
-  spec can_roll_back = settings.package_mb is not none
-    and was.installed_at is not none
-    and not (old @health).is_cut_off()
-  claim (@rollback is not none)
-    == (old @rollback is not none
-      or (can_roll_back and @presence.is_awake and @updater.halt_heard_at is not none))
-
-  // It downloads all of the package that its connection allows, but none from the hour in which
-  // it's cut off.
-  spec held_mb = old @rollback?.downloaded_mb else 0
-  claim if @rollback is some(rollback) {
-    speed = if @health.is_cut_off() { 0 } else { own_speed(@presence, habit) }
-    rollback.downloaded_mb == min(rollback.size_mb, held_mb + speed)
-  }
-
-  // It asks to roll back whenever that's due, even offline, and only a postponement puts that off.
-  spec postponed = old @rollback?.postponements else 0
-  spec due_at = old @rollback?.next_prompt_at else 0
-  spec rolled_back_at = old @rollback?.installed_at
-  claim if @rollback is some(rollback) {
-    (if can_roll_back
-        and @presence.is_awake
-        and held_mb == rollback.size_mb
-        and rolled_back_at is none
-        and now >= due_at {
-      rollback.installed_at == now or rollback.postponements == postponed + 1
-    } else {
-      rollback.installed_at == rolled_back_at and rollback.postponements == postponed
-    })
-      and rollback.next_prompt_at
-        == if rollback.postponements > postponed {
-          now + settings.rules.postpone_hours
-        } else {
-          due_at
-        }
-  }
-
-  // Each waking hour after it has installed counts toward the soak and the fault, even offline, up
-  // to but not including the one in which it rolls back.
-  claim @health.hours_used
-    == old @health.hours_used
-      + if @presence.is_awake and was.installed_at is not none and @rolled_back_at() is none {
-        1
-      } else {
-        0
-      }
+  claim @started_rollback_if_halted(old self, settings)
+  claim @fetched_package(old self, habit)
+  claim @asked_to_roll_back_if_due(old self, now, settings)
 
   @presence = @routine.advance(habit, now)
   if not @presence.is_awake { return none }
@@ -225,19 +120,6 @@ pub fn Laptop.live(edit self, now: Int, order: Order, habit: Habit, settings: Se
   }
 
   news
-}
-
-spec fn carries_on(updater: Updater) -> Bool {
-  updater.offer_heard_at is not none and updater.halt_heard_at is none
-}
-
-// What it can download in an hour, without an office's help.
-spec fn own_speed(presence: Presence, habit: Habit) -> Int {
-  match presence {
-    :home => habit.home_mb_per_hour
-    :traveling => habit.trip_mb_per_hour
-    :asleep | :offline | :office => 0
-  }
 }
 
 // Whether it takes part in its office's download of the update this hour, to fetch or to share.
