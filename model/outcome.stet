@@ -91,7 +91,7 @@ pub fn snapshot(laptops: [Laptop], team: Team, neighbor_mb: Int) -> Snapshot {
   }
 
   for member in team.members {
-    if member.seat.ring <= team.ring() { known.add(member.status) }
+    if team.has_opened(member.seat.ring) { known.add(member.status) }
   }
 
   is_halted = team.halted_at is not none

@@ -64,10 +64,12 @@ pub spec fn Team.seats(self) -> [Seat] { @members.map(member => member.seat) }
 // The newest ring that has been offered the update.
 pub fn Team.ring(self) -> Int { @opened_at.size - 1 }
 
+pub fn Team.has_opened(self, ring: Int) -> Bool { ring < @opened_at.size }
+
 pub fn Team.order_for(self, laptop: Int) -> Order {
   if @halted_at is not none {
     :halt
-  } else if @members[laptop].seat.ring <= @ring() {
+  } else if @has_opened(@members[laptop].seat.ring) {
     :update
   } else {
     :wait
