@@ -60,7 +60,7 @@ func TestAnyListMayBeAsLongAsTheFleet(t *testing.T) {
 		},
 	} {
 		t.Run(list, func(t *testing.T) {
-			s := tenDesks()
+			s := tenFailingDesks(8)
 			s.Policy.Picking, s.Policy.Team.JudgesEachGroup, s.Policy.SharesDownloads = EvenlyByHardware, true, true
 			for i := range largeFleet {
 				grow(&s, fmt.Sprintf("%06d", i))
@@ -74,7 +74,7 @@ func TestAnyListMayBeAsLongAsTheFleet(t *testing.T) {
 func TestManyPilotsAndGroupsAddLittleToARun(t *testing.T) {
 	const laptops, pilots = 10_000, 200
 	s := tenDesks()
-	s.Hours, s.ReportDelay, s.Update.Fault = 4*pilots, HourRange{}, Fault{}
+	s.Hours, s.ReportDelay = 4*pilots, HourRange{}
 	s.Policy.Devices.SoakHours, s.Policy.Team.Pilots = 0, nil
 	s.Fleet.Offices[0].UplinkMBPerHour = laptops * s.Update.SizeMB
 	s.Fleet.Hardware = nil

@@ -7,24 +7,8 @@ import (
 	"testing"
 )
 
-func mustRun(t *testing.T, s Scenario) *Outcome {
-	t.Helper()
-	outcome, err := Run(s)
-	if err != nil {
-		t.Fatal(err)
-	}
-	return outcome
-}
-
-func expect[T comparable](t *testing.T, got, want T) {
-	t.Helper()
-	if got != want {
-		t.Errorf("got %+v, want %+v", got, want)
-	}
-}
-
 func TestTheTruthComesBackBesideWhatWasKnown(t *testing.T) {
-	s := tenDesks()
+	s := tenFailingDesks(8)
 	s.Fleet.Habits[0].PostponeChance = 1
 	s.Policy.SharesDownloads = true
 	outcome := mustRun(t, s)
@@ -72,7 +56,7 @@ func TestASlowDownloadIsCounted(t *testing.T) {
 
 func TestEachStatusKeepsItsMeaning(t *testing.T) {
 	var statuses []Status
-	for _, report := range mustRun(t, tenDesks()).Reports[:6] {
+	for _, report := range mustRun(t, tenFailingDesks(8)).Reports[:6] {
 		statuses = append(statuses, report.Status)
 	}
 	expect(t, [6]Status(statuses), [6]Status{Installed, Installed, Healthy, Healthy, Faulty, Faulty})
@@ -80,7 +64,7 @@ func TestEachStatusKeepsItsMeaning(t *testing.T) {
 }
 
 func TestAPilotThatIsCutOffLapses(t *testing.T) {
-	s := tenDesks()
+	s := tenFailingDesks(8)
 	s.Update.Fault.SilenceChance = 1
 	s.Policy.Team.Pilots[0].MinHours = 34
 	s.Policy.Team.HealthyForHours = 24
@@ -96,7 +80,6 @@ func TestAPilotThatIsCutOffLapses(t *testing.T) {
 
 func TestAPilotStopsWaitingForSpares(t *testing.T) {
 	s := tenDesks()
-	s.Update.Fault = Fault{}
 	s.Fleet.Habits = append(s.Fleet.Habits, Habit{Name: "spare"})
 	s.Fleet.Hardware[0].Cohorts = []Cohort{{8, "desk", "Tromsø"}, {2, "spare", "Tromsø"}}
 	s.Policy.Team.Pilots = []Ring{{Laptops: 10, HealthyPercent: 90}}
@@ -109,7 +92,7 @@ func TestAPilotStopsWaitingForSpares(t *testing.T) {
 }
 
 func TestAPilotRollsBack(t *testing.T) {
-	s := tenDesks()
+	s := tenFailingDesks(8)
 	s.Fleet.Habits[0].HomeChance, s.Fleet.Habits[0].HomeMBPerHour, s.Fleet.Habits[0].PostponeChance = 1, 100, 1
 	s.Update.RollbackMB = 150
 	s.Policy.RollsBack, s.Policy.Devices.MaxRollbackPostponements = true, 1
@@ -130,9 +113,8 @@ func TestAPilotRollsBack(t *testing.T) {
 }
 
 func TestARareGroupIsPickedAndJudged(t *testing.T) {
-	s := tenDesks()
+	s := tenFailingDesks(3)
 	s.Fleet.Hardware = append([]HardwareGroup{{"common", []Cohort{{990, "desk", "Tromsø"}}}}, s.Fleet.Hardware...)
-	s.Update.Fault.Delay = HourRange{3, 3}
 	s.Policy.Picking = EvenlyByHardware
 	s.Policy.Team.HaltPercent = 100
 	expect(t, mustRun(t, s).HaltedAt, 10)
@@ -159,7 +141,7 @@ func TestARefusalOrALackOfMemoryEndsOnlyThatCall(t *testing.T) {
 		t.Errorf("got %v, %v", outcome, err)
 	}
 
-	huge := tenDesks()
+	huge := tenFailingDesks(8)
 	huge.Fleet.Hardware[0].Cohorts[0].Laptops = 1_000_000_000
 	if outcome, err := Run(huge); outcome != nil || !errors.Is(err, ErrOutOfMemory) {
 		t.Errorf("got %v, %v", outcome, err)
@@ -173,7 +155,7 @@ func TestARefusalOrALackOfMemoryEndsOnlyThatCall(t *testing.T) {
 }
 
 func TestGoroutinesGetTheSameOutcomesAsOneCaller(t *testing.T) {
-	s := tenDesks()
+	s := tenFailingDesks(8)
 	s.Fleet.Hardware[0].Cohorts[0].Laptops = 500
 	s.Fleet.Habits[0].NapChance = 0.3
 	var running sync.WaitGroup

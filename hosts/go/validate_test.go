@@ -8,26 +8,6 @@ import (
 	"testing"
 )
 
-// tenDesks has ten laptops that are always awake in one office, and that all fail after 8 hours.
-func tenDesks() Scenario {
-	everyDay := [7]bool{true, true, true, true, true, true, true}
-	return Scenario{
-		Seed:  1,
-		Hours: 48,
-		Fleet: Fleet{
-			Hardware: []HardwareGroup{{"slim", []Cohort{{10, "desk", "Tromsø"}}}},
-			Habits:   []Habit{{Name: "desk", Workdays: everyDay, HoursPerDay: 24}},
-			Offices:  []Office{{Name: "Tromsø", UplinkMBPerHour: 1000, NeighborMBPerHour: 1000}},
-		},
-		Update: Update{SizeMB: 100, Fault: Fault{Risks: []Risk{{"slim", 1}}, Delay: HourRange{8, 8}}},
-		Policy: Policy{
-			Team:    TeamRules{Pilots: []Ring{{Laptops: 2, HealthyPercent: 100}}, HaltFaults: 1},
-			Devices: DeviceRules{CheckInHours: 1, SoakHours: 4, MaxPostponements: 2, PostponeHours: 3},
-		},
-		ReportDelay: HourRange{5, 5},
-	}
-}
-
 // eachField visits everything inside v that isn't a struct or a slice, with its path.
 func eachField(v reflect.Value, path string, visit func(reflect.Value, string)) {
 	switch v.Kind() {
@@ -57,7 +37,7 @@ var badValues = map[reflect.Type][]any{
 
 // This also shows that each number lands in the library's field of the same name.
 func TestEveryWrongFieldIsNamed(t *testing.T) {
-	s := tenDesks()
+	s := tenFailingDesks(8)
 	s.Fleet.Habits = append(s.Fleet.Habits, Habit{Name: "idle"})
 	s.Fleet.Offices = append(s.Fleet.Offices, Office{Name: "Rome"})
 	s.Fleet.Hardware = append(s.Fleet.Hardware, HardwareGroup{"old", []Cohort{{1, "idle", "Rome"}, {1, "desk", "Rome"}}})
@@ -92,30 +72,26 @@ func TestAProblemSaysWhereAndWhy(t *testing.T) {
 	}
 }
 
-func TestHealthyForHoursIsFromZeroToABillion(t *testing.T) {
-	s := tenDesks()
-	for _, s.Policy.Team.HealthyForHours = range []int{-1, 1_000_000_001} {
-		var problem *Problem
-		if err := Validate(s); !errors.As(err, &problem) || problem.Field != "policy.team.healthy_for_hours" {
-			t.Errorf("got %v", err)
-		}
+func TestHealthyForHoursAndPatienceHoursAreFromZeroToABillion(t *testing.T) {
+	for field, set := range map[string]func(team *TeamRules, hours int){
+		"policy.team.healthy_for_hours":        func(team *TeamRules, hours int) { team.HealthyForHours = hours },
+		"policy.team.pilots[1].patience_hours": func(team *TeamRules, hours int) { team.Pilots[1].PatienceHours = hours },
+	} {
+		t.Run(field, func(t *testing.T) {
+			s := tenFailingDesks(8)
+			team := &s.Policy.Team
+			team.Pilots = append(team.Pilots, team.Pilots[0])
+			for _, hours := range []int{-1, 1_000_000_001} {
+				set(team, hours)
+				var problem *Problem
+				if err := Validate(s); !errors.As(err, &problem) || problem.Field != field {
+					t.Errorf("with %d, got %v", hours, err)
+				}
+			}
+			set(team, 1_000_000_000)
+			mustRun(t, s)
+		})
 	}
-	s.Policy.Team.HealthyForHours = 1_000_000_000
-	mustRun(t, s)
-}
-
-func TestPatienceHoursIsFromZeroToABillion(t *testing.T) {
-	s := tenDesks()
-	s.Policy.Team.Pilots = append(s.Policy.Team.Pilots, s.Policy.Team.Pilots[0])
-	second := &s.Policy.Team.Pilots[1]
-	for _, second.PatienceHours = range []int{-1, 1_000_000_001} {
-		var problem *Problem
-		if err := Validate(s); !errors.As(err, &problem) || problem.Field != "policy.team.pilots[1].patience_hours" {
-			t.Errorf("got %v", err)
-		}
-	}
-	second.PatienceHours = 1_000_000_000
-	mustRun(t, s)
 }
 
 func TestANameInLatin1IsAProblem(t *testing.T) {
