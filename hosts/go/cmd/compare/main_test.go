@@ -84,13 +84,34 @@ func TestBadOptionsAreRefused(t *testing.T) {
 	}
 }
 
-func TestALargeFleetFitsInModestMemory(t *testing.T) {
-	scenario := company(1000)
-	scenario.Hours, scenario.Policy = 28*24, policies(1000)[1].Policy
-	outcome, err := rollout.RunWithin(scenario, 128<<20)
+const modestMemory = 128 << 20
+
+// largeFleet is four weeks of the company at 100,000 laptops, under the policy with this name.
+func largeFleet(t *testing.T, policyName string) rollout.Scenario {
+	t.Helper()
+	const hundreds = 1000
+	for _, policy := range policies(hundreds) {
+		if policy.name == policyName {
+			scenario := company(hundreds)
+			scenario.Hours, scenario.Policy = 28*24, policy.Policy
+			return scenario
+		}
+	}
+	t.Fatalf("there's no policy called %q", policyName)
+	return rollout.Scenario{}
+}
+
+func mustRunWithin(t *testing.T, scenario rollout.Scenario, memoryLimit uint64) *rollout.Outcome {
+	t.Helper()
+	outcome, err := rollout.RunWithin(scenario, memoryLimit)
 	if err != nil {
 		t.Fatal(err)
 	}
+	return outcome
+}
+
+func TestALargeFleetFitsInModestMemory(t *testing.T) {
+	outcome := mustRunWithin(t, largeFleet(t, "quick rings"), modestMemory)
 	if len(outcome.Laptops) != 100_000 || outcome.HaltedAt == rollout.Never {
 		t.Fatalf("%d laptops, halted at %d", len(outcome.Laptops), outcome.HaltedAt)
 	}
@@ -101,13 +122,9 @@ func TestALargeFleetFitsInModestMemory(t *testing.T) {
 
 // An update that's offered to all at once leaves the most laptops to roll back.
 func TestALargeFleetRollsBackInModestMemory(t *testing.T) {
-	scenario := company(1000)
-	scenario.Hours, scenario.Policy = 28*24, policies(1000)[0].Policy
+	scenario := largeFleet(t, "all at once")
 	scenario.Policy.RollsBack = true
-	outcome, err := rollout.RunWithin(scenario, 128<<20)
-	if err != nil {
-		t.Fatal(err)
-	}
+	outcome := mustRunWithin(t, scenario, modestMemory)
 	if end := outcome.Timeline[scenario.Hours-1].Truth; end.RolledBack < 80_000 || end.StillFailed > end.Failed/2 {
 		t.Errorf("it ended with %+v", end)
 	}
@@ -115,14 +132,10 @@ func TestALargeFleetRollsBackInModestMemory(t *testing.T) {
 
 // A sound update, offered to all at once, brings the most reports of all the policies.
 func TestALargeFleetsRepeatedReportsFitTheDefaultMemoryLimit(t *testing.T) {
-	scenario := company(1000)
-	scenario.Hours, scenario.Policy = 28*24, policies(1000)[0].Policy
+	scenario := largeFleet(t, "all at once")
 	scenario.Policy.Team.HealthyForHours = 96
 	scenario.Update.Fault = rollout.Fault{}
-	outcome, err := rollout.Run(scenario)
-	if err != nil {
-		t.Fatal(err)
-	}
+	outcome := mustRunWithin(t, scenario, rollout.DefaultMemoryLimit)
 	known := outcome.Timeline[scenario.Hours-1].Known
 	if len(outcome.Reports) < 2_000_000 || known.Lapsed == 0 || known.Healthy < 80_000 {
 		t.Errorf("%d reports came to %+v", len(outcome.Reports), known)
