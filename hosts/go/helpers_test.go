@@ -2,7 +2,13 @@ package rollout
 
 // These are shared by the package's other tests.
 
-import "testing"
+import (
+	"os"
+	"os/exec"
+	"path/filepath"
+	"strings"
+	"testing"
+)
 
 // tenDesks has ten laptops that are always awake in one office, a pilot of two and a sound update,
 // like ten_desks in model/samples.tests.
@@ -46,4 +52,41 @@ func expect[T comparable](t *testing.T, got, want T) {
 	if got != want {
 		t.Errorf("got %+v, want %+v", got, want)
 	}
+}
+
+func goIn(t *testing.T, module string, args ...string) string {
+	t.Helper()
+	var errors strings.Builder
+	command := exec.Command("go", args...)
+	command.Dir, command.Stderr = module, &errors
+	output, err := command.Output()
+	if err != nil {
+		t.Fatalf("go %s: %v\n%s", strings.Join(args, " "), err, &errors)
+	}
+	return string(output)
+}
+
+func mustRead(t *testing.T, path string) []byte {
+	t.Helper()
+	contents, err := os.ReadFile(path)
+	if err != nil {
+		t.Fatal(err)
+	}
+	return contents
+}
+
+// newCaller makes a module that points at this one, as README.md says, and returns its folder.
+func newCaller(t *testing.T, source []byte) string {
+	t.Helper()
+	here, err := os.Getwd()
+	if err != nil {
+		t.Fatal(err)
+	}
+	module := t.TempDir()
+	if err := os.WriteFile(filepath.Join(module, "main.go"), source, 0o644); err != nil {
+		t.Fatal(err)
+	}
+	goIn(t, module, "mod", "init", "caller")
+	goIn(t, module, "mod", "edit", "-require", "rollout@v0.0.0", "-replace", "rollout="+here)
+	return module
 }
