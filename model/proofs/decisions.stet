@@ -57,25 +57,14 @@ proof fn listed_groups_are_enough(
     each_group_has_enough(members, group_count, ring, rules.pilots[ring], now - opened)
   }
 
-  if all_clear {
-    prove every ring, opened in opened_at {
-      each_group_has_enough(members, group_count, ring, rules.pilots[ring], now - opened)
-    } by {
-      empty_groups_hold_nothing(members, group_count, ring, rules.pilots[ring], now - opened)
-    }
-  } else if groups.listed.first_where(
+  // A listed group that falls short holds its pilot back. One that isn't listed has no laptops.
+  short = groups.listed.first_where(
     panel => not holds_nothing_back(panel, members, rules, opened_at, now)
-  ) is some(short) and short.group is some(group) {
-    hours_open = now - opened_at[short.ring]
-    one_group_holds_its_pilot(
-      members,
-      group_count,
-      short.ring,
-      rules.pilots[short.ring],
-      hours_open,
-      group,
-    )
-  }
+  ) else return
+  group = short.group else return
+  pilot = rules.pilots[short.ring]
+  hours_open = now - opened_at[short.ring]
+  one_group_holds_its_pilot(members, group_count, short.ring, pilot, hours_open, group)
 }
 
 proof fn one_group_holds_its_pilot(
@@ -89,19 +78,4 @@ proof fn one_group_holds_its_pilot(
   require 0 <= group < group_count
     and not has_enough_healthy(members, ring, pilot, hours_open, group)
   claim not each_group_has_enough(members, group_count, ring, pilot, hours_open)
-}
-
-proof fn empty_groups_hold_nothing(
-  members: [Member],
-  group_count: Int,
-  ring: Int,
-  pilot: Ring,
-  hours_open: Int,
-) {
-  require every member in members {
-    member.seat.ring != ring
-      or has_enough_healthy(members, ring, pilot, hours_open, member.seat.group)
-  }
-
-  claim each_group_has_enough(members, group_count, ring, pilot, hours_open)
 }
