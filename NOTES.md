@@ -6,9 +6,9 @@ None.
 ## Rules that must always hold
 1. The team decides only from reports that have arrived, and never halts without fault reports. It
    counts a laptop as rolled back only once that laptop's own report of it has arrived.
-2. Silence never counts as success, and nor does a report that a laptop has installed. Only a healthy
-   report of its own does. No pilot passes without such a laptop, in each judged hardware group that
-   has laptops in it.
+2. Silence never counts as success, and nor does a report that a laptop has installed. A laptop needs
+   a healthy report of its own to count as one. No pilot passes without such a laptop, in each judged
+   hardware group that has laptops in it.
 3. No ring opens in an hour in which any pilot before it falls short of its own share.
 4. A laptop is left out of that share only if no report of its own has arrived, and only once its
    pilot's patience has run out, which a `PatienceHours` of 0 never does. No more than half of a
@@ -73,7 +73,7 @@ None.
   only about the update.
 
 ### What's refused
-- No count, size or number of hours may be negative or over a billion, and nor may the fleet, so that
+- No count, size or length of time may be negative or over a billion, and nor may the fleet, so that
   totals fit in 64 bits. The pilots together can't be larger than the fleet.
 - `PostponeHours` is at least 1 if either allowance of postponements is above 0. The rollback's
   settings are checked even with `RollsBack` off.
